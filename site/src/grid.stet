@@ -2,9 +2,13 @@
 // A crease runs along the tiles' sides, so a fold takes tiles exactly to tiles, and the rules need
 // nothing but whole numbers.
 
+// A fold carries the paper less than two sheets' widths, so no game comes near this limit. It's
+// here so that sums of coordinates can't overflow.
+pub type Coordinate = Int where -1_000_000_000 <= it <= 1_000_000_000
+
 // A square is two units wide, so its corners are at even numbers and its center is at odd ones. The
 // y axis points down.
-pub data Point { x: Int, y: Int }
+pub data Point { x: Coordinate, y: Coordinate }
 
 pub table Direction | dx: Int | dy: Int {
   e                 | 1       | 0
@@ -19,16 +23,20 @@ pub table Direction | dx: Int | dy: Int {
 
 // A line to fold along. The flap crosses it in the direction `toward`, and `offset` counts the
 // parallel grid lines from the origin to it, in that same direction.
-pub data Crease { toward: Direction, offset: Int }
+pub data Crease { toward: Direction, offset: Coordinate }
 
 // This is negative on the flap's side of the crease, zero on it, and positive where the flap lands.
 pub fn Crease.reach(self, point: Point) -> Int {
   point.x * @toward.dx + point.y * @toward.dy - 2 * @offset
 }
 
+// The two points face each other squarely across the crease, at the same distance from it.
+pub spec fn Crease.mirrors(self, a: Point, b: Point) -> Bool {
+  @reach(b) == -@reach(a) and (b.x - a.x) * @toward.dy == (b.y - a.y) * @toward.dx
+}
+
 pub fn Crease.mirror(self, point: Point) -> Point {
-  claim @reach(result) == -@reach(point)
-  claim (result == point) == (@reach(point) == 0)
+  claim @mirrors(point, result)
 
   is_diagonal = @toward.dx != 0 and @toward.dy != 0
   steps = if is_diagonal { -@reach(point) } else { -2 * @reach(point) }

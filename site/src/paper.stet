@@ -1,0 +1,230 @@
+// The sheet of paper, and the two things that can be done to it: folding and turning over.
+import ./grid { Crease, Point, Quarter, Spot, Tile }
+
+const squares_from_center = 4
+
+pub type Side = red | white
+
+// One tile's worth of paper. `home` is where it is on the open sheet, and `tile` is where it is
+// now.
+pub data Scrap { home: Tile, tile: Tile }
+
+// A corner of a scrap, on the open sheet and on the table.
+pub data Pin { home: Point, place: Point }
+
+pub fn Scrap.pins(self) -> [Pin; 3] {
+  [
+    Pin { home: @home.tip, place: @tile.tip },
+    Pin { home: @home.left, place: @tile.left },
+    Pin { home: @home.right, place: @tile.right },
+  ]
+}
+
+// The open sheet lies white side up, with every tile clockwise.
+pub fn Scrap.side_up(self) -> Side {
+  if @tile.is_clockwise() { :white } else { :red }
+}
+
+pub fn Scrap.flipped(self, crease: Crease) -> Scrap {
+  claim result.side_up() != @side_up()
+
+  Scrap { home: @home, tile: @tile.mirrored(crease) }
+}
+
+// If the two scraps touch on the open sheet, they still touch there.
+spec fn stay_joined(a: Scrap, b: Scrap) -> Bool {
+  every p in a.pins() {
+    every q in b.pins() { p.home != q.home or p.place == q.place }
+  }
+}
+
+// The scraps are in order from the table upward.
+pub type Paper { pub readonly scraps: List<Scrap> }
+  // The paper is never torn.
+  claim every a in @scraps {
+    every b in @scraps { stay_joined(a, b) }
+  }
+
+pub fn Paper.new() -> Paper {
+  Paper { scraps: sheet_tiles().map(tile => Scrap { home: tile, tile }) }
+}
+
+fn sheet_tiles() -> List<Tile> {
+  var tiles = List<Tile>()
+  for row in -squares_from_center..squares_from_center {
+    for column in -squares_from_center..squares_from_center {
+      for quarter in Quarter.all { tiles.push(Spot { column, row, quarter }.tile()) }
+    }
+  }
+
+  tiles
+}
+
+// The scraps that a fold lifts, named by their homes.
+pub data Flap { homes: Set<Tile> }
+
+pub fn Flap.has(self, scrap: Scrap) -> Bool { @homes.has(scrap.home) }
+
+pub type Refusal =
+  | misses  // The crease doesn't have the flap on one side of it and some paper left to fold onto.
+  | tears(places: List<Point>)
+  | passes_through(spots: List<Spot>)
+
+// Swings the flap up, over the crease, and down on top of the rest.
+pub fn Paper.folded(self, crease: Crease, flap: Flap) -> Paper fails Refusal {
+  claim succeeds
+    == (fits(@scraps, crease, flap)
+      and not would_tear(@scraps, crease, flap)
+      and not would_pass_through(@scraps, flap))
+  claim if succeeds {
+    result.scraps
+      == @scraps.filter(scrap => not flap.has(scrap))
+        + @scraps.filter(scrap => flap.has(scrap)).reversed().map(scrap => scrap.flipped(crease))
+  }
+
+  lifted = @scraps.filter(scrap => flap.has(scrap))
+  resting = @scraps.filter(scrap => not flap.has(scrap))
+  if lifted.is_empty() or resting.is_empty() { fail Refusal.misses }
+  if not lifted.all(scrap => scrap.tile.is_behind(crease)) { fail Refusal.misses }
+
+  torn = torn_places(lifted, resting, crease)
+  if not torn.is_empty() { fail Refusal.tears(torn) }
+  blocked = blocked_spots(@scraps, flap)
+  if not blocked.is_empty() { fail Refusal.passes_through(blocked) }
+
+  landed = lifted.reversed().map(scrap => scrap.flipped(crease))
+  prove every a in landed {
+    any before in lifted { is_mirror_of(a, before, crease) }
+  }
+
+  prove every a in lifted {
+    every b in @scraps { stay_joined(a, b) }
+  }
+
+  proof landing_keeps_joins(lifted, resting, landed, crease)
+  Paper { scraps: resting + landed }
+}
+
+pub fn Paper.turned_over(self, axis: Crease) -> Paper {
+  claim result.scraps == @scraps.reversed().map(scrap => scrap.flipped(axis))
+
+  Paper { scraps: @scraps.reversed().map(scrap => scrap.flipped(axis)) }
+}
+
+spec fn fits(scraps: [Scrap], crease: Crease, flap: Flap) -> Bool {
+  (any scrap in scraps { flap.has(scrap) })
+    and (any scrap in scraps { not flap.has(scrap) })
+    and every scrap in scraps {
+      if flap.has(scrap) { scrap.tile.is_behind(crease) }
+    }
+}
+
+// The flap is joined to paper that stays, somewhere other than along the crease.
+spec fn would_tear(scraps: [Scrap], crease: Crease, flap: Flap) -> Bool {
+  any moving in scraps {
+    any still in scraps {
+      flap.has(moving) and not flap.has(still) and not meet_only_on(crease, moving, still)
+    }
+  }
+}
+
+// A scrap that's lifted has one lying over it that isn't.
+spec fn would_pass_through(scraps: [Scrap], flap: Flap) -> Bool {
+  any upper in 0..scraps.size {
+    any lower in 0..upper {
+      flap.has(scraps[lower])
+        and not flap.has(scraps[upper])
+        and scraps[lower].tile.spot() == scraps[upper].tile.spot()
+    }
+  }
+}
+
+spec fn meet_only_on(crease: Crease, a: Scrap, b: Scrap) -> Bool {
+  every pin in b.pins() {
+    if a.home.corners().has(pin.home) { crease.reach(pin.place) == 0 }
+  }
+}
+
+// The places, off the crease, where the flap is joined to paper that stays.
+fn torn_places(lifted: [Scrap], resting: [Scrap], crease: Crease) -> List<Point> {
+  claim result.is_empty() == every moving in lifted {
+    every still in resting { meet_only_on(crease, moving, still) }
+  }
+
+  carried = home_corners(lifted)
+  resting
+    .flat_map(
+      scrap => scrap.pins().filter(pin => crease.reach(pin.place) != 0 and carried.has(pin.home))
+    )
+    .map(pin => pin.place)
+}
+
+fn home_corners(scraps: [Scrap]) -> Set<Point> {
+  claim every point: Point {
+    result.has(point) == any scrap in scraps { scrap.home.corners().has(point) }
+  }
+
+  Set.of(scraps.flat_map(scrap => scrap.home.corners()))
+}
+
+// The spots where paper that stays is lying on the flap.
+fn blocked_spots(scraps: [Scrap], flap: Flap) -> List<Spot> {
+  claim result.is_empty() == not would_pass_through(scraps, flap)
+
+  var rising = Set<Spot>(), blocked = List<Spot>()
+  for at, scrap in scraps {
+    invariant blocked.is_empty() == not would_pass_through(scraps[..at], flap)
+    invariant every place: Spot {
+      rising.has(place) == any lower in 0..at {
+        flap.has(scraps[lower]) and scraps[lower].tile.spot() == place
+      }
+    }
+
+    spot = scrap.tile.spot()
+    if flap.has(scrap) { rising.add(spot) } else if rising.has(spot) { blocked.push(spot) }
+  }
+
+  blocked
+}
+
+// What can be seen from above: the upward side of the topmost layer, wherever there's paper.
+pub fn Paper.colors(self) -> Map<Spot, Side> {
+  claim every spot: Spot {
+    result.get(spot)
+      == @scraps.last_where(scrap => scrap.tile.spot() == spot).map(top => top.side_up())
+  }
+
+  var colors = Map<Spot, Side>()
+  for scrap in @scraps { colors[scrap.tile.spot()] = scrap.side_up() }
+  colors
+}
+
+spec fn is_mirror_of(after: Scrap, before: Scrap, crease: Crease) -> Bool {
+  after.home == before.home
+    and crease.mirrors(before.tile.tip, after.tile.tip)
+    and crease.mirrors(before.tile.left, after.tile.left)
+    and crease.mirrors(before.tile.right, after.tile.right)
+}
+
+// A mirror keeps the flap in one piece, and leaves the points on the crease where they were.
+proof fn landing_keeps_joins(lifted: [Scrap], resting: [Scrap], landed: [Scrap], crease: Crease) {
+  require every a in landed {
+    any before in lifted { is_mirror_of(a, before, crease) }
+  }
+
+  require every a in lifted {
+    every b in lifted { stay_joined(a, b) }
+  }
+
+  require every a in lifted {
+    every b in resting { stay_joined(a, b) and meet_only_on(crease, a, b) }
+  }
+
+  claim every a in landed {
+    every b in landed { stay_joined(a, b) }
+  }
+
+  claim every a in landed {
+    every b in resting { stay_joined(a, b) and stay_joined(b, a) }
+  }
+}
