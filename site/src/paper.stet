@@ -31,6 +31,24 @@ pub fn Scrap.flipped(self, crease: Crease) -> Scrap {
   Scrap { home: @home, tile: @tile.mirrored(crease) }
 }
 
+// Whether both scraps lie as they would if no fold came between them.
+pub fn Scrap.is_flat_with(self, other: Scrap) -> Bool {
+  other.pins().all(pin => @place_of(pin.home) == pin.place)
+}
+
+// Where a point of the sheet would be, if the paper ran on flat from this scrap.
+fn Scrap.place_of(self, point: Point) -> Point {
+  (home, tile) = (@home, @tile)
+  (dx, dy) = (point.x - home.tip.x, point.y - home.tip.y)
+
+  // The legs are at right angles, and the square of each one's length is 2.
+  to_left = dx * (home.left.x - home.tip.x) + dy * (home.left.y - home.tip.y)
+  to_right = dx * (home.right.x - home.tip.x) + dy * (home.right.y - home.tip.y)
+  x = to_left * (tile.left.x - tile.tip.x) + to_right * (tile.right.x - tile.tip.x)
+  y = to_left * (tile.left.y - tile.tip.y) + to_right * (tile.right.y - tile.tip.y)
+  Point { x: tile.tip.x + x / 2, y: tile.tip.y + y / 2 }
+}
+
 // If the two scraps touch on the open sheet, they still touch there.
 spec fn stay_joined(a: Scrap, b: Scrap) -> Bool {
   every p in a.pins() {
@@ -185,6 +203,11 @@ fn blocked_spots(scraps: [Scrap], flap: Flap) -> List<Spot> {
   }
 
   blocked
+}
+
+// The layers at one spot, with the top one first.
+pub fn Paper.stack_at(self, spot: Spot) -> List<Scrap> {
+  @scraps.filter(scrap => scrap.tile.spot() == spot).reversed()
 }
 
 // What can be seen from above: the upward side of the topmost layer, wherever there's paper.
