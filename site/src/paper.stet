@@ -63,7 +63,13 @@ pub type Paper { pub readonly scraps: List<Scrap> }
     every b in @scraps { stay_joined(a, b) }
   }
 
+pub spec fn Paper.is_open(self) -> Bool {
+  every scrap in @scraps { scrap.tile == scrap.home }
+}
+
 pub fn Paper.new() -> Paper {
+  claim result.is_open()
+
   Paper { scraps: sheet_tiles().map(tile => Scrap { home: tile, tile }) }
 }
 

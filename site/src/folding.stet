@@ -1,0 +1,104 @@
+// A sheet together with the moves that have been made on it, which can be undone and redone.
+import ./fold { Fold }
+import ./grid { Crease }
+import ./paper { Paper, Refusal }
+
+// How the sheet is set down in front of the player: on an edge, or on a corner.
+pub type Stance = square | diamond
+
+// The paper is always turned over from left to right, as the player sees it.
+pub fn Stance.turning_axis(self) -> Crease {
+  Crease { toward: if self == :square { :e } else { :ne }, offset: 0 }
+}
+
+pub type Move = fold(Fold) | turn_over
+
+pub fn Move.fold_made(self) -> Fold? {
+  if self is :fold(fold) { fold } else { none }
+}
+
+pub fn Move.made_on(self, paper: Paper, stance: Stance) -> Paper fails Refusal {
+  match self {
+    :fold(fold) => paper.folded(fold.crease, fold.flap(paper))
+    :turn_over => paper.turned_over(stance.turning_axis())
+  }
+}
+
+pub data Step { before: Paper, move: Move }
+
+// `undone` has the moves that Redo would make, with the next one last.
+pub type Folding {
+  pub readonly stance: Stance,
+  pub readonly steps: List<Step>,
+  pub readonly paper: Paper,
+  pub readonly undone: List<Move>,
+}
+  // The steps lead from an open sheet to the paper that's on the table, with nothing left out.
+  claim paper_after(@steps, @paper, 0).is_open()
+  claim every i in 0..@steps.size {
+    leads_to(@steps[i], @stance, paper_after(@steps, @paper, i + 1))
+  }
+
+spec fn paper_after(steps: [Step], last: Paper, count: Int) -> Paper {
+  if 0 <= count < steps.size { steps[count].before } else { last }
+}
+
+spec fn leads_to(step: Step, stance: Stance, after: Paper) -> Bool {
+  step.move.made_on(step.before, stance) returns paper and identical(paper, after)
+}
+
+pub fn Folding.new(stance: Stance) -> Folding {
+  claim result.steps.is_empty() and result.undone.is_empty() and result.stance == stance
+
+  Folding { stance, steps: [], paper: Paper(), undone: [] }
+}
+
+pub fn Folding.of(stance: Stance, moves: [Move]) -> Folding fails Refusal {
+  claim if succeeds { result.moves() == moves }
+
+  var folding = Folding(stance)
+  for at, move in moves {
+    invariant folding.moves() == moves[..at]
+
+    folding.make(move)
+  }
+
+  folding
+}
+
+pub fn Folding.moves(self) -> List<Move> { @steps.map(step => step.move) }
+
+pub fn Folding.fold_count(self) -> Int { @steps.count(step => step.move is :fold(_)) }
+
+pub fn Folding.make(edit self, move: Move) fails Refusal {
+  claim if fails { identical(self, old self) } else { @moves() == old @moves() + [move] }
+
+  after = move.made_on(@paper, @stance)
+  @steps.push(Step { before: replace(edit @paper, after), move })
+  @undone.clear()
+}
+
+pub fn Folding.undo(edit self) {
+  claim @moves() == (old @moves())[..max(old @steps.size - 1, 0)]
+  claim @moves() + @undone.reversed() == old @moves() + (old @undone).reversed()
+
+  step = @steps.pop() else return
+  @paper = step.before
+  @undone.push(step.move)
+}
+
+pub fn Folding.redo(edit self) {
+  claim @moves() + @undone.reversed() == old @moves() + (old @undone).reversed()
+  claim @undone.size == max(old @undone.size - 1, 0)
+
+  move = @undone.pop() else return
+  after = move.made_on(@paper, @stance) catch _ { panic("an undone move was made from this paper") }
+  @steps.push(Step { before: replace(edit @paper, after), move })
+}
+
+// Undoes every move, so Redo can still bring them all back.
+pub fn Folding.start_over(edit self) {
+  claim @steps.is_empty()
+
+  while not @steps.is_empty() { @undo() }
+}
