@@ -1,0 +1,50 @@
+// The cards. Each one's picture is made by folding it, so every card can be solved.
+import ./folding { Move, Stance }
+import ./notation
+import ./picture { Picture }
+
+// `par` is how many folds the solution has. A shorter one may well exist.
+pub data Goal { picture: Picture, solution: List<Move>, par: Int }
+
+// A card with no goal is a blank sheet, to fold freely.
+pub data Card { key id: Text, title: Text, stance: Stance, goal: Goal? = none }
+
+pub const deck: List<Card> = [
+  printed("House", :square, "se.-4_sw.-4"),
+  printed("Mountain", :diamond, "nw.0_se.-5.1.-4.-4.right_nw.4.1.-2.-2.top"),
+  printed("Heart", :diamond, "w.-1_n.-1_turn_se.-4.1.-1.-4.left_turn"),
+  printed("Gem", :diamond, "se.-4_se.0_turn_e.-1_s.-1_turn"),
+  printed("Hat", :diamond, "turn_nw.-2_nw.1_turn_nw.2_sw.-5_ne.-5_turn"),
+  printed("Candle", :diamond, "turn_w.-2_n.-2_sw.-2_ne.-2_nw.-2"),
+  printed("Sailboat", :square, "turn_s.-1_turn_se.0_n.-3_e.1_se.3_ne.-1_turn"),
+  printed("Fox", :diamond, "se.-2_turn_nw.-3.1.1.1.right_turn_w.-2_n.-2_turn_sw.-4_ne.-4_turn"),
+  printed("Puppy", :diamond, "nw.-4_turn_nw.-1_turn_w.-1_n.-1_turn_se.-5.1.-2.-4.left_turn_se.-5"),
+  printed(
+    "Robin",
+    :diamond,
+    "se.0_nw.-5.1.3.1.right_turn_w.-2_sw.-1_nw.-5_e.-1.2.-2.-1.bottom_turn",
+  ),
+  printed(
+    "Swan",
+    :diamond,
+    "turn_se.0_w.-1_nw.-2_sw.1_e.-3.2.-4.-1.bottom_ne.-3.2.-2.1.left_w.0_turn",
+  ),
+  printed(
+    "Checkered flag",
+    :square,
+    "se.1_s.3_turn_e.-2_turn_n.-7_turn_nw.-5.4.-1.5.right_turn_e.1_turn_e.-4_turn",
+  ),
+]
+
+fn printed(title: Str, stance: Stance, solution: Str) -> Card {
+  goal = goal_of(stance, solution) else panic("a card's solution breaks the rules")
+  Card { id: title.lower_ascii().replace(" ", "-"), title, stance, goal }
+}
+
+fn goal_of(stance: Stance, solution: Str) -> Goal? {
+  folding = try notation.replay(stance, solution)
+  picture = Picture { colors: folding.paper.colors() }
+  Goal { picture, solution: folding.moves(), par: folding.fold_count() }
+}
+
+pub fn find(id: Str) -> Card? { deck.first_where(card => card.id == id) }

@@ -1,0 +1,43 @@
+import ./grid { Spot }
+import ./picture { compare }
+
+// The picture's squares, a row to a line. A square that isn't all one color is a slash.
+fn squares(card: Card) -> List<Text> {
+  colors = card.goal?.picture.colors else panic("the card is blank")
+  (columns, rows) =
+    (colors.keys().map(spot => spot.column).sorted(), colors.keys().map(spot => spot.row).sorted())
+  var lines = List<Text>()
+  for row in rows[0]..=rows[rows.size - 1] {
+    var line = ""
+    for column in columns[0]..=columns[columns.size - 1] {
+      here = colors.filter((spot, _) => (spot.column, spot.row) == (column, row)).values()
+      line.add(match (here.count(side => side == :red), here.count(side => side == :white)) {
+        (4, 0) => "r"
+        (0, 4) => "w"
+        (0, 0) => "."
+        else => "/"
+      })
+    }
+
+    lines.push(line)
+  }
+
+  lines
+}
+
+fn card(id: Str) -> Card { find(id) else panic("there's no such card") }
+
+test "the flag is checkered, and the sailboat has a white sail on a red hull" {
+  expect squares(card("checkered-flag")) == ["rwr", "wrw", "r..", "/.."]
+  expect squares(card("sailboat")) == ["../..", "..w/.", "..ww/", "/rrr/"]
+}
+
+test "the deck gets no easier, and no two cards are alike" {
+  goals = deck.filter_map(card => card.goal)
+  expect goals.map(goal => goal.par) == [2, 3, 3, 4, 5, 5, 6, 6, 6, 6, 7, 7]
+  for later in 0..goals.size {
+    for earlier in 0..later {
+      expect not compare(goals[earlier].picture, goals[later].picture).is_match()
+    }
+  }
+}
