@@ -1,4 +1,3 @@
-import ./grid { Spot }
 import ./picture { compare }
 
 // The picture's squares, a row to a line. A square that isn't all one color is a slash.

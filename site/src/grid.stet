@@ -55,6 +55,15 @@ spec fn are_diagonal_neighbors(a: Point, b: Point) -> Bool {
 
 pub fn Tile.corners(self) -> [Point; 3] { [@tip, @left, @right] }
 
+// Each edge has its ends in a fixed order, so two tiles that share one give equal values for it.
+pub fn Tile.edges(self) -> [(Point, Point); 3] {
+  [edge(@tip, @left), edge(@left, @right), edge(@right, @tip)]
+}
+
+fn edge(a: Point, b: Point) -> (Point, Point) {
+  if (a.x, a.y) < (b.x, b.y) { (a, b) } else { (b, a) }
+}
+
 pub fn Tile.is_clockwise(self) -> Bool { @left.x - @tip.x == @right.y - @tip.y }
 
 pub fn Tile.mirrored(self, crease: Crease) -> Tile {

@@ -1,0 +1,26 @@
+// The drawings that several parts of the page share. Their colors are in style.css.
+import ./folding { Stance }
+import ./layers { Shape }
+import ./picture { Picture }
+import ./screen { Frame }
+
+pub view Layers(shapes: [Shape], ...g) {
+  <g ...>
+    for i, shape in shapes key i {
+      <g class="layer {shape.side.name}">
+        <path class="shade" d={shape.outline}/>
+        <path class="fill" d={shape.fill}/>
+        <path class="grid" d={shape.grid}/>
+        <path class="edge" d={shape.outline}/>
+      </g>
+    }
+  </g>
+}
+
+pub view PictureDrawing(picture: Picture, stance: Stance, label: Str) {
+  live frame = Frame.around(picture.colors.keys().map(spot => spot.tile()), stance, 1.2)
+
+  <svg class="picture" viewBox={@frame.view_box()} role="img" aria-label={label}>
+    <Layers shapes={layers.shapes_of_picture(picture, stance)}/>
+  </svg>
+}

@@ -1,0 +1,73 @@
+// Turns scraps into shapes to draw. They're painted from the table upward, so each spot ends up
+// with the color of its topmost layer.
+import ./folding { Stance }
+import ./grid { Point, Tile }
+import ./paper { Paper, Scrap, Side }
+import ./picture { Picture }
+import ./screen { Frame, Vector }
+
+// A flat piece of paper.
+pub data Layer { side: Side, tiles: List<Tile> }
+
+pub fn layers_of(scraps: [Scrap]) -> List<Layer> {
+  var layers = List<Layer>()
+  for i, scrap in scraps {
+    if i == 0 or not scrap.is_flat_with(scraps[i - 1]) {
+      layers.push(Layer { side: scrap.side_up(), tiles: [] })
+    }
+
+    layers[layers.size - 1].tiles.push(scrap.tile)
+  }
+
+  layers
+}
+
+// A layer as SVG paths. `grid` has the sides of its squares.
+pub data Shape { side: Side, fill: Text, outline: Text, grid: Text }
+
+pub fn Layer.shape(self, project: fn(Point) -> Vector) -> Shape {
+  Shape {
+    side: @side,
+    fill: triangles(@tiles, project),
+    outline: lines(outline_of(@tiles), project),
+    grid: lines(@tiles.map(tile => (tile.left, tile.right)), project),
+  }
+}
+
+pub fn shapes_of(scraps: [Scrap], stance: Stance) -> List<Shape> {
+  layers_of(scraps).map(layer => layer.shape(point => screen.place(point, stance)))
+}
+
+// A picture has just one shape for each color, so it gives away nothing about how it was folded.
+pub fn shapes_of_picture(picture: Picture, stance: Stance) -> List<Shape> {
+  Side.all.map(side => {
+    tiles = picture.colors.filter((_, it) => it == side).keys().map(spot => spot.tile())
+    Layer { side, tiles }.shape(point => screen.place(point, stance))
+  })
+}
+
+pub fn frame_of(paper: Paper, stance: Stance, margin: F64) -> Frame {
+  Frame.around(paper.scraps.map(scrap => scrap.tile), stance, margin)
+}
+
+// The sides that belong to just one of the tiles.
+pub fn outline_of(tiles: [Tile]) -> List<(Point, Point)> {
+  var edges = Set<(Point, Point)>()
+  for tile in tiles {
+    for edge in tile.edges() {
+      if edges.has(edge) { edges.swap_remove(edge) } else { edges.add(edge) }
+    }
+  }
+
+  edges.keys()
+}
+
+pub fn triangles(tiles: [Tile], project: fn(Point) -> Vector) -> Text {
+  tiles
+    .map(tile => "M{tile.corners().map(corner => project(corner).in_path()).join(" ")}Z")
+    .join("")
+}
+
+pub fn lines(edges: [(Point, Point)], project: fn(Point) -> Vector) -> Text {
+  edges.map(((from, to)) => "M{project(from).in_path()} {project(to).in_path()}").join("")
+}

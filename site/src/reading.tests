@@ -1,0 +1,42 @@
+// Helpers that read the page's drawings back, as an eye would.
+import test_tabs { BrowserTab, css }
+import ./screen { Vector }
+
+// The runs of points in a path that's made of straight lines.
+pub fn runs_in(tab: BrowserTab, selector: Str) -> List<List<Vector>> {
+  path = tab.attribute(css(selector), "d") else panic("it isn't a path")
+  runs = path.replace("Z", "").split('M').list().filter(run => not run.is_empty())
+  runs.map(run => run.split(' ').list().map(read_point))
+}
+
+fn read_point(text: Str) -> Vector {
+  (x, some(y)) = text.cut(',') else panic("a point has no comma")
+  Vector {
+    x: x.to_float() else panic("x isn't a number"),
+    y: y.to_float() else panic("y isn't a number"),
+  }
+}
+
+fn is_inside(point: Vector, corners: [Vector]) -> Bool {
+  turns = [0, 1, 2].map(i => (corners[(i + 1) % 3] - corners[i]).sideways().dot(point - corners[i]))
+  turns.all(turn => turn >= 0.0) or turns.all(turn => turn <= 0.0)
+}
+
+// What's painted last at each point of the drawing in `group`: r for red, w for white, or a dot.
+pub fn colors_at(tab: BrowserTab, group: Str, points: [(F64, F64)]) -> Text {
+  var seen = List.filled(points.size, "."[..])
+  for n in 1..=tab.count(css("{group} > .layer")) {
+    layer = "{group} > .layer:nth-child({n})"
+    letter = if tab.count(css("{layer}.red")) == 1 { "r" } else { "w" }
+    triangles = runs_in(tab, "{layer} .fill")
+    for i, (x, y) in points {
+      if triangles.any(corners => is_inside(Vector { x, y }, corners)) { seen[i] = letter }
+    }
+  }
+
+  seen.join("")
+}
+
+pub fn on_table(tab: BrowserTab, points: [(F64, F64)]) -> Text {
+  colors_at(tab, "#table .resting", points)
+}

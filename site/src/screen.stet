@@ -1,0 +1,46 @@
+// Positions as the player sees them. They're in the grid's units, but a diamond has been given its
+// eighth of a turn, so x runs to the player's right and y runs down.
+import ./folding { Stance }
+import ./grid { Direction, Point, Tile }
+
+pub data Vector { x: F64 = 0.0, y: F64 = 0.0 }
+pub Vector is vector
+
+pub fn Vector.dot(self, other: Vector) -> F64 { @x * other.x + @y * other.y }
+pub fn Vector.length(self) -> F64 { @x.hypot(@y) }
+pub fn Vector.sideways(self) -> Vector { Vector { x: -@y, y: @x } }
+
+// The point as it's written in an SVG path.
+pub fn Vector.in_path(self) -> Text { "{@x.round_to(3)},{@y.round_to(3)}" }
+
+pub fn place(point: Point, stance: Stance) -> Vector {
+  (x, y) = (F64(point.x), F64(point.y))
+  match stance {
+    :square => Vector { x, y }
+    :diamond => Vector { x: x - y, y: x + y } / F64(2).sqrt()
+  }
+}
+
+pub fn middle_of(tile: Tile, stance: Stance) -> Vector {
+  (place(tile.tip, stance) + place(tile.left, stance) + place(tile.right, stance)) / 3.0
+}
+
+// The square part of the table that a drawing shows.
+pub data Frame { center: Vector, size: F64 }
+
+pub fn Frame.around(tiles: [Tile], stance: Stance, margin: F64) -> Frame {
+  points = tiles.flat_map(tile => tile.corners()).map(corner => place(corner, stance))
+  first = points.first() else return Frame { center: Vector {}, size: 2.0 * margin }
+  var low = first, high = first
+  for point in points {
+    low = Vector { x: min(low.x, point.x), y: min(low.y, point.y) }
+    high = Vector { x: max(high.x, point.x), y: max(high.y, point.y) }
+  }
+
+  Frame { center: (low + high) / 2.0, size: max(high.x - low.x, high.y - low.y) + 2.0 * margin }
+}
+
+pub fn Frame.view_box(self) -> Text {
+  corner = @center - @size / 2.0
+  [corner.x, corner.y, @size, @size].map(it => "{it.round_to(3)}").join(" ")
+}

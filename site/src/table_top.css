@@ -1,0 +1,16 @@
+.mat {
+  container-type: size;
+  position: relative;
+  display: grid;
+  place-items: center;
+  overflow: hidden;
+  border-radius: 18px;
+  background: radial-gradient(circle at 50% 42%, #2d4870, var(--mat) 55%, #1b2d4a);
+}
+
+/* The drawing has to fill its element exactly, for the pointer's position to be right. */
+#table { width: 100cqmin; height: 100cqmin; overflow: visible }
+
+@media (max-width: 60rem) {
+  .mat { height: min(100vw - 1.5rem, 62dvh) }
+}
