@@ -47,6 +47,7 @@ body { background: var(--night) }
 .layer.white .grid { stroke: rgb(60 70 110 / .15) }
 .layer.red .edge { stroke: #9c2014 }
 .layer.white .edge { stroke: #b3aa98 }
+.cast-shadow { fill: #070b18; opacity: .3; filter: blur(.16px) }
 
 .picture { display: block; width: 100%; border-radius: 6px; background: var(--mat) }
 .picture .shade, .picture .edge { display: none }

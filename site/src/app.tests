@@ -1,5 +1,5 @@
 import test_tabs { open_tab }
-import ./reading { colors_at, on_table }
+import ./player { colors_at, on_table }
 
 with test_tabs
 

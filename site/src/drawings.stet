@@ -3,6 +3,7 @@ import ./folding { Stance }
 import ./layers { Shape }
 import ./picture { Picture }
 import ./screen { Frame }
+import ./swing { Swing }
 
 pub view Layers(shapes: [Shape], ...g) {
   <g ...>
@@ -15,6 +16,19 @@ pub view Layers(shapes: [Shape], ...g) {
       </g>
     }
   </g>
+}
+
+// The flap catches less light as it comes upright.
+pub view SwingDrawing(swing: Swing, angle: F64) {
+  <Layers class="resting" shapes={swing.resting}/>
+  <g class="cast-shadow">
+    for i, shadow in swing.shadows_at(angle) key i { <path d={shadow}/> }
+  </g>
+  <Layers
+    class="flap"
+    shapes={swing.flap_at(angle)}
+    style.filter="brightness({1.0 - 0.22 * angle.sin().powi(2)})"
+  />
 }
 
 pub view PictureDrawing(picture: Picture, stance: Stance, label: Str) {

@@ -216,6 +216,13 @@ pub fn Paper.stack_at(self, spot: Spot) -> List<Scrap> {
   @scraps.filter(scrap => scrap.tile.spot() == spot).reversed()
 }
 
+// The most layers that there are at any one spot.
+pub fn Paper.thickness(self) -> Int {
+  var counts = Map<Spot, Int>()
+  for scrap in @scraps { counts.get_or_insert(scrap.tile.spot(), 0) += 1 }
+  counts.values().max() else 0
+}
+
 // What can be seen from above: the upward side of the topmost layer, wherever there's paper.
 pub fn Paper.colors(self) -> Map<Spot, Side> {
   claim every spot: Spot {

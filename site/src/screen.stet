@@ -1,13 +1,14 @@
 // Positions as the player sees them. They're in the grid's units, but a diamond has been given its
 // eighth of a turn, so x runs to the player's right and y runs down.
 import ./folding { Stance }
-import ./grid { Direction, Point, Tile }
+import ./grid { Crease, Direction, Point, Tile }
 
 pub data Vector { x: F64 = 0.0, y: F64 = 0.0 }
 pub Vector is vector
 
 pub fn Vector.dot(self, other: Vector) -> F64 { @x * other.x + @y * other.y }
 pub fn Vector.length(self) -> F64 { @x.hypot(@y) }
+pub fn Vector.unit(self) -> Vector { self / @length() }
 pub fn Vector.sideways(self) -> Vector { Vector { x: -@y, y: @x } }
 
 // The point as it's written in an SVG path.
@@ -19,6 +20,10 @@ pub fn place(point: Point, stance: Stance) -> Vector {
     :square => Vector { x, y }
     :diamond => Vector { x: x - y, y: x + y } / F64(2).sqrt()
   }
+}
+
+pub fn step(toward: Direction, stance: Stance) -> Vector {
+  place(Point { x: toward.dx, y: toward.dy }, stance)
 }
 
 pub fn middle_of(tile: Tile, stance: Stance) -> Vector {
@@ -43,4 +48,22 @@ pub fn Frame.around(tiles: [Tile], stance: Stance, margin: F64) -> Frame {
 pub fn Frame.view_box(self) -> Text {
   corner = @center - @size / 2.0
   [corner.x, corner.y, @size, @size].map(it => "{it.round_to(3)}").join(" ")
+}
+
+// A crease on the screen. `toward` has a length of 1.
+pub data Hinge { origin: Vector, toward: Vector }
+
+// The origin is the point of the crease that's nearest to `near`.
+pub fn Hinge.of(crease: Crease, stance: Stance, near: Vector) -> Hinge {
+  across = step(crease.toward, stance)
+  gap = 2.0 * F64(crease.offset) / across.length() - near.dot(across.unit())
+  Hinge { origin: near + across.unit() * gap, toward: across.unit() }
+}
+
+// How far the point is behind the hinge, on the flap's side.
+pub fn Hinge.depth(self, point: Vector) -> F64 { (@origin - point).dot(@toward) }
+
+pub fn Hinge.line(self, length: F64) -> Text {
+  half = @toward.sideways() * (length / 2.0)
+  "M{(@origin - half).in_path()} {(@origin + half).in_path()}"
 }

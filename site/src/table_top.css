@@ -9,7 +9,15 @@
 }
 
 /* The drawing has to fill its element exactly, for the pointer's position to be right. */
-#table { width: 100cqmin; height: 100cqmin; overflow: visible }
+#table { width: 100cqmin; height: 100cqmin; overflow: visible; touch-action: none; user-select: none; cursor: grab }
+#table.holding { cursor: grabbing }
+
+.crease, .landing { fill: none; stroke-linecap: round; vector-effect: non-scaling-stroke }
+.crease { stroke: #5fb4ff; stroke-width: 2.5px; stroke-dasharray: 10 8 }
+.landing { stroke: #3d8fe0; stroke-width: 2px }
+.refused .crease { stroke: var(--gold) }
+.tear { fill: var(--gold); stroke: var(--night); stroke-width: .05 }
+.blocked { fill: var(--gold); opacity: .8 }
 
 @media (max-width: 60rem) {
   .mat { height: min(100vw - 1.5rem, 62dvh) }

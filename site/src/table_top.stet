@@ -1,17 +1,99 @@
 // The table, where the paper is folded.
-import ./drawings { Layers }
+import ./drawings { Layers, SwingDrawing }
+import ./fold { Fold }
 import ./game
+import ./gesture { Drag }
+import ./hand
 import ./layers
+import ./paper { Refusal }
+import ./screen { Hinge, Vector }
+import ./swing { Swing }
+
+// It's long enough to run off the table at both ends.
+const crease_length = 120.0
+
+live frame = layers.frame_of(game.folding.paper, game.card.stance, 2.5)
+live shapes = layers.shapes_of(game.folding.paper.scraps, game.card.stance)
+
+// Only the pointer that pinched the paper can move it, so a second finger does nothing.
+var pinching_pointer: Int? = none
+
+fn place_of(event: PointerEvent) -> Vector {
+  @frame.center
+    + (Vector { x: event.x / event.width, y: event.y / event.height } - 0.5) * @frame.size
+}
+
+fn press(event: PointerEvent) {
+  if event.button != 0 or (hand.drag is not none and @pinching_pointer is not none) { return }
+  @pinching_pointer = event.id
+  hand.pinch(place_of(event))
+}
+
+fn follow(event: PointerEvent) {
+  if @pinching_pointer == event.id { hand.move_to(place_of(event)) }
+}
+
+fn release(event: PointerEvent, is_canceled: Bool) {
+  if @pinching_pointer != event.id { return }
+  @pinching_pointer = none
+  if is_canceled { hand.cancel() } else { hand.let_go() }
+}
 
 pub view TableTop() {
-  live frame = layers.frame_of(game.folding.paper, game.card.stance, 2.5)
-
   <div class="mat">
-    <svg id="table" viewBox={@frame.view_box()} role="img" aria-label="The paper">
-      <Layers
-        class="resting"
-        shapes={layers.shapes_of(game.folding.paper.scraps, game.card.stance)}
-      />
+    <svg
+      id="table"
+      class.holding={hand.drag is not none}
+      viewBox={@frame.view_box()}
+      role="img"
+      aria-label="The paper"
+      on.pointerdown={press(event)}
+      on.pointermove={follow(event)}
+      on.pointerup={release(event, false)}
+      on.pointercancel={release(event, true)}
+    >
+      if hand.drag is some(drag) and hand.attempt is some(attempt) and attempt.refusal is none {
+        <HeldFlap fold={attempt.fold} drag={drag}/>
+      } else {
+        <Layers class="resting" shapes={@shapes}/>
+      }
+      if hand.attempt is some(attempt) and attempt.refusal is some(refusal) {
+        <RefusalMarks fold={attempt.fold} refusal={refusal}/>
+      }
     </svg>
   </div>
+}
+
+view HeldFlap(fold: Fold, drag: Drag) {
+  live held = Swing.of_fold(game.folding.paper, fold, game.card.stance)
+
+  <SwingDrawing swing={@held} angle={@held.angle_reaching(drag.from, drag.to)}/>
+  <path class="landing" d={@held.landing()}/>
+  <path class="crease" d={@held.hinge.line(crease_length)}/>
+}
+
+view RefusalMarks(fold: Fold, refusal: Refusal) {
+  live stance = game.card.stance
+
+  <g class="refused">
+    <path class="crease" d={Hinge.of(fold.crease, @stance, @frame.center).line(crease_length)}/>
+    match refusal {
+      :misses => {}
+      :tears(places) => for at in Set.of(places).keys().map(point => screen.place(point, @stance))
+          key at.in_path() {
+        <path
+          class="tear"
+          transform="translate({at.x} {at.y})"
+          d="M0-.5.12-.14.48-.3.2.02.42.36.04.2-.18.5-.16.12-.52 0-.16-.12Z"
+        />
+      }
+      :passes_through(spots) => <path
+        class="blocked"
+        d={layers.triangles(
+          Set.of(spots).keys().map(spot => spot.tile()),
+          point => screen.place(point, @stance),
+        )}
+      />
+    }
+  </g>
 }

@@ -1,4 +1,4 @@
-// Helpers that read the page's drawings back, as an eye would.
+// Helpers that play as a person would, by dragging the paper and looking at the drawings.
 import test_tabs { BrowserTab, css }
 import ./screen { Vector }
 
@@ -40,3 +40,16 @@ pub fn colors_at(tab: BrowserTab, group: Str, points: [(F64, F64)]) -> Text {
 pub fn on_table(tab: BrowserTab, points: [(F64, F64)]) -> Text {
   colors_at(tab, "#table .resting", points)
 }
+
+pub fn hold(tab: BrowserTab, from: (F64, F64), to: (F64, F64)) {
+  tab.point_at(css("#table"), from.0, from.1)
+  tab.pointer_down()
+  tab.point_at(css("#table"), to.0, to.1)
+}
+
+pub fn fold(tab: BrowserTab, from: (F64, F64), to: (F64, F64)) {
+  hold(tab, from, to)
+  tab.pointer_up()
+}
+
+pub fn advice(tab: BrowserTab) -> Text { tab.texts(css(".advice")).join("") }

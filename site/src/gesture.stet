@@ -1,0 +1,48 @@
+// Reads a drag as a fold. The paper that's pinched is carried to the pointer, so the crease runs
+// halfway between the two, along the nearest line of the grid.
+import ./fold { Fold, Grip, LayerCount }
+import ./folding { Stance }
+import ./grid { Crease, Direction, Spot }
+import ./paper { Paper }
+import ./screen { Vector }
+
+// A corner is about 1 from the middle of its tile, so this leaves room to miss it a little.
+const pinch_reach = 2.3
+const shortest_drag = 0.8
+
+// How many layers the player has chosen to lift.
+pub type Lift = all | top(LayerCount)
+
+pub data Drag { pinch: Spot, from: Vector, to: Vector }
+
+// The spot of paper that's under the pointer, or just beside it.
+pub fn spot_near(pointer: Vector, paper: Paper, stance: Stance) -> Spot? {
+  distances = paper.scraps.map(scrap => (screen.middle_of(scrap.tile, stance) - pointer).length())
+  nearest = try distances.min()
+  if nearest > pinch_reach { return none }
+  paper.scraps[try distances.find(nearest)].tile.spot()
+}
+
+// It's none while the pointer is near where it began, so a click folds nothing.
+pub fn Drag.fold(self, paper: Paper, stance: Stance, lift: Lift) -> Fold? {
+  if (@to - @from).length() < shortest_drag { return none }
+  grip: Grip = match lift {
+    :all => :all
+    :top(layers) => :top(try LayerCount.of(min(layers, paper.stack_at(@pinch).size)), @pinch)
+  }
+
+  Fold { crease: @crease(stance), grip }
+}
+
+fn Drag.crease(self, stance: Stance) -> Crease {
+  pull = @to - @from
+  toward = Direction.all.max_by(it => screen.step(it, stance).unit().dot(pull)) else :e
+  halfway = (@from + @to) / 2.0
+  offset =
+    (halfway.dot(screen.step(toward, stance)) / 2.0).round().to_int_clamped(-1_000_000, 1_000_000)
+
+  // The nearest line to a short drag may be on the wrong side of the fingers.
+  var crease = Crease { toward, offset }
+  while not @pinch.tile().is_behind(crease) { crease.offset += 1 }
+  crease
+}

@@ -1,0 +1,63 @@
+// What the player's hand is doing: where it is, what it has pinched, and the fold that would make.
+import ./fold { Fold }
+import ./game
+import ./gesture { Drag, Lift }
+import ./paper { Refusal }
+import ./screen { Vector }
+
+pub data Attempt { fold: Fold, refusal: Refusal? }
+
+pub var lift = Lift.all
+pub var drag: Drag? = none
+
+// The last fold that was refused stays on show until something else is tried.
+var refused: Attempt? = none
+
+live proposed = @drag?.fold(game.folding.paper, game.card.stance, @lift)
+
+pub live attempt = if @proposed is some(fold) {
+  Attempt { fold, refusal: refusal_of(fold) }
+} else {
+  @refused
+}
+
+fn refusal_of(fold: Fold) -> Refusal? {
+  paper = game.folding.paper
+  _ = paper.folded(fold.crease, fold.flap(paper)) catch refusal { return refusal }
+  none
+}
+
+// A drag or a refusal means nothing once the paper has changed.
+task forget_old_paper {
+  restart on game.folding.steps.size, game.card.id
+
+  cancel()
+}
+
+pub fn choose(choice: Lift) {
+  @lift = choice
+  @refused = none
+}
+
+pub fn pinch(at: Vector) {
+  cancel()
+  spot = gesture.spot_near(at, game.folding.paper, game.card.stance) else return
+  @drag = Drag { pinch: spot, from: at, to: at }
+}
+
+pub fn move_to(place: Vector) {
+  if edit @drag is some(held) { held.to = place }
+}
+
+pub fn let_go() {
+  if @drag is none { return }
+  tried = @attempt
+  cancel()
+  some(last) = tried else return
+  if last.refusal is none { game.make(:fold(last.fold)) } else { @refused = last }
+}
+
+pub fn cancel() {
+  @drag = none
+  @refused = none
+}

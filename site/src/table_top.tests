@@ -1,0 +1,90 @@
+import test_tabs { BrowserTab, css, open_tab }
+import ./player { advice, fold, hold, on_table }
+
+with test_tabs
+
+// The sheet folded in half like a book, with its spine at x = 0 and its loose edges at x = 8.
+fn open_book() -> BrowserTab {
+  tab = open_tab("/")
+  fold(tab, (-7.8, 1.0), (7.8, 1.0))
+  tab
+}
+
+test "a dragged corner is folded, and shows the red side" {
+  tab = open_tab("/")
+  hold(tab, (-7.6, -7.9), (-0.3, 0.2))
+  expect tab.count(css(".flap .layer.red")) == 1 and tab.is_disabled("Undo")
+  tab.pointer_up()
+  expect on_table(tab, [(-6.0, -6.5), (-2.0, -2.5), (2.0, -2.5), (-2.0, 2.5)]) == ".rww"
+}
+
+test "the chosen number of layers is lifted" {
+  tab = open_book()
+  tab.click("Lift 1 layer")
+  fold(tab, (7.8, 1.0), (4.0, 1.0))
+  expect on_table(tab, [(3.0, 0.5), (5.0, 0.5), (7.0, 0.5)]) == "rww"
+  tab.click("Undo")
+  tab.click("Lift 2 layers")
+  fold(tab, (7.8, 1.0), (4.0, 1.0))
+  expect on_table(tab, [(3.0, 0.5), (5.0, 0.5), (7.0, 0.5)]) == "rr."
+}
+
+test "a thick packet offers more layers" {
+  tab = open_book()
+  expect tab.count(css("select")) == 0
+  fold(tab, (7.8, 1.0), (0.2, 1.0))
+  fold(tab, (3.8, 1.0), (0.2, 1.0))
+  expect tab.texts(css("option")) == ["More", "4", "5", "6", "7", "8"]
+  tab.type("Lift more layers", "4")
+  fold(tab, (1.0, 1.0), (3.0, 1.0))
+  expect on_table(tab, [(1.0, 0.5), (3.0, 0.5), (5.0, 0.5)]) == "rr."
+}
+
+test "a fold that would tear is refused, and marked along the spine" {
+  tab = open_book()
+  tab.click("Lift 1 layer")
+  fold(tab, (0.2, 1.0), (3.8, 1.0))
+  expect advice(tab).starts_with("That would tear the paper")
+  expect tab.count(css(".tear")) == 9 and tab.count(css(".tear[transform^='translate(0']")) == 9
+  expect on_table(tab, [(1.0, 0.5), (3.0, 0.5)]) == "rr"
+  tab.click("Undo")
+  expect tab.is_disabled("Undo") and tab.count(css(".tear")) == 0
+}
+
+test "a fold that would pass through a layer is refused" {
+  tab = open_tab("/")
+  fold(tab, (-7.8, 1.0), (3.8, 1.0))
+  tab.click("Lift 1 layer")
+  fold(tab, (7.8, 1.0), (-3.8, 1.0))
+  expect advice(tab).starts_with("That would pass through")
+  marked = player.runs_in(tab, ".blocked")
+  expect marked.size == 32 and marked.all(corners => corners.all(corner => 2.0 <= corner.x <= 4.0))
+  expect on_table(tab, [(3.0, 0.5), (7.0, 0.5)]) == "rw"
+}
+
+test "a click, a drag that comes back, and a crease off the paper all fold nothing" {
+  tab = open_tab("/")
+  fold(tab, (1.0, 1.0), (1.1, 1.0))
+  hold(tab, (-7.8, 1.0), (0.0, 1.0))
+  tab.point_at(css("#table"), -7.7, 1.1)
+  tab.pointer_up()
+  fold(tab, (7.0, 1.0), (10.0, 1.0))
+  expect advice(tab) == "That crease misses the paper." and tab.is_disabled("Undo")
+}
+
+test "an interrupted touch folds nothing, and a second finger is ignored" {
+  tab = open_tab("/")
+  tab.finger_down(css("#table"), -7.8, 1.0)
+  tab.finger_move(css("#table"), 0.0, 1.0)
+  tab.cancel_touch()
+  expect tab.is_disabled("Undo") and tab.count(css(".flap")) == 0
+
+  tab.finger_down(css("#table"), -7.8, 1.0)
+  tab.finger_down(css("#table"), 7.0, 7.0, finger: 2)
+  tab.finger_move(css("#table"), 0.0, 1.0)
+  tab.finger_move(css("#table"), 7.0, 0.0, finger: 2)
+  tab.finger_up(finger: 2)
+  expect tab.is_disabled("Undo")
+  tab.finger_up()
+  expect on_table(tab, [(-5.0, 0.5), (-1.0, 0.5), (7.0, 6.5)]) == ".rw"
+}
