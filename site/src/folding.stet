@@ -26,6 +26,10 @@ pub fn Move.made_on(self, paper: Paper, stance: Stance) -> Paper fails Refusal {
 
 pub data Step { before: Paper, move: Move }
 
+pub fn Step.after(self, stance: Stance) -> Paper {
+  @move.made_on(@before, stance) catch _ { panic("only moves that were allowed become steps") }
+}
+
 // `undone` has the moves that Redo would make, with the next one last.
 pub type Folding {
   pub readonly stance: Stance,

@@ -2,8 +2,10 @@
 import ./fold { Fold }
 import ./game
 import ./gesture { Drag, Lift }
+import ./motion
 import ./paper { Refusal }
 import ./screen { Vector }
+import ./swing { Swing }
 
 pub data Attempt { fold: Fold, refusal: Refusal? }
 
@@ -19,6 +21,19 @@ pub live attempt = if @proposed is some(fold) {
   Attempt { fold, refusal: refusal_of(fold) }
 } else {
   @refused
+}
+
+// The flap follows the hand only while its fold is allowed.
+pub live held = if @attempt is some(it) and it.refusal is none {
+  Swing.of_fold(game.folding.paper, it.fold, game.card.stance)
+} else {
+  none
+}
+
+pub live held_angle = if @held is some(flap) and @drag is some(it) {
+  flap.angle_reaching(it.from, it.to)
+} else {
+  0.0
 }
 
 fn refusal_of(fold: Fold) -> Refusal? {
@@ -41,6 +56,7 @@ pub fn choose(choice: Lift) {
 
 pub fn pinch(at: Vector) {
   cancel()
+  motion.stop()
   spot = gesture.spot_near(at, game.folding.paper, game.card.stance) else return
   @drag = Drag { pinch: spot, from: at, to: at }
 }
@@ -51,10 +67,14 @@ pub fn move_to(place: Vector) {
 
 pub fn let_go() {
   if @drag is none { return }
-  tried = @attempt
+  (tried, angle) = (@attempt, @held_angle)
   cancel()
   some(last) = tried else return
-  if last.refusal is none { game.make(:fold(last.fold)) } else { @refused = last }
+  if last.refusal is none {
+    game.make(:fold(last.fold), from_angle: angle)
+  } else {
+    @refused = last
+  }
 }
 
 pub fn cancel() {

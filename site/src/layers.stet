@@ -50,6 +50,12 @@ pub fn frame_of(paper: Paper, stance: Stance, margin: F64) -> Frame {
   Frame.around(paper.scraps.map(scrap => scrap.tile), stance, margin)
 }
 
+// The table closes in as the packet shrinks, but always leaves room to fold outward.
+pub fn table_frame(paper: Paper, stance: Stance) -> Frame {
+  frame = frame_of(paper, stance, 2.2)
+  Frame { ..frame, size: max(frame.size, 16.0) }
+}
+
 // The sides that belong to just one of the tiles.
 pub fn outline_of(tiles: [Tile]) -> List<(Point, Point)> {
   var edges = Set<(Point, Point)>()

@@ -1,5 +1,5 @@
 // Helpers that play as a person would, by dragging the paper and looking at the drawings.
-import test_tabs { BrowserTab, css }
+import test_tabs { BrowserTab, css, wait }
 import ./screen { Vector }
 
 // The runs of points in a path that's made of straight lines.
@@ -38,10 +38,12 @@ pub fn colors_at(tab: BrowserTab, group: Str, points: [(F64, F64)]) -> Text {
 }
 
 pub fn on_table(tab: BrowserTab, points: [(F64, F64)]) -> Text {
+  settle()
   colors_at(tab, "#table .resting", points)
 }
 
 pub fn hold(tab: BrowserTab, from: (F64, F64), to: (F64, F64)) {
+  settle()
   tab.point_at(css("#table"), from.0, from.1)
   tab.pointer_down()
   tab.point_at(css("#table"), to.0, to.1)
@@ -53,3 +55,6 @@ pub fn fold(tab: BrowserTab, from: (F64, F64), to: (F64, F64)) {
 }
 
 pub fn advice(tab: BrowserTab) -> Text { tab.texts(css(".advice")).join("") }
+
+// Waits for a move to finish playing out.
+pub fn settle() { wait(600ms) }

@@ -31,11 +31,12 @@ pub fn middle_of(tile: Tile, stance: Stance) -> Vector {
 }
 
 // The square part of the table that a drawing shows.
-pub data Frame { center: Vector, size: F64 }
+pub data Frame { center: Vector = Vector {}, size: F64 = 0.0 }
+pub Frame is vector
 
 pub fn Frame.around(tiles: [Tile], stance: Stance, margin: F64) -> Frame {
   points = tiles.flat_map(tile => tile.corners()).map(corner => place(corner, stance))
-  first = points.first() else return Frame { center: Vector {}, size: 2.0 * margin }
+  first = points.first() else return Frame { size: 2.0 * margin }
   var low = first, high = first
   for point in points {
     low = Vector { x: min(low.x, point.x), y: min(low.y, point.y) }

@@ -1,7 +1,7 @@
 // Draws a flap while it's in the air, partway through a fold.
 import math { pi }
 import ./fold { Fold }
-import ./folding { Stance }
+import ./folding { Stance, Step }
 import ./grid { Point }
 import ./layers { Layer, Shape }
 import ./paper { Paper, Side }
@@ -21,6 +21,18 @@ pub fn Swing.of_fold(paper: Paper, fold: Fold, stance: Stance) -> Swing {
     resting: layers.shapes_of(paper.scraps.filter(scrap => not flap.has(scrap)), stance),
     moving: layers.layers_of(paper.scraps.filter(scrap => flap.has(scrap))),
     hinge: Hinge.of(fold.crease, stance, layers.frame_of(paper, stance, 0.0).center),
+    stance,
+  }
+}
+
+// To turn over is to swing all of the paper about its own middle.
+pub fn Swing.of_step(step: Step, stance: Stance) -> Swing {
+  if step.move is :fold(fold) { return Swing.of_fold(step.before, fold, stance) }
+  middle = layers.frame_of(step.before, stance, 0.0).center
+  Swing {
+    resting: [],
+    moving: layers.layers_of(step.before.scraps),
+    hinge: Hinge { origin: middle, toward: Vector { x: 1.0 } },
     stance,
   }
 }

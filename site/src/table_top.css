@@ -16,7 +16,7 @@
 .crease { stroke: #5fb4ff; stroke-width: 2.5px; stroke-dasharray: 10 8 }
 .landing { stroke: #3d8fe0; stroke-width: 2px }
 .refused .crease { stroke: var(--gold) }
-.tear { fill: var(--gold); stroke: var(--night); stroke-width: .05 }
+.tear { stroke: var(--gold); stroke-width: .16; stroke-linecap: round; filter: drop-shadow(0 0 .06px var(--night)) }
 .blocked { fill: var(--gold); opacity: .8 }
 
 @media (max-width: 60rem) {

@@ -5,6 +5,7 @@ import ./game
 import ./gesture { Drag }
 import ./hand
 import ./layers
+import ./motion
 import ./paper { Refusal }
 import ./screen { Hinge, Vector }
 import ./swing { Swing }
@@ -12,7 +13,7 @@ import ./swing { Swing }
 // It's long enough to run off the table at both ends.
 const crease_length = 120.0
 
-live frame = layers.frame_of(game.folding.paper, game.card.stance, 2.5)
+live frame = layers.table_frame(game.folding.paper, game.card.stance)
 live shapes = layers.shapes_of(game.folding.paper.scraps, game.card.stance)
 
 // Only the pointer that pinched the paper can move it, so a second finger does nothing.
@@ -44,7 +45,7 @@ pub view TableTop() {
     <svg
       id="table"
       class.holding={hand.drag is not none}
-      viewBox={@frame.view_box()}
+      viewBox={(if motion.moving is none { @frame } else { motion.pose.frame }).view_box()}
       role="img"
       aria-label="The paper"
       on.pointerdown={press(event)}
@@ -52,8 +53,12 @@ pub view TableTop() {
       on.pointerup={release(event, false)}
       on.pointercancel={release(event, true)}
     >
-      if hand.drag is some(drag) and hand.attempt is some(attempt) and attempt.refusal is none {
-        <HeldFlap fold={attempt.fold} drag={drag}/>
+      if hand.held is some(held) {
+        <SwingDrawing swing={held} angle={hand.held_angle}/>
+        <path class="landing" d={held.landing()}/>
+        <path class="crease" d={held.hinge.line(crease_length)}/>
+      } else if motion.moving is some(moving) {
+        <SwingDrawing swing={moving} angle={motion.pose.angle}/>
       } else {
         <Layers class="resting" shapes={@shapes}/>
       }
@@ -62,14 +67,6 @@ pub view TableTop() {
       }
     </svg>
   </div>
-}
-
-view HeldFlap(fold: Fold, drag: Drag) {
-  live held = Swing.of_fold(game.folding.paper, fold, game.card.stance)
-
-  <SwingDrawing swing={@held} angle={@held.angle_reaching(drag.from, drag.to)}/>
-  <path class="landing" d={@held.landing()}/>
-  <path class="crease" d={@held.hinge.line(crease_length)}/>
 }
 
 view RefusalMarks(fold: Fold, refusal: Refusal) {
@@ -84,7 +81,7 @@ view RefusalMarks(fold: Fold, refusal: Refusal) {
         <path
           class="tear"
           transform="translate({at.x} {at.y})"
-          d="M0-.5.12-.14.48-.3.2.02.42.36.04.2-.18.5-.16.12-.52 0-.16-.12Z"
+          d="M-.25-.25 .25.25M-.25.25 .25-.25"
         />
       }
       :passes_through(spots) => <path

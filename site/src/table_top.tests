@@ -1,4 +1,4 @@
-import test_tabs { BrowserTab, css, open_tab }
+import test_tabs { BrowserTab, css, open_tab, wait }
 import ./player { advice, fold, hold, on_table }
 
 with test_tabs
@@ -87,4 +87,33 @@ test "an interrupted touch folds nothing, and a second finger is ignored" {
   expect tab.is_disabled("Undo")
   tab.finger_up()
   expect on_table(tab, [(-5.0, 0.5), (-1.0, 0.5), (7.0, 6.5)]) == ".rw"
+}
+
+test "a move plays out, and pinching the paper cuts that short" {
+  tab = open_tab("/")
+  tab.click("Turn over")
+  wait(100ms)
+  expect tab.count(css(".flap .layer.white")) == 1
+  wait(300ms)
+  expect tab.count(css(".flap .layer.red")) == 1
+  tab.point_at(css("#table"), 0.5, 1.0)
+  tab.pointer_down()
+  expect tab.count(css(".flap")) == 0 and on_table(tab, [(1.0, 0.5)]) == "r"
+}
+
+test "starting over unfolds everything, and Redo brings the folds back" {
+  tab = open_book()
+  tab.click("Turn over")
+  tab.click("Start over")
+  wait(1s)
+  expect on_table(tab, [(-5.0, 0.5), (5.0, 0.5)]) == "ww"
+  tab.click("Redo")
+  expect on_table(tab, [(-5.0, 0.5), (5.0, 0.5)]) == ".r"
+}
+
+test "nothing is animated for someone who has asked for less motion" {
+  tab = open_tab("/")
+  tab.set_reduced_motion(true)
+  tab.click("Turn over")
+  expect tab.count(css(".flap")) == 0 and tab.count(css("#table .layer.red")) == 1
 }

@@ -16,7 +16,7 @@ pub view Tools() {
     <Advice/>
     <LiftChooser/>
     <button on.click={game.make(:turn_over)}>
-      <Icon name={icons.flip_horizontal_2}/>"Turn over"
+      <Icon name={icons.flip_vertical_2}/>"Turn over"
     </button>
     <div class="history">
       <button
