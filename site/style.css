@@ -19,6 +19,22 @@ body { background: var(--night) }
 
 .page { min-height: 100dvh; background: var(--night); color: var(--paper-white) }
 
+/* The look's controls take on the table's blue. */
+.dark {
+  --secondary: #253859;
+  --accent: #31486f;
+  --muted: #1c2b47;
+  --selected: #3d5783;
+  --popover: #1a2740;
+  --muted-foreground: var(--mist);
+}
+
+.page button[aria-pressed="true"] { background: var(--paper-white); color: var(--ink) }
+
+@media (prefers-reduced-motion: reduce) {
+  .page * { animation: none !important; transition: none !important }
+}
+
 .masthead { display: flex; align-items: center; gap: 1rem; height: 4rem; padding-inline: 1.5rem }
 .masthead h1 { display: flex; align-items: center; gap: .7rem; margin: 0 auto 0 0; font-size: 1.35rem }
 .mark { width: 1.1em; height: 1.1em; background: linear-gradient(135deg, var(--paper-red) 50%, var(--paper-white) 50%) }

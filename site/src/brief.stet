@@ -1,4 +1,5 @@
 // The card, which says what to fold.
+import icons { Icon }
 import ./drawings { PictureDrawing }
 import ./game
 
@@ -13,7 +14,32 @@ pub view Brief() {
         />
         <h2>{game.card.title}</h2>
         <p>"Par {goal.par}"</p>
+        if game.is_solved { <strong class="seal">"Folded"</strong> }
       </div>
     }
+    <div class="standing">
+      <Figures/>
+      if game.card.goal is not none and not game.is_solved { <Aids/> }
+    </div>
   </section>
+}
+
+view Figures() {
+  <dl class="figures">
+    <div><dt>"Folds"</dt><dd>"{game.folding.fold_count()}"</dd></div>
+    if game.comparison is some(comparison) {
+      <div><dt>"Likeness"</dt><dd>"{comparison.percent()}%"</dd></div>
+    }
+  </dl>
+  if game.comparison is some(comparison) {
+    <div class="meter" aria-hidden="true"><div style.width="{comparison.percent()}%"></div></div>
+  }
+}
+
+view Aids() {
+  <div class="aids">
+    <button aria-pressed={game.is_comparing} on.click={game.toggle_comparing()}>
+      <Icon name={icons.scan_eye}/>"Compare"
+    </button>
+  </div>
 }

@@ -12,9 +12,11 @@
 #table { width: 100cqmin; height: 100cqmin; overflow: visible; touch-action: none; user-select: none; cursor: grab }
 #table.holding { cursor: grabbing }
 
-.crease, .landing { fill: none; stroke-linecap: round; vector-effect: non-scaling-stroke }
+.crease, .landing, .wanted { fill: none; stroke-linecap: round; vector-effect: non-scaling-stroke }
 .crease { stroke: #5fb4ff; stroke-width: 2.5px; stroke-dasharray: 10 8 }
 .landing { stroke: #3d8fe0; stroke-width: 2px }
+.wanted { stroke: var(--gold); stroke-width: 3.5px }
+.stripe { fill: #5a8fd8; opacity: .75 }
 .refused .crease { stroke: var(--gold) }
 .tear { stroke: var(--gold); stroke-width: .16; stroke-linecap: round; filter: drop-shadow(0 0 .06px var(--night)) }
 .blocked { fill: var(--gold); opacity: .8 }

@@ -3,10 +3,12 @@ import ./drawings { Layers, SwingDrawing }
 import ./fold { Fold }
 import ./game
 import ./gesture { Drag }
+import ./grid { Spot }
 import ./hand
 import ./layers
 import ./motion
 import ./paper { Refusal }
+import ./picture { Comparison }
 import ./screen { Hinge, Vector }
 import ./swing { Swing }
 
@@ -61,12 +63,40 @@ pub view TableTop() {
         <SwingDrawing swing={moving} angle={motion.pose.angle}/>
       } else {
         <Layers class="resting" shapes={@shapes}/>
+        if game.is_comparing and not game.is_solved and game.comparison is some(comparison) {
+          <Differences comparison={comparison}/>
+        }
       }
       if hand.attempt is some(attempt) and attempt.refusal is some(refusal) {
         <RefusalMarks fold={attempt.fold} refusal={refusal}/>
       }
     </svg>
   </div>
+}
+
+view Differences(comparison: Comparison) {
+  live card_tiles = comparison.wanted.colors.keys().map(spot => spot.tile())
+
+  <pattern
+    id="stripes"
+    width="0.5"
+    height="0.5"
+    patternUnits="userSpaceOnUse"
+    patternTransform="rotate(22)"
+  >
+    <rect class="stripe" width="0.2" height="0.5"/>
+  </pattern>
+  <path class="wrong" fill="url(#stripes)" d={cover(comparison.wrong)}/>
+  <path
+    class="wanted"
+    d={layers.lines(layers.outline_of(@card_tiles), point => screen.place(point, game.card.stance))}
+  />
+}
+
+// A path that covers each of the spots once.
+fn cover(spots: [Spot]) -> Text {
+  tiles = Set.of(spots).keys().map(spot => spot.tile())
+  layers.triangles(tiles, point => screen.place(point, game.card.stance))
 }
 
 view RefusalMarks(fold: Fold, refusal: Refusal) {
@@ -84,13 +114,7 @@ view RefusalMarks(fold: Fold, refusal: Refusal) {
           d="M-.25-.25 .25.25M-.25.25 .25-.25"
         />
       }
-      :passes_through(spots) => <path
-        class="blocked"
-        d={layers.triangles(
-          Set.of(spots).keys().map(spot => spot.tile()),
-          point => screen.place(point, @stance),
-        )}
-      />
+      :passes_through(spots) => <path class="blocked" d={cover(spots)}/>
     }
   </g>
 }

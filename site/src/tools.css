@@ -3,7 +3,6 @@
 .lift { display: flex; align-items: center; gap: .6rem }
 .lift > span { color: var(--mist) }
 .lift button { min-width: 2.5rem }
-.lift button[aria-pressed="true"] { background: var(--paper-white); color: var(--ink) }
 .lift select { width: auto }
 
 .advice { flex-basis: 100%; min-height: 1.5em; margin: 0; color: var(--mist); text-align: center }

@@ -95,6 +95,12 @@ view Advice() {
       {reason(refusal)}
     } else if hand.attempt is not none {
       "Let go to fold, or go back to where you began."
+    } else if game.is_solved {
+      "That’s the picture, in {game.folding.fold_count().with_noun("fold", "folds")}."
+    } else if game.is_mirror_image {
+      "So close: that’s the picture’s mirror image."
+    } else if game.is_comparing {
+      "The card is outlined where it fits best. The stripes show what differs."
     } else {
       "Drag a corner or an edge to where you want it."
     }

@@ -1,0 +1,44 @@
+import test_tabs { BrowserTab, css, open_tab }
+import ./player { advice, fold, runs_in, settle }
+
+with test_tabs
+
+fn figures(tab: BrowserTab) -> List<Text> { tab.texts(css(".figures dd")) }
+
+test "the likeness climbs as the house is folded" {
+  tab = open_tab("/")
+
+  // The walls are 32 of the sheet's 64 squares. One fold takes away 8, and reddens 8.
+  expect figures(tab) == ["0", "50%"]
+  fold(tab, (-7.8, -7.8), (0.0, 0.0))
+  expect figures(tab) == ["1", "71%"] and not tab.is_visible("Folded")
+  fold(tab, (7.8, -7.8), (0.0, 0.0))
+  expect figures(tab) == ["2", "100%"] and tab.is_visible("Folded")
+  expect advice(tab) == "That’s the picture, in 2 folds."
+}
+
+test "the house's outline in the wrong colors isn't the house, and turning over isn't a fold" {
+  tab = open_tab("/")
+  tab.click("Turn over")
+  fold(tab, (-7.8, -7.8), (0.0, 0.0))
+  fold(tab, (7.8, -7.8), (0.0, 0.0))
+  expect figures(tab)[0] == "2" and not tab.is_visible("Folded")
+}
+
+test "a house on its side counts" {
+  tab = open_tab("/")
+  fold(tab, (7.8, 7.8), (0.0, 0.0))
+  fold(tab, (7.8, -7.8), (0.0, 0.0))
+  expect tab.is_visible("Folded")
+}
+
+test "Compare stripes just the corner that's still to be folded, and where it will land" {
+  tab = open_tab("/")
+  fold(tab, (-7.8, -7.8), (0.0, 0.0))
+  tab.click("Compare")
+  settle()
+  striped = runs_in(tab, ".wrong")
+  expect striped.size == 64 and striped.all(tile => tile.all(it => it.x >= 0.0 and it.y <= 0.0))
+  tab.click("Compare")
+  expect tab.count(css(".wrong")) == 0
+}
