@@ -1,6 +1,8 @@
 // A game in which one square of paper, red on one side and white on the other, is folded until it
 // shows the picture on a card.
+import widgets/toasts
 import ./brief { Brief }
+import ./rack { Rack }
 import ./table_top { TableTop }
 import ./tools { Tools }
 
@@ -15,6 +17,8 @@ view Page() {
         <TableTop/>
         <Tools/>
       </section>
+      <Rack/>
     </main>
+    <toasts.ToastList/>
   </div>
 }

@@ -1,5 +1,5 @@
 import test_tabs { BrowserTab, css, open_tab }
-import ./player { advice, fold, runs_in, settle }
+import ./player { advice, fold, fold_house, open_draft, runs_in, settle }
 
 with test_tabs
 
@@ -20,8 +20,7 @@ test "the likeness climbs as the house is folded" {
 test "the house's outline in the wrong colors isn't the house, and turning over isn't a fold" {
   tab = open_tab("/")
   tab.click("Turn over")
-  fold(tab, (-7.8, -7.8), (0.0, 0.0))
-  fold(tab, (7.8, -7.8), (0.0, 0.0))
+  fold_house(tab)
   expect figures(tab)[0] == "2" and not tab.is_visible("Folded")
 }
 
@@ -41,4 +40,10 @@ test "Compare stripes just the corner that's still to be folded, and where it wi
   expect striped.size == 64 and striped.all(tile => tile.all(it => it.x >= 0.0 and it.y <= 0.0))
   tab.click("Compare")
   expect tab.count(css(".wrong")) == 0
+}
+
+test "a sailboat that faces the wrong way is called a mirror image" {
+  tab = open_draft("sailboat", "turn_s.-1_turn_sw.0_n.-3_w.1_sw.3_nw.-1_turn")
+  expect advice(tab) == "So close: that’s the picture’s mirror image."
+    and not tab.is_visible("Folded")
 }

@@ -1,11 +1,21 @@
 // The card that's being played, and the paper that's on the table.
+import router
+import storage
+import widgets/toasts
 import ./cards
 import ./folding { Folding, Move }
 import ./motion
+import ./notation
 import ./picture { Picture }
+import ./progress { Progress }
 
-pub var card = cards.deck[0]
-pub var folding = Folding(@card.stance)
+live saved = storage.slot("both-sides", Progress {}, on.outside_change: follow_other_tab())
+pub live progress = @saved.value
+
+live card_id = router.query("card") else cards.deck[0].id
+
+pub var card = cards.find(@card_id) else cards.deck[0]
+pub var folding = @progress.draft_of(@card)
 pub var is_comparing = false
 
 live shown = Picture { colors: @folding.paper.colors() }
@@ -17,29 +27,67 @@ pub live is_mirror_image = not @is_solved
   and @card.goal is some(goal)
   and picture.compare(@shown, goal.picture.mirrored(:e)).is_match()
 
+task follow_address {
+  restart on @card_id
+
+  found = cards.find(@card_id)
+  if found is none {
+    toasts.show("That link isn’t to any card, so here’s the first one.", kind: :warning)
+  }
+
+  @card = found else cards.deck[0]
+  @is_comparing = false
+  take_up_draft()
+}
+
+// Without this, the next move here would be saved over what the other tab has folded.
+fn follow_other_tab() {
+  if (@progress.drafts.get(@card.id) else "") != notation.write(@folding.moves()) {
+    take_up_draft()
+  }
+}
+
+fn take_up_draft() {
+  motion.stop()
+  @folding = @progress.draft_of(@card)
+}
+
+fn save() {
+  (id, draft) = (copy @card.id, notation.write(@folding.moves()))
+  (is_match, folds) = (@is_solved, @folding.fold_count())
+  @saved.change(it => {
+    it.drafts[id] = draft
+    if is_match { it.note_solved(id, folds) }
+  })
+}
+
 pub fn toggle_comparing() { @is_comparing = not @is_comparing }
 
 // The table only offers moves that the rules allow.
 pub fn make(move: Move, from_angle: F64 = 0.0) {
   @folding.make(move) catch _ { panic("a refused move was offered") }
   show_last_step(from_angle)
+  save()
 }
 
 pub fn undo() {
   step = @folding.steps.last() else return
   motion.backward([step], @card.stance)
   @folding.undo()
+  save()
 }
 
 pub fn redo() {
   if @folding.undone.is_empty() { return }
   @folding.redo()
   show_last_step(0.0)
+  save()
 }
 
 pub fn start_over() {
   motion.backward(@folding.steps, @card.stance)
   @folding.start_over()
+  save()
 }
 
 fn show_last_step(from_angle: F64) {

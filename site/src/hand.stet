@@ -49,6 +49,12 @@ task forget_old_paper {
   cancel()
 }
 
+task start_each_card_with_all_layers {
+  restart on game.card.id
+
+  @lift = :all
+}
+
 pub fn choose(choice: Lift) {
   @lift = choice
   @refused = none

@@ -1,5 +1,5 @@
 // Helpers that play as a person would, by dragging the paper and looking at the drawings.
-import test_tabs { BrowserTab, css, wait }
+import test_tabs { BrowserTab, css, open_blank_tab, wait }
 import ./screen { Vector }
 
 // The runs of points in a path that's made of straight lines.
@@ -58,3 +58,20 @@ pub fn advice(tab: BrowserTab) -> Text { tab.texts(css(".advice")).join("") }
 
 // Waits for a move to finish playing out.
 pub fn settle() { wait(600ms) }
+
+pub fn fold_house(tab: BrowserTab) {
+  fold(tab, (-7.8, -7.8), (0.0, 0.0))
+  fold(tab, (7.8, -7.8), (0.0, 0.0))
+}
+
+// Opens a card on which these moves have already been made.
+pub fn open_draft(card: Str, moves: Str) -> BrowserTab {
+  tab = open_blank_tab()
+  tab.store(
+    :local,
+    "both-sides",
+    "\{\"drafts\": \{\"{card}\": \"{moves}\"}, \"fewest_folds\": \{}}",
+  )
+  tab.visit("/?card={card}")
+  tab
+}
