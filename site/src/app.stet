@@ -2,6 +2,8 @@
 // shows the picture on a card.
 import widgets/toasts
 import ./brief { Brief }
+import ./game
+import ./opened { Opened }
 import ./rack { Rack }
 import ./table_top { TableTop }
 import ./tools { Tools }
@@ -11,14 +13,18 @@ view Page() {
     <header class="masthead">
       <h1><span class="mark" aria-hidden="true"></span>"Both Sides of the Paper"</h1>
     </header>
-    <main class="play">
-      <Brief/>
-      <section class="desk" aria-label="Desk">
-        <TableTop/>
-        <Tools/>
-      </section>
-      <Rack/>
-    </main>
+    if game.is_opened { <Opened/> } else { <Play/> }
     <toasts.ToastList/>
   </div>
+}
+
+view Play() {
+  <main class="play">
+    <Brief/>
+    <section class="desk" aria-label="Desk">
+      <TableTop/>
+      <Tools/>
+    </section>
+    <Rack/>
+  </main>
 }

@@ -20,6 +20,15 @@ pub view Brief() {
     <div class="standing">
       <Figures/>
       if game.card.goal is not none and not game.is_solved { <Aids/> }
+      if game.folding.fold_count() > 0 {
+        <a
+          class="button open"
+          class.primary={game.is_solved}
+          href="/?card={game.card.id}&view=opened"
+        >
+          <Icon name={icons.book_open}/>"Open the sheet"
+        </a>
+      }
     </div>
   </section>
 }

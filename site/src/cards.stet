@@ -48,3 +48,5 @@ fn goal_of(stance: Stance, solution: Str) -> Goal? {
 }
 
 pub fn find(id: Str) -> Card? { deck.first_where(card => card.id == id) }
+
+pub fn after(card: Card) -> Card? { deck.get((try deck.find_where(it => it.id == card.id)) + 1) }

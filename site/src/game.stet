@@ -13,6 +13,7 @@ live saved = storage.slot("both-sides", Progress {}, on.outside_change: follow_o
 pub live progress = @saved.value
 
 live card_id = router.query("card") else cards.deck[0].id
+pub live is_opened = router.query("view") == "opened"
 
 pub var card = cards.find(@card_id) else cards.deck[0]
 pub var folding = @progress.draft_of(@card)
@@ -38,6 +39,13 @@ task follow_address {
   @card = found else cards.deck[0]
   @is_comparing = false
   take_up_draft()
+}
+
+// The sheet only seems to open. The paper stays folded, for the player to come back to.
+task open_sheet {
+  restart on @is_opened, @card.id
+
+  if @is_opened { motion.backward(@folding.steps, @card.stance) } else { motion.stop() }
 }
 
 // Without this, the next move here would be saved over what the other tab has folded.
