@@ -65,6 +65,12 @@ body { background: var(--night) }
 .layer.white .edge { stroke: #b3aa98 }
 .cast-shadow { fill: #070b18; opacity: .3; filter: blur(.16px) }
 
+.guide path { fill: none; stroke: var(--ink); stroke-width: 2px; stroke-linecap: round; stroke-linejoin: round }
+.guide * { vector-effect: non-scaling-stroke }
+.guide .halo { stroke: rgb(255 255 255 / .75); stroke-width: 4.5px }
+.guide .dashes { stroke: #1560bd; stroke-dasharray: 6 5 }
+.guide .dot { fill: var(--ink); stroke: white; stroke-width: 1.5px }
+
 .picture { display: block; width: 100%; border-radius: 6px; background: var(--mat) }
 .picture .shade, .picture .edge { display: none }
 
@@ -72,4 +78,9 @@ body { background: var(--night) }
   .masthead { height: 3.25rem; padding-inline: .75rem; gap: .25rem }
   .masthead h1 { font-size: 1.1rem }
   .play { grid-template-columns: minmax(0, 1fr); gap: .75rem; height: auto; padding-inline: .75rem }
+}
+
+@media print {
+  body, .page { min-height: 0; background: none; color: var(--ink) }
+  .masthead { display: none }
 }

@@ -1,5 +1,6 @@
 // The drawings that several parts of the page share. Their colors are in style.css.
 import ./folding { Stance }
+import ./guide { Guide }
 import ./layers { Shape }
 import ./picture { Picture }
 import ./screen { Frame }
@@ -29,6 +30,19 @@ pub view SwingDrawing(swing: Swing, angle: F64) {
     shapes={swing.flap_at(angle)}
     style.filter="brightness({1.0 - 0.22 * angle.sin().powi(2)})"
   />
+}
+
+// The dot marks where to count the layers. The halo lets the lines be seen on either color.
+pub view GuideDrawing(guide: Guide, has_dot: Bool) {
+  <g class="guide">
+    <path class="halo" d="{guide.dashes()}{guide.arrow()}{guide.arrowhead()}"/>
+    <path class="dashes" d={guide.dashes()}/>
+    <path class="arrow" d={guide.arrow()}/>
+    <path d={guide.arrowhead()}/>
+    if has_dot {
+      <circle class="dot" cx={guide.start.x} cy={guide.start.y} r="0.34"/>
+    }
+  </g>
 }
 
 pub view PictureDrawing(picture: Picture, stance: Stance, label: Str) {

@@ -48,6 +48,14 @@ task open_sheet {
   if @is_opened { motion.backward(@folding.steps, @card.stance) } else { motion.stop() }
 }
 
+// A printout has to have the creases, and not a sheet that's halfway open.
+task hold_still_to_print {
+  loop {
+    await Window.wait_for(["beforeprint"])
+    motion.stop()
+  }
+}
+
 // Without this, the next move here would be saved over what the other tab has folded.
 fn follow_other_tab() {
   if (@progress.drafts.get(@card.id) else "") != notation.write(@folding.moves()) {

@@ -34,3 +34,12 @@
   .opened { grid-template-columns: minmax(0, 1fr); padding-inline: .75rem }
   .sheet { position: static; width: min(100%, 32rem); margin-inline: auto }
 }
+
+/* On paper, the creases come last, at a size that can be cut out and folded. */
+@media print {
+  .opened { display: flex; flex-direction: column; align-items: stretch; padding: 0 }
+  .sheet { position: static; order: 1; width: 100%; break-inside: avoid; print-color-adjust: exact }
+  #sheet { background: none }
+  .legend li { color: var(--ink) }
+  .onward { display: none }
+}

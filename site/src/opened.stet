@@ -1,5 +1,6 @@
 // The screen on which the sheet opens, to show its creases.
 import icons { Icon }
+import ./booklet { Booklet }
 import ./cards
 import ./creases { Bend }
 import ./drawings { Layers, SwingDrawing }
@@ -16,6 +17,7 @@ pub view Opened() {
       <Legend/>
       <Onward/>
     </section>
+    <Booklet/>
   </main>
 }
 

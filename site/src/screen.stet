@@ -26,6 +26,10 @@ pub fn step(toward: Direction, stance: Stance) -> Vector {
   place(Point { x: toward.dx, y: toward.dy }, stance)
 }
 
+pub fn corners_of(tiles: [Tile], stance: Stance) -> List<Vector> {
+  tiles.flat_map(tile => tile.corners()).map(corner => place(corner, stance))
+}
+
 pub fn middle_of(tile: Tile, stance: Stance) -> Vector {
   (place(tile.tip, stance) + place(tile.left, stance) + place(tile.right, stance)) / 3.0
 }
@@ -35,7 +39,10 @@ pub data Frame { center: Vector = Vector {}, size: F64 = 0.0 }
 pub Frame is vector
 
 pub fn Frame.around(tiles: [Tile], stance: Stance, margin: F64) -> Frame {
-  points = tiles.flat_map(tile => tile.corners()).map(corner => place(corner, stance))
+  Frame.around_points(corners_of(tiles, stance), margin)
+}
+
+pub fn Frame.around_points(points: [Vector], margin: F64) -> Frame {
   first = points.first() else return Frame { size: 2.0 * margin }
   var low = first, high = first
   for point in points {

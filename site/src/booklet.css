@@ -1,0 +1,56 @@
+.booklet { padding: 1.4rem 1.5rem; border-radius: 18px; background: var(--paper-white); color: var(--ink) }
+
+.booklet header { display: flex; flex-wrap: wrap; align-items: start; gap: .75rem; margin-bottom: 1.1rem }
+.booklet hgroup { flex: 1 1 16rem }
+.booklet h2 { margin: 0; font: 700 1.6rem var(--font-heading) }
+.booklet header p { margin: .2rem 0 0; color: #525c75 }
+.actions { display: flex; flex-wrap: wrap; gap: .5rem }
+.actions button { background: #e9e2d2 }
+
+.panels { display: grid; grid-template-columns: repeat(auto-fill, minmax(min(11.5rem, 44%), 1fr)); gap: 1rem }
+
+figure { position: relative; margin: 0; break-inside: avoid }
+figure > svg[role="img"] { display: block; width: 100%; border-radius: 10px; background: #d3deed }
+.finished > svg[role="img"] { background: var(--mat) }
+figcaption { margin-top: .4rem; color: var(--ink); font-size: .9rem; line-height: 1.3 }
+
+.step :global(.layer .edge) { stroke: var(--ink); stroke-width: 1.2px }
+figure :global(.layer .shade) { opacity: .6 }
+
+.step-number {
+  position: absolute;
+  top: -.35rem;
+  left: -.35rem;
+  display: grid;
+  place-items: center;
+  min-width: 1.7rem;
+  height: 1.7rem;
+  border-radius: 1rem;
+  background: var(--ink);
+  color: var(--paper-white);
+  font-weight: 700;
+}
+
+.turn-sign {
+  position: absolute;
+  top: -.35rem;
+  right: -.35rem;
+  width: 2.4rem;
+  height: 1.7rem;
+  padding: .15rem .25rem;
+  border-radius: 1rem;
+  background: var(--gold);
+  fill: none;
+  stroke: var(--ink);
+  stroke-width: 2;
+  stroke-linecap: round;
+  stroke-linejoin: round;
+}
+
+@media print {
+  .booklet { padding: .5rem; background: none; print-color-adjust: exact }
+  .actions { display: none }
+  .panels { grid-template-columns: repeat(3, 1fr) }
+  figure > svg[role="img"], .finished > svg[role="img"] { background: #e8eef6 }
+  .finished :global(.layer .edge) { stroke: var(--ink) }
+}

@@ -1,0 +1,69 @@
+// The diagrams, laid out to be read or printed.
+import icons { Icon }
+import ./diagrams { Diagram }
+import ./drawings { GuideDrawing, Layers }
+import ./game
+import ./guide { Guide }
+import ./layers
+import ./screen { Frame }
+
+pub view Booklet() {
+  live written = diagrams.instructions(game.folding)
+  live title = if game.is_solved { game.card.title } else { "Your own design" }
+
+  <article class="booklet light">
+    <header>
+      <hgroup>
+        <h2>"{@title}, in {@written.diagrams.size.with_noun("fold", "folds")}"</h2>
+        <p>
+          "Begin with a square of paper, white side up. The faint grid divides it into eighths."
+        </p>
+      </hgroup>
+      <div class="actions">
+        <button on.click={Window.print()}><Icon name={icons.printer}/>"Print"</button>
+      </div>
+    </header>
+    <div class="panels">
+      for diagram in @written.diagrams { <Panel diagram={diagram}/> }
+      <LastPanel turns_over={@written.turns_over_last}/>
+    </div>
+  </article>
+}
+
+view Panel(diagram: Diagram) {
+  live stance = game.card.stance
+  live arrow = Guide.of(diagram.fold, diagram.paper, @stance)
+  live corners = screen.corners_of(diagram.paper.scraps.map(scrap => scrap.tile), @stance)
+  live frame = Frame.around_points(@corners + [@arrow.end], 1.6)
+
+  <figure class="step">
+    <span class="step-number">"{diagram.number}"</span>
+    if diagram.turns_over_first { <TurnSign/> }
+    <svg viewBox={@frame.view_box()} role="img" aria-label="Diagram {diagram.number}">
+      <Layers class="paper" shapes={layers.shapes_of(diagram.paper.scraps, @stance)}/>
+      <GuideDrawing guide={@arrow} has_dot={diagram.fold.grip != :all}/>
+    </svg>
+    <figcaption>{diagram.caption(@stance)}</figcaption>
+  </figure>
+}
+
+view LastPanel(turns_over: Bool) {
+  live frame = layers.frame_of(game.folding.paper, game.card.stance, 1.6)
+
+  <figure class="finished">
+    if turns_over { <TurnSign/> }
+    <svg viewBox={@frame.view_box()} role="img" aria-label="The finished picture">
+      <Layers class="paper" shapes={layers.shapes_of(game.folding.paper.scraps, game.card.stance)}/>
+    </svg>
+    <figcaption>
+      if turns_over { "Turn over, and it’s done." } else { "It’s done." }
+    </figcaption>
+  </figure>
+}
+
+// The looped arrow that means "turn over" in any origami book.
+view TurnSign() {
+  <svg class="turn-sign" viewBox="0 0 32 20" aria-hidden="true">
+    <path d="M2 15C8 18 21 16 21 8a5 5 0 0 0-10 0c0 8 12 10 18 6m-5-2 5 2-2 5"/>
+  </svg>
+}

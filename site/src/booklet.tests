@@ -1,0 +1,63 @@
+import test_tabs { BrowserTab, css, open_tab }
+import ./player { colors_at, fold, open_draft, runs_in }
+
+with test_tabs
+
+fn captions(tab: BrowserTab) -> List<Text> { tab.texts(css("figcaption")) }
+
+test "the diagrams have the folds that are left after undoing, in order" {
+  tab = open_tab("/")
+  fold(tab, (-7.8, 1.0), (7.8, 1.0))
+  fold(tab, (1.0, -7.8), (1.0, 7.8))
+  tab.click("Undo")
+  tab.click("Turn over")
+  tab.click("Turn over")
+  tab.click("Lift 1 layer")
+  fold(tab, (7.8, 1.0), (4.2, 1.0))
+  tab.click("Turn over")
+  tab.click("Lift all layers")
+  fold(tab, (-1.0, 7.8), (-1.0, 0.2))
+  fold(tab, (-1.0, -7.8), (-1.0, 0.2))
+  tab.click("Undo")
+  tab.click("Open the sheet")
+
+  expect tab.texts(css("h2")) == ["Your own design, in 3 folds"]
+  expect tab.texts(css(".step-number")) == ["1", "2", "3"]
+  expect captions(tab) == [
+    "Fold to the right.",
+    "Fold the top layer at the dot to the left.",
+    "Turn over, then fold all the layers up.",
+    "It’s done.",
+  ]
+
+  // Each diagram has the paper as it was before its fold, and the crease where it was made.
+  probes = [(-5.0, 0.5), (3.0, 0.5), (5.0, 0.5)]
+  expect [1, 2, 3].map(n => colors_at(tab, "figure:nth-child({n}) .paper", probes))
+    == ["www", ".rr", "r.."]
+  expect runs_in(tab, "figure:nth-child(2) .dashes")[0].map(end => (end.x, end.y))
+    == [(6.0, 8.9), (6.0, -8.9)]
+  expect runs_in(tab, "figure:nth-child(3) .dashes")[0].all(end => end.y == 4.0)
+  expect tab.count(css(".dot")) == 1 and tab.count(css(".turn-sign")) == 1
+}
+
+test "a folding that ends by turning over says so" {
+  tab = open_draft("gem", "se.-4_se.0_turn_e.-1_s.-1_turn")
+  tab.click("Open the sheet")
+  expect tab.texts(css("h2")) == ["Gem, in 4 folds"]
+  expect captions(tab)[..2] == ["Fold down.", "Fold all the layers down."]
+  expect captions(tab)[4] == "Turn over, and it’s done."
+}
+
+test "a sheet with no folds has no numbered diagrams" {
+  tab = open_tab("/?card=fox&view=opened")
+  expect tab.count(css(".step-number")) == 0 and captions(tab) == ["It’s done."]
+}
+
+test "a printout has the diagrams and the creases, but no buttons" {
+  tab = open_draft("house", "se.-4_sw.-4")
+  tab.click("Open the sheet")
+  expect tab.is_visible("Print") and tab.is_visible("Back to the table")
+  tab.set_printing(true)
+  expect not tab.is_visible("Print") and not tab.is_visible("Back to the table")
+  expect captions(tab).size == 3 and tab.is_visible(css(".pattern"))
+}
