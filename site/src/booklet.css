@@ -7,7 +7,7 @@
 .actions { display: flex; flex-wrap: wrap; gap: .5rem }
 .actions button { background: #e9e2d2 }
 
-.panels { display: grid; grid-template-columns: repeat(auto-fill, minmax(min(11.5rem, 44%), 1fr)); gap: 1rem }
+.panels { display: grid; grid-template-columns: repeat(auto-fill, minmax(min(10.5rem, 44%), 1fr)); gap: 1rem }
 
 figure { position: relative; margin: 0; break-inside: avoid }
 figure > svg[role="img"] { display: block; width: 100%; border-radius: 10px; background: #d3deed }
@@ -34,7 +34,7 @@ figure :global(.layer .shade) { opacity: .6 }
 .turn-sign {
   position: absolute;
   top: -.35rem;
-  right: -.35rem;
+  left: 1.6rem;
   width: 2.4rem;
   height: 1.7rem;
   padding: .15rem .25rem;
@@ -46,6 +46,8 @@ figure :global(.layer .shade) { opacity: .6 }
   stroke-linecap: round;
   stroke-linejoin: round;
 }
+
+.finished .turn-sign { left: -.35rem }
 
 @media print {
   .booklet { padding: .5rem; background: none; print-color-adjust: exact }

@@ -56,7 +56,7 @@ view LastPanel(turns_over: Bool) {
       <Layers class="paper" shapes={layers.shapes_of(game.folding.paper.scraps, game.card.stance)}/>
     </svg>
     <figcaption>
-      if turns_over { "Turn over, and it’s done." } else { "It’s done." }
+      if turns_over { "Turn over. It’s done." } else { "It’s done." }
     </figcaption>
   </figure>
 }

@@ -25,8 +25,8 @@ test "the diagrams have the folds that are left after undoing, in order" {
   expect tab.texts(css(".step-number")) == ["1", "2", "3"]
   expect captions(tab) == [
     "Fold to the right.",
-    "Fold the top layer at the dot to the left.",
-    "Turn over, then fold all the layers up.",
+    "Lift the top layer at the dot, and fold it to the left.",
+    "Turn over. Fold all the layers up.",
     "It’s done.",
   ]
 
@@ -45,7 +45,7 @@ test "a folding that ends by turning over says so" {
   tab.click("Open the sheet")
   expect tab.texts(css("h2")) == ["Gem, in 4 folds"]
   expect captions(tab)[..2] == ["Fold down.", "Fold all the layers down."]
-  expect captions(tab)[4] == "Turn over, and it’s done."
+  expect captions(tab)[4] == "Turn over. It’s done."
 }
 
 test "a sheet with no folds has no numbered diagrams" {

@@ -39,19 +39,17 @@ pub fn instructions(folding: Folding) -> Instructions {
 }
 
 pub fn Diagram.caption(self, stance: Stance) -> Text {
-  opening = if @turns_over_first { "Turn over, then fold" } else { "Fold" }
-  "{opening} {describe(@fold, @paper, stance)}."
+  "{if @turns_over_first { "Turn over. " } else { "" }}{describe(@fold, @paper, stance)}"
 }
 
-// Says what's folded and which way, as in "all the layers up and to the left".
 pub fn describe(fold: Fold, paper: Paper, stance: Stance) -> Text {
   way = heading(fold, stance)
   match fold.grip {
-    :top(1, _) => "the top layer at the dot {way}"
-    :top(layers, _) => "the top {layers} layers at the dot {way}"
+    :top(1, _) => "Lift the top layer at the dot, and fold it {way}."
+    :top(layers, _) => "Lift the top {layers} layers at the dot, and fold them {way}."
     :all => {
       spots = paper.scraps.filter(it => it.tile.is_behind(fold.crease)).map(it => it.tile.spot())
-      if Set.of(spots).size < spots.size { "all the layers {way}" } else { way }
+      if Set.of(spots).size < spots.size { "Fold all the layers {way}." } else { "Fold {way}." }
     }
   }
 }

@@ -1,6 +1,7 @@
 // The dashed line and the arrow that show how a fold is made.
-import ./fold { Fold }
+import ./fold { Fold, LayerCount }
 import ./folding { Stance }
+import ./grid { Spot }
 import ./paper { Paper }
 import ./screen { Hinge, Vector }
 
@@ -25,7 +26,7 @@ pub fn Guide.of(fold: Fold, paper: Paper, stance: Stance) -> Guide {
     .filter(corner => fold.crease.reach(corner) == 0)
     .map(corner => screen.place(corner, stance))
   start = match fold.grip {
-    :top(_, spot) => screen.middle_of(spot.tile(), stance)
+    :top(layers, spot) => screen.middle_of(best_pinch(fold, layers, spot, paper).tile(), stance)
     :all => {
       deepest = corners.map(corner => fold.crease.reach(corner)).min()
       farthest = corners.filter(corner => fold.crease.reach(corner) == deepest)
@@ -38,6 +39,18 @@ pub fn Guide.of(fold: Fold, paper: Paper, stance: Stance) -> Guide {
     start,
     end: start + hinge.toward * (2.0 * hinge.depth(start)),
   }
+}
+
+// A pinch beside the crease would give too short an arrow to read. So this finds the spot farthest
+// from it where lifting as many layers gives the same flap.
+fn best_pinch(fold: Fold, layers: LayerCount, pinch: Spot, paper: Paper) -> Spot {
+  flap = fold.flap(paper)
+  spots = paper.scraps.filter(scrap => flap.has(scrap)).map(scrap => scrap.tile.spot())
+  candidates = Set.of(spots).keys().filter(spot => spots.count(it => it == spot) == layers)
+  candidates
+      .sorted_by(spot => spot.tile().corners().sum(corner => fold.crease.reach(corner)))
+      .first_where(spot => Fold { ..fold, grip: :top(layers, spot) }.flap(paper) == flap)
+    else pinch
 }
 
 pub fn Guide.dashes(self) -> Text { "M{@crease.0.in_path()} {@crease.1.in_path()}" }
