@@ -47,6 +47,9 @@ view Figures() {
 
 view Aids() {
   <div class="aids">
+    <button aria-pressed={game.wants_hint} on.click={game.toggle_hint()}>
+      <Icon name={icons.lightbulb}/>"Hint"
+    </button>
     <button aria-pressed={game.is_comparing} on.click={game.toggle_comparing()}>
       <Icon name={icons.scan_eye}/>"Compare"
     </button>

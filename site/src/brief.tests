@@ -47,3 +47,29 @@ test "a sailboat that faces the wrong way is called a mirror image" {
   expect advice(tab) == "So close: that’s the picture’s mirror image."
     and not tab.is_visible("Folded")
 }
+
+test "a newcomer is shown the first fold, and after that has to ask" {
+  tab = open_tab("/")
+  expect advice(tab) == "Drag the corner along the arrow to fold it."
+  fold(tab, (-7.8, -7.8), (0.0, 0.0))
+  settle()
+  expect tab.count(css(".guide")) == 0
+  tab.click("Hint")
+  expect advice(tab) == "Fold down and to the left."
+  expect runs_in(tab, ".guide .dashes")[0].all(end => (end.x - end.y - 8.0).abs() < 0.01)
+}
+
+test "a hint chooses the layers that it needs" {
+  tab = open_draft("mountain", "nw.0")
+  tab.click("Hint")
+  expect advice(tab) == "Lift the top layer at the dot, and fold it down."
+  expect tab.attribute("Lift 1 layer", "aria-pressed") == "true"
+}
+
+test "a hint that's asked for off the path appears after undoing" {
+  tab = open_draft("house", "se.-4_turn_s.0")
+  tab.click("Hint")
+  expect advice(tab) == "There’s no hint from here. Undo until one appears."
+  tab.click("Undo")
+  expect advice(tab) == "Turn the paper over."
+}

@@ -7,12 +7,27 @@ import ./picture { Picture }
 pub data Goal { picture: Picture, solution: List<Move>, par: Int }
 
 // A card with no goal is a blank sheet, to fold freely.
-pub data Card { key id: Text, title: Text, stance: Stance, goal: Goal? = none }
+pub data Card { key id: Text, title: Text, stance: Stance, goal: Goal? = none, tip: Text = "" }
 
 pub const deck: List<Card> = [
-  printed("House", :square, "se.-4_sw.-4"),
-  printed("Mountain", :diamond, "nw.0_se.-5.1.-4.-4.right_nw.4.1.-2.-2.top"),
-  printed("Heart", :diamond, "w.-1_n.-1_turn_se.-4.1.-1.-4.left_turn"),
+  printed(
+    "House",
+    :square,
+    "se.-4_sw.-4",
+    tip: "Both the outline and the colors have to match the card.",
+  ),
+  printed(
+    "Mountain",
+    :diamond,
+    "nw.0_se.-5.1.-4.-4.right_nw.4.1.-2.-2.top",
+    tip: "The snow is the sheet’s inside. Set Lift to 1 to fold just the top layer.",
+  ),
+  printed(
+    "Heart",
+    :diamond,
+    "w.-1_n.-1_turn_se.-4.1.-1.-4.left_turn",
+    tip: "Some folds belong on the back. Turn over to make them.",
+  ),
   printed("Gem", :diamond, "se.-4_se.0_turn_e.-1_s.-1_turn"),
   printed("Hat", :diamond, "turn_nw.-2_nw.1_turn_nw.2_sw.-5_ne.-5_turn"),
   printed("Candle", :diamond, "turn_w.-2_n.-2_sw.-2_ne.-2_nw.-2"),
@@ -36,9 +51,9 @@ pub const deck: List<Card> = [
   ),
 ]
 
-fn printed(title: Str, stance: Stance, solution: Str) -> Card {
+fn printed(title: Str, stance: Stance, solution: Str, tip: Str = "") -> Card {
   goal = goal_of(stance, solution) else panic("a card's solution breaks the rules")
-  Card { id: title.lower_ascii().replace(" ", "-"), title, stance, goal }
+  Card { id: title.lower_ascii().replace(" ", "-"), title, stance, goal, tip }
 }
 
 fn goal_of(stance: Stance, solution: Str) -> Goal? {

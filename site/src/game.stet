@@ -4,6 +4,7 @@ import storage
 import widgets/toasts
 import ./cards
 import ./folding { Folding, Move }
+import ./hints
 import ./motion
 import ./notation
 import ./picture { Picture }
@@ -18,10 +19,20 @@ pub live is_opened = router.query("view") == "opened"
 pub var card = cards.find(@card_id) else cards.deck[0]
 pub var folding = @progress.draft_of(@card)
 pub var is_comparing = false
+pub var wants_hint = false
 
 live shown = Picture { colors: @folding.paper.colors() }
 pub live comparison = @card.goal.map(goal => picture.compare(@shown, goal.picture))
 pub live is_solved = @comparison?.is_match() else false
+
+pub live hint = if @wants_hint and not @is_solved and @card.goal is some(goal) {
+  hints.next_move(goal, @folding.paper, @card.stance)
+} else {
+  none
+}
+
+// Someone who has never folded anything here is shown their first fold.
+pub live is_newcomer = @progress.drafts.is_empty() and @card.id == cards.deck[0].id
 
 // This is an easy mistake to make by turning the paper over, and a hard one to spot.
 pub live is_mirror_image = not @is_solved
@@ -38,6 +49,7 @@ task follow_address {
 
   @card = found else cards.deck[0]
   @is_comparing = false
+  @wants_hint = @is_newcomer
   take_up_draft()
 }
 
@@ -79,9 +91,12 @@ fn save() {
 
 pub fn toggle_comparing() { @is_comparing = not @is_comparing }
 
+pub fn toggle_hint() { @wants_hint = not @wants_hint }
+
 // The table only offers moves that the rules allow.
 pub fn make(move: Move, from_angle: F64 = 0.0) {
   @folding.make(move) catch _ { panic("a refused move was offered") }
+  @wants_hint = false
   show_last_step(from_angle)
   save()
 }

@@ -55,6 +55,13 @@ task start_each_card_with_all_layers {
   @lift = :all
 }
 
+task lift_as_hinted {
+  restart on game.hint
+
+  :fold(fold) = (game.hint else return) else return
+  choose(if fold.grip is :top(layers, _) { :top(layers) } else { :all })
+}
+
 pub fn choose(choice: Lift) {
   @lift = choice
   @refused = none

@@ -24,3 +24,16 @@
 @media (max-width: 60rem) {
   .mat { height: min(100vw - 1.5rem, 62dvh) }
 }
+
+#table :global(.guide path) { stroke-width: 3px }
+#table :global(.guide .halo) { stroke-width: 6px }
+#table :global(.guide .dashes) { stroke-dasharray: 10 8 }
+
+.fingertip { fill: var(--gold); stroke: var(--ink); stroke-width: .06; animation: drag 2.4s ease-in-out infinite }
+
+@keyframes drag {
+  0% { translate: 0 0; opacity: 0 }
+  15%, 25% { translate: 0 0; opacity: .9 }
+  75%, 85% { translate: var(--travel); opacity: .9 }
+  100% { translate: var(--travel); opacity: 0 }
+}

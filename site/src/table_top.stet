@@ -1,9 +1,10 @@
 // The table, where the paper is folded.
-import ./drawings { Layers, SwingDrawing }
+import ./drawings { GuideDrawing, Layers, SwingDrawing }
 import ./fold { Fold }
 import ./game
 import ./gesture { Drag }
 import ./grid { Spot }
+import ./guide { Guide }
 import ./hand
 import ./layers
 import ./motion
@@ -66,12 +67,28 @@ pub view TableTop() {
         if game.is_comparing and not game.is_solved and game.comparison is some(comparison) {
           <Differences comparison={comparison}/>
         }
+        if game.hint is some(:fold(fold)) { <Hint fold={fold}/> }
       }
       if hand.attempt is some(attempt) and attempt.refusal is some(refusal) {
         <RefusalMarks fold={attempt.fold} refusal={refusal}/>
       }
     </svg>
   </div>
+}
+
+// A fingertip runs along the arrow, to show that it's a drag.
+view Hint(fold: Fold) {
+  live arrow = Guide.of(fold, game.folding.paper, game.card.stance)
+  live travel = @arrow.end - @arrow.start
+
+  <GuideDrawing guide={@arrow} has_dot={fold.grip != :all}/>
+  <circle
+    class="fingertip"
+    cx={@arrow.start.x}
+    cy={@arrow.start.y}
+    r="0.6"
+    style.--travel="{@travel.x}px {@travel.y}px"
+  />
 }
 
 view Differences(comparison: Comparison) {

@@ -1,10 +1,10 @@
 // The controls under the table.
 import icons { Icon }
+import ./advice { Advice }
 import ./fold { LayerCount }
 import ./game
 import ./gesture { Lift }
 import ./hand
-import ./paper { Refusal }
 
 // More layers than this are chosen from a list.
 const most_layers_on_a_button = 3
@@ -15,7 +15,7 @@ pub view Tools() {
   <div class="tools">
     <Advice/>
     <LiftChooser/>
-    <button on.click={game.make(:turn_over)}>
+    <button class.hinted={game.hint == :turn_over} on.click={game.make(:turn_over)}>
       <Icon name={icons.flip_vertical_2}/>"Turn over"
     </button>
     <div class="history">
@@ -87,28 +87,4 @@ view LiftChooser() {
       </select>
     }
   </div>
-}
-
-view Advice() {
-  <p class="advice" class.refusal={hand.attempt?.refusal is not none} role="status">
-    if hand.attempt?.refusal is some(refusal) {
-      {reason(refusal)}
-    } else if hand.attempt is not none {
-      "Let go to fold, or go back to where you began."
-    } else if game.is_solved {
-      "That’s the picture, in {game.folding.fold_count().with_noun("fold", "folds")}."
-    } else if game.is_mirror_image {
-      "So close: that’s the picture’s mirror image."
-    } else if game.is_comparing {
-      "The card is outlined where it fits best. The stripes show what differs."
-    } else {
-      "Drag a corner or an edge to where you want it."
-    }
-  </p>
-}
-
-table reason(refusal: Refusal) -> Str {
-  :misses            => "That crease misses the paper."
-  :tears(_)          => "That would tear the paper where it’s marked. Lift more layers."
-  :passes_through(_) => "That would pass through the marked layer. Pinch there, and lift more."
 }

@@ -1,0 +1,43 @@
+// The line under the table, which says whatever matters most just now.
+import ./diagrams
+import ./folding { Move }
+import ./game
+import ./hand
+import ./paper { Refusal }
+
+pub view Advice() {
+  <p class="advice" class.refusal={hand.attempt?.refusal is not none} role="status">{advice()}</p>
+}
+
+fn advice() -> Text {
+  if hand.attempt?.refusal is some(refusal) { return reason(refusal) }
+  if hand.attempt is not none { return "Let go to fold, or go back to where you began." }
+  if game.is_solved {
+    return "That’s the picture, in {game.folding.fold_count().with_noun("fold", "folds")}."
+  }
+
+  if game.hint is some(move) { return hint_for(move) }
+  if game.wants_hint { return "There’s no hint from here. Undo until one appears." }
+  if game.is_mirror_image { return "So close: that’s the picture’s mirror image." }
+  if game.is_comparing {
+    return "The card is outlined where it fits best. The stripes show what differs."
+  }
+
+  if game.card.tip.is_empty() {
+    "Drag a corner or an edge to where you want it."
+  } else {
+    game.card.tip
+  }
+}
+
+fn hint_for(move: Move) -> Text {
+  :fold(fold) = move else return "Turn the paper over."
+  if game.is_newcomer { return "Drag the corner along the arrow to fold it." }
+  diagrams.describe(fold, game.folding.paper, game.card.stance)
+}
+
+table reason(refusal: Refusal) -> Str {
+  :misses            => "That crease misses the paper."
+  :tears(_)          => "That would tear the paper where it’s marked. Lift more layers."
+  :passes_through(_) => "That would pass through the marked layer. Pinch there, and lift more."
+}

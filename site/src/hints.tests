@@ -1,0 +1,27 @@
+import ./folding { Folding }
+import ./notation
+
+fn hint_after(moves: Str) -> Text? {
+  goal = try cards.deck[0].goal
+  move = try next_move(goal, (try notation.replay(:square, moves)).paper, :square)
+  notation.write([move])
+}
+
+test "hints alone solve every card at par, from either side of the sheet" {
+  set_time_limit(120s)
+  card = cards.deck[each(0..12)]
+  goal = card.goal else panic("the card is blank")
+  var folding = Folding(card.stance)
+  if each(false, true) { folding.make(:turn_over) }
+  while next_move(goal, folding.paper, card.stance) is some(move) { folding.make(move) }
+  expect picture.compare(Picture { colors: folding.paper.colors() }, goal.picture).is_match()
+  expect folding.fold_count() <= goal.par
+}
+
+test "a hint allows for folds made in another order, and for a look at the back" {
+  expect hint_after("") == "se.-4"
+  expect hint_after("sw.-4") == "se.-4"
+  expect hint_after("se.-4_turn") == "turn"
+}
+
+test "there's no hint once the paper has left the solution" { expect hint_after("e.0") is none }
