@@ -5,7 +5,7 @@
 .booklet h2 { margin: 0; font: 700 1.6rem var(--font-heading) }
 .booklet header p { margin: .2rem 0 0; color: #525c75 }
 .actions { display: flex; flex-wrap: wrap; gap: .5rem }
-.actions button { background: #e9e2d2 }
+.actions :global(button) { background: #e9e2d2 }
 
 .panels { display: grid; grid-template-columns: repeat(auto-fill, minmax(min(10.5rem, 44%), 1fr)); gap: 1rem }
 

@@ -1,5 +1,6 @@
 // The diagrams, laid out to be read or printed.
 import icons { Icon }
+import ./challenge { ChallengeButton }
 import ./diagrams { Diagram }
 import ./drawings { GuideDrawing, Layers }
 import ./game
@@ -20,6 +21,7 @@ pub view Booklet() {
         </p>
       </hgroup>
       <div class="actions">
+        if not @written.diagrams.is_empty() { <ChallengeButton/> }
         <button on.click={Window.print()}><Icon name={icons.printer}/>"Print"</button>
       </div>
     </header>

@@ -17,6 +17,8 @@
 .goal-card :global(svg) { grid-column: 1 / -1 }
 .goal-card h2 { margin: 0; font: 700 1.3rem var(--font-heading) }
 .goal-card p { margin: 0; font-size: .9rem; white-space: nowrap }
+.goal-card.blank { display: block }
+.goal-card.blank p { margin-top: .3rem; white-space: normal }
 
 .seal {
   position: absolute;

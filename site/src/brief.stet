@@ -16,6 +16,11 @@ pub view Brief() {
         <p>"Par {goal.par}"</p>
         if game.is_solved { <strong class="seal">"Folded"</strong> }
       </div>
+    } else {
+      <div class="goal-card blank">
+        <h2>{game.card.title}</h2>
+        <p>"Fold anything. Then open the sheet, and send your picture to a friend as a card."</p>
+      </div>
     }
     <div class="standing">
       <Figures/>

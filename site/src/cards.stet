@@ -1,5 +1,6 @@
 // The cards. Each one's picture is made by folding it, so every card can be solved.
-import ./folding { Move, Stance }
+import ./diagrams
+import ./folding { Folding, Move, Stance }
 import ./notation
 import ./picture { Picture }
 
@@ -62,6 +63,22 @@ fn goal_of(stance: Stance, solution: Str) -> Goal? {
   Goal { picture, solution: folding.moves(), par: folding.fold_count() }
 }
 
-pub fn find(id: Str) -> Card? { deck.first_where(card => card.id == id) }
+pub fn blank(stance: Stance) -> Card {
+  Card { id: "{stance.name}", title: "Blank {stance.name}", stance }
+}
+
+// The id of a card that isn't in the deck is its stance and then its solution, so a link holds it
+// all.
+pub fn id_for(folding: Folding) -> Text {
+  "{folding.stance.name}_{notation.write(diagrams.instructions(folding).moves())}"
+}
+
+pub fn find(id: Str) -> Card? {
+  if deck.first_where(card => card.id == id) is some(card) { return card }
+  (stance_name, solution) = id.cut('_')
+  stance = try Stance.from_name(stance_name)
+  moves = solution else return blank(stance)
+  Card { id, title: "A friend’s card", stance, goal: try goal_of(stance, moves) }
+}
 
 pub fn after(card: Card) -> Card? { deck.get((try deck.find_where(it => it.id == card.id)) + 1) }

@@ -38,6 +38,18 @@ pub fn instructions(folding: Folding) -> Instructions {
   Instructions { diagrams, turns_over_last: is_turned }
 }
 
+// The moves that someone makes by following the diagrams.
+pub fn Instructions.moves(self) -> List<Move> {
+  var moves = List<Move>()
+  for diagram in @diagrams {
+    if diagram.turns_over_first { moves.push(:turn_over) }
+    moves.push(:fold(diagram.fold))
+  }
+
+  if @turns_over_last { moves.push(:turn_over) }
+  moves
+}
+
 pub fn Diagram.caption(self, stance: Stance) -> Text {
   "{if @turns_over_first { "Turn over. " } else { "" }}{describe(@fold, @paper, stance)}"
 }

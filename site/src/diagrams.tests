@@ -27,7 +27,7 @@ test "whatever was done and undone, following the diagrams makes the same paper"
   }
 
   if written.turns_over_last { by_hand.make(:turn_over) }
-  expect by_hand.paper == folding.paper
+  expect by_hand.paper == folding.paper and by_hand.moves() == written.moves()
 }
 
 test "directions are given as the player sees them" {

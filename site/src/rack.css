@@ -12,6 +12,7 @@
   list-style: none;
 }
 
+.rack ul + header { margin-top: .4rem }
 .rack li { margin: 0 }
 .rack a { position: relative; display: block; color: var(--mist); text-decoration: none }
 .rack a :global(.picture) { transition: translate .15s }
@@ -38,3 +39,6 @@
 .award :global(svg) { width: .85rem; height: .85rem; stroke-width: 3 }
 .award.at-par { background: var(--gold) }
 .award.at-par :global(svg) { fill: currentColor; stroke-width: 1 }
+
+.white { fill: var(--paper-white) }
+.red { fill: var(--paper-red) }

@@ -2,6 +2,7 @@
 import icons { Icon }
 import ./cards { Card, Goal }
 import ./drawings { PictureDrawing }
+import ./folding { Stance }
 import ./game
 
 pub view Rack() {
@@ -13,6 +14,10 @@ pub view Rack() {
       for card in cards.deck {
         if card.goal is some(goal) { <li><RackCard card={card} goal={goal}/></li> }
       }
+    </ul>
+    <header><h2>"Make your own"</h2></header>
+    <ul>
+      for stance in Stance.all { <li><BlankCard card={cards.blank(stance)}/></li> }
     </ul>
   </nav>
 }
@@ -38,5 +43,17 @@ view RackCard(card: Card, goal: Goal) {
         <Icon name={if folds <= goal.par { icons.star } else { icons.check }}/>
       </span>
     }
+  </a>
+}
+
+view BlankCard(card: Card) {
+  <a href="/?card={card.id}" aria-current={if card.id == game.card.id { "page" }}>
+    <svg class="picture" viewBox="-13 -13 26 26" aria-hidden="true">
+      <g transform={if card.stance == :diamond { "rotate(45)" }}>
+        <path class="white" d="M-8-8H2L8-2V8H-8Z"/>
+        <path class="red" d="M2-8V-2H8Z"/>
+      </g>
+    </svg>
+    <span class="name">{card.title}</span>
   </a>
 }
