@@ -2,6 +2,7 @@
 import ./fold { Fold }
 import ./game
 import ./gesture { Drag, Lift }
+import ./grid { Spot }
 import ./motion
 import ./paper { Refusal }
 import ./screen { Vector }
@@ -10,10 +11,19 @@ import ./swing { Swing }
 pub data Attempt { fold: Fold, refusal: Refusal? }
 
 pub var lift = Lift.all
+pub var position: Vector? = none
 pub var drag: Drag? = none
 
 // The last fold that was refused stays on show until something else is tried.
 var refused: Attempt? = none
+
+live spot = if @drag is some(it) { some(it.pinch) } else { spot_under_hand() }
+
+pub live stack = if @spot is some(it) {
+  game.folding.paper.stack_at(it).map(scrap => scrap.side_up())
+} else {
+  []
+}
 
 live proposed = @drag?.fold(game.folding.paper, game.card.stance, @lift)
 
@@ -34,6 +44,10 @@ pub live held_angle = if @held is some(flap) and @drag is some(it) {
   flap.angle_reaching(it.from, it.to)
 } else {
   0.0
+}
+
+fn spot_under_hand() -> Spot? {
+  gesture.spot_near(try @position, game.folding.paper, game.card.stance)
 }
 
 fn refusal_of(fold: Fold) -> Refusal? {
@@ -70,13 +84,16 @@ pub fn choose(choice: Lift) {
 pub fn pinch(at: Vector) {
   cancel()
   motion.stop()
-  spot = gesture.spot_near(at, game.folding.paper, game.card.stance) else return
-  @drag = Drag { pinch: spot, from: at, to: at }
+  @position = at
+  @drag = Drag { pinch: spot_under_hand() else return, from: at, to: at }
 }
 
 pub fn move_to(place: Vector) {
-  if edit @drag is some(held) { held.to = place }
+  @position = place
+  if edit @drag is some(it) { it.to = place }
 }
+
+pub fn withdraw() { @position = none }
 
 pub fn let_go() {
   if @drag is none { return }

@@ -2,6 +2,7 @@
 import ./drawings { GuideDrawing, Layers, SwingDrawing }
 import ./fold { Fold }
 import ./game
+import ./gauge { Gauge }
 import ./gesture { Drag }
 import ./grid { Spot }
 import ./guide { Guide }
@@ -34,7 +35,7 @@ fn press(event: PointerEvent) {
 }
 
 fn follow(event: PointerEvent) {
-  if @pinching_pointer == event.id { hand.move_to(place_of(event)) }
+  if hand.drag is none or @pinching_pointer == event.id { hand.move_to(place_of(event)) }
 }
 
 fn release(event: PointerEvent, is_canceled: Bool) {
@@ -54,6 +55,7 @@ pub view TableTop() {
       on.pointerdown={press(event)}
       on.pointermove={follow(event)}
       on.pointerup={release(event, false)}
+      on.pointerleave={if hand.drag is none { hand.withdraw() }}
       on.pointercancel={release(event, true)}
     >
       if hand.held is some(held) {
@@ -73,6 +75,7 @@ pub view TableTop() {
         <RefusalMarks fold={attempt.fold} refusal={refusal}/>
       }
     </svg>
+    <Gauge/>
   </div>
 }
 
