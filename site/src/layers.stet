@@ -77,3 +77,12 @@ pub fn triangles(tiles: [Tile], project: fn(Point) -> Vector) -> Text {
 pub fn lines(edges: [(Point, Point)], project: fn(Point) -> Vector) -> Text {
   edges.map(((from, to)) => "M{project(from).in_path()} {project(to).in_path()}").join("")
 }
+
+// These two are for what lies flat on the table.
+pub fn flat_triangles(tiles: [Tile], stance: Stance) -> Text {
+  triangles(tiles, point => screen.place(point, stance))
+}
+
+pub fn flat_lines(edges: [(Point, Point)], stance: Stance) -> Text {
+  lines(edges, point => screen.place(point, stance))
+}

@@ -8,7 +8,6 @@ import ./game
 import ./layers
 import ./motion
 import ./paper { Paper, Side }
-import ./screen
 
 pub view Opened() {
   <main class="opened">
@@ -45,22 +44,12 @@ view CreasePattern() {
 
   <g class="pattern">
     for side in Side.all {
-      <path
-        class="shows-{side.name}"
-        d={layers.triangles(
-          creases.showing(game.folding.paper, side),
-          point => screen.place(point, @stance),
-        )}
-      />
+      tiles = creases.showing(game.folding.paper, side)
+      <path class="shows-{side.name}" d={layers.flat_triangles(tiles, @stance)}/>
     }
     for bend in Bend.all {
-      <path
-        class="bend {bend.name}"
-        d={layers.lines(
-          @marks.filter((_, it) => it == bend).keys(),
-          point => screen.place(point, @stance),
-        )}
-      />
+      edges = @marks.filter((_, it) => it == bend).keys()
+      <path class="bend {bend.name}" d={layers.flat_lines(edges, @stance)}/>
     }
   </g>
 }

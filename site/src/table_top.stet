@@ -1,21 +1,12 @@
 // The table, where the paper is folded.
-import ./drawings { GuideDrawing, Layers, SwingDrawing }
-import ./fold { Fold }
+import ./drawings { Layers, SwingDrawing }
 import ./game
 import ./gauge { Gauge }
-import ./gesture { Drag }
-import ./grid { Spot }
-import ./guide { Guide }
 import ./hand
 import ./layers
+import ./marks { Differences, Hint, Landing, RefusalMarks }
 import ./motion
-import ./paper { Refusal }
-import ./picture { Comparison }
-import ./screen { Hinge, Vector }
-import ./swing { Swing }
-
-// It's long enough to run off the table at both ends.
-const crease_length = 120.0
+import ./screen { Vector }
 
 live frame = layers.table_frame(game.folding.paper, game.card.stance)
 live shapes = layers.shapes_of(game.folding.paper.scraps, game.card.stance)
@@ -60,8 +51,7 @@ pub view TableTop() {
     >
       if hand.held is some(held) {
         <SwingDrawing swing={held} angle={hand.held_angle}/>
-        <path class="landing" d={held.landing()}/>
-        <path class="crease" d={held.hinge.line(crease_length)}/>
+        <Landing swing={held}/>
       } else if motion.moving is some(moving) {
         <SwingDrawing swing={moving} angle={motion.pose.angle}/>
       } else {
@@ -72,69 +62,9 @@ pub view TableTop() {
         if game.hint is some(:fold(fold)) { <Hint fold={fold}/> }
       }
       if hand.attempt is some(attempt) and attempt.refusal is some(refusal) {
-        <RefusalMarks fold={attempt.fold} refusal={refusal}/>
+        <RefusalMarks fold={attempt.fold} refusal={refusal} middle={@frame.center}/>
       }
     </svg>
     <Gauge/>
   </div>
-}
-
-// A fingertip runs along the arrow, to show that it's a drag.
-view Hint(fold: Fold) {
-  live arrow = Guide.of(fold, game.folding.paper, game.card.stance)
-  live travel = @arrow.end - @arrow.start
-
-  <GuideDrawing guide={@arrow} has_dot={fold.grip != :all}/>
-  <circle
-    class="fingertip"
-    cx={@arrow.start.x}
-    cy={@arrow.start.y}
-    r="0.6"
-    style.--travel="{@travel.x}px {@travel.y}px"
-  />
-}
-
-view Differences(comparison: Comparison) {
-  live card_tiles = comparison.wanted.colors.keys().map(spot => spot.tile())
-
-  <pattern
-    id="stripes"
-    width="0.5"
-    height="0.5"
-    patternUnits="userSpaceOnUse"
-    patternTransform="rotate(22)"
-  >
-    <rect class="stripe" width="0.2" height="0.5"/>
-  </pattern>
-  <path class="wrong" fill="url(#stripes)" d={cover(comparison.wrong)}/>
-  <path
-    class="wanted"
-    d={layers.lines(layers.outline_of(@card_tiles), point => screen.place(point, game.card.stance))}
-  />
-}
-
-// A path that covers each of the spots once.
-fn cover(spots: [Spot]) -> Text {
-  tiles = Set.of(spots).keys().map(spot => spot.tile())
-  layers.triangles(tiles, point => screen.place(point, game.card.stance))
-}
-
-view RefusalMarks(fold: Fold, refusal: Refusal) {
-  live stance = game.card.stance
-
-  <g class="refused">
-    <path class="crease" d={Hinge.of(fold.crease, @stance, @frame.center).line(crease_length)}/>
-    match refusal {
-      :misses => {}
-      :tears(places) => for at in Set.of(places).keys().map(point => screen.place(point, @stance))
-          key at.in_path() {
-        <path
-          class="tear"
-          transform="translate({at.x} {at.y})"
-          d="M-.25-.25 .25.25M-.25.25 .25-.25"
-        />
-      }
-      :passes_through(spots) => <path class="blocked" d={cover(spots)}/>
-    }
-  </g>
 }
