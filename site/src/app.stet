@@ -2,16 +2,19 @@
 // shows the picture on a card.
 import widgets/toasts
 import ./brief { Brief }
+import ./commands
 import ./game
+import ./help { Help }
 import ./opened { Opened }
 import ./rack { Rack }
 import ./table_top { TableTop }
 import ./tools { Tools }
 
 view Page() {
-  <div class="page dark">
+  <div class="page dark" on.keydown={commands.press(event)}>
     <header class="masthead">
       <h1><span class="mark" aria-hidden="true"></span>"Both Sides of the Paper"</h1>
+      <Help/>
     </header>
     if game.is_opened { <Opened/> } else { <Play/> }
     <toasts.ToastList/>

@@ -10,6 +10,9 @@
 
 /* The drawing has to fill its element exactly, for the pointer's position to be right. */
 #table { width: 100cqmin; height: 100cqmin; overflow: visible; touch-action: none; user-select: none; cursor: grab }
+#table:focus { outline: none }
+.mat:has(#table:focus-visible) { outline: 2px solid var(--mist) }
+.cursor { fill: var(--gold); stroke: var(--ink); stroke-width: .08 }
 #table.holding { cursor: grabbing }
 
 @media (max-width: 60rem) {

@@ -13,6 +13,7 @@ live shapes = layers.shapes_of(game.folding.paper.scraps, game.card.stance)
 
 // Only the pointer that pinched the paper can move it, so a second finger does nothing.
 var pinching_pointer: Int? = none
+var is_using_keys = false
 
 fn place_of(event: PointerEvent) -> Vector {
   @frame.center
@@ -20,13 +21,17 @@ fn place_of(event: PointerEvent) -> Vector {
 }
 
 fn press(event: PointerEvent) {
-  if event.button != 0 or (hand.drag is not none and @pinching_pointer is not none) { return }
+  is_second_finger = hand.drag is not none and (@pinching_pointer else event.id) != event.id
+  if event.button != 0 or is_second_finger { return }
+  @is_using_keys = false
   @pinching_pointer = event.id
   hand.pinch(place_of(event))
 }
 
 fn follow(event: PointerEvent) {
-  if hand.drag is none or @pinching_pointer == event.id { hand.move_to(place_of(event)) }
+  if hand.drag is not none and @pinching_pointer != event.id { return }
+  @is_using_keys = false
+  hand.move_to(place_of(event))
 }
 
 fn release(event: PointerEvent, is_canceled: Bool) {
@@ -35,36 +40,74 @@ fn release(event: PointerEvent, is_canceled: Bool) {
   if is_canceled { hand.cancel() } else { hand.let_go() }
 }
 
+// Each press moves the hand to the next corner or center of a square, or halfway along a side.
+fn nudge(right: F64, down: F64) {
+  if @pinching_pointer is not none { return }
+  stride = if game.card.stance == :square { 1.0 } else { F64(2).sqrt() }
+  from = (hand.position else @frame.center) / stride
+  to = Vector { x: from.x.round() + right, y: from.y.round() + down } * stride
+  @is_using_keys = true
+  if (to - @frame.center).length() < @frame.size { hand.move_to(to) }
+}
+
+fn pinch_or_fold(key: KeyEvent) {
+  if key.repeat or @pinching_pointer is not none { return }
+  @is_using_keys = true
+  if hand.drag is none { hand.pinch(hand.position else @frame.center) } else { hand.let_go() }
+}
+
+fn lose_focus() {
+  if not @is_using_keys { return }
+  @is_using_keys = false
+  hand.cancel()
+  hand.withdraw()
+}
+
 pub view TableTop() {
   <div class="mat">
     <svg
       id="table"
       class.holding={hand.drag is not none}
       viewBox={(if motion.moving is none { @frame } else { motion.pose.frame }).view_box()}
-      role="img"
-      aria-label="The paper"
+      role="application"
+      aria-label="The paper. Move with the arrow keys, and press Enter to pinch it and to fold."
+      tabindex="0"
+      on.keydown.left.prevent={nudge(-1.0, 0.0)}
+      on.keydown.right.prevent={nudge(1.0, 0.0)}
+      on.keydown.up.prevent={nudge(0.0, -1.0)}
+      on.keydown.down.prevent={nudge(0.0, 1.0)}
+      on.keydown.enter.prevent={pinch_or_fold(event)}
+      on.keydown.space.prevent={pinch_or_fold(event)}
+      on.blur={lose_focus()}
       on.pointerdown={press(event)}
       on.pointermove={follow(event)}
       on.pointerup={release(event, false)}
       on.pointerleave={if hand.drag is none { hand.withdraw() }}
       on.pointercancel={release(event, true)}
     >
-      if hand.held is some(held) {
-        <SwingDrawing swing={held} angle={hand.held_angle}/>
-        <Landing swing={held}/>
-      } else if motion.moving is some(moving) {
-        <SwingDrawing swing={moving} angle={motion.pose.angle}/>
-      } else {
-        <Layers class="resting" shapes={@shapes}/>
-        if game.is_comparing and not game.is_solved and game.comparison is some(comparison) {
-          <Differences comparison={comparison}/>
-        }
-        if game.hint is some(:fold(fold)) { <Hint fold={fold}/> }
-      }
-      if hand.attempt is some(attempt) and attempt.refusal is some(refusal) {
-        <RefusalMarks fold={attempt.fold} refusal={refusal} middle={@frame.center}/>
+      <Scene/>
+      if @is_using_keys and hand.position is some(at) {
+        <circle class="cursor" cx={at.x} cy={at.y} r="0.4"/>
       }
     </svg>
     <Gauge/>
   </div>
+}
+
+view Scene() {
+  if hand.held is some(held) {
+    <SwingDrawing swing={held} angle={hand.held_angle}/>
+    <Landing swing={held}/>
+  } else if motion.moving is some(moving) {
+    <SwingDrawing swing={moving} angle={motion.pose.angle}/>
+  } else {
+    <Layers class="resting" shapes={@shapes}/>
+    if game.is_comparing and not game.is_solved and game.comparison is some(comparison) {
+      <Differences comparison={comparison}/>
+    }
+    if game.hint is some(:fold(fold)) { <Hint fold={fold}/> }
+  }
+  if hand.attempt is some(attempt) and attempt.refusal is some(refusal) {
+    <RefusalMarks fold={attempt.fold} refusal={refusal} middle={@frame.center}/>
+  }
 }

@@ -1,0 +1,62 @@
+import test_tabs { BrowserTab, css, open_tab, role }
+import ./player { hold, on_table, open_draft }
+
+with test_tabs
+
+fn press_times(tab: BrowserTab, key: Str, times: Int) {
+  for _ in 0..times { tab.press(key) }
+}
+
+test "a fold can be made with the keyboard alone" {
+  tab = open_tab("/")
+  tab.focus(css("#table"))
+  press_times(tab, "left", 8)
+  tab.press("enter")
+  press_times(tab, "right", 8)
+  tab.press("enter")
+  expect on_table(tab, [(-5.0, 0.5), (-3.0, 0.5), (1.0, 0.5)]) == ".rw"
+  tab.press("ctrl+z")
+  expect on_table(tab, [(-5.0, 0.5)]) == "w"
+  tab.press("ctrl+shift+z")
+  tab.press("t")
+  expect on_table(tab, [(-5.0, 0.5), (3.0, 0.5), (5.0, 0.5)]) == "rr."
+}
+
+test "a flap that's held by the keyboard is put back when the focus leaves" {
+  tab = open_tab("/")
+  tab.focus(css("#table"))
+  tab.press("enter")
+  press_times(tab, "down", 4)
+  expect tab.count(css(".flap")) == 1
+  tab.press("tab")
+  expect tab.count(css(".flap")) == 0 and tab.is_disabled("Undo")
+}
+
+test "Escape, or an undo, in the middle of a drag drops it" {
+  tab = open_draft("house", "turn")
+  hold(tab, (-7.8, 1.0), (0.0, 1.0))
+  tab.press(each("escape", "ctrl+z"))
+  tab.point_at(css("#table"), 2.0, 1.0)
+  tab.pointer_up()
+  expect tab.texts(css(".figures dd"))[0] == "0"
+}
+
+test "the layers can be changed in the middle of a drag" {
+  tab = open_draft("house", "e.0")
+  hold(tab, (7.8, 1.0), (4.0, 1.0))
+  tab.press("1")
+  tab.pointer_up()
+  expect on_table(tab, [(5.0, 0.5), (7.0, 0.5)]) == "ww"
+}
+
+test "the keys leave the paper alone while the sheet is open, or the help is" {
+  tab = open_draft("house", "se.-4_sw.-4")
+  tab.click("Help")
+  tab.press("t")
+  expect tab.is_visible(role(:dialog, "How to play"))
+  tab.press("escape")
+  expect not tab.is_visible(role(:dialog, "How to play"))
+  tab.click("Open the sheet")
+  tab.press("ctrl+z")
+  expect tab.texts(css("h2")) == ["House, in 2 folds"]
+}
