@@ -36,7 +36,9 @@ body { background: var(--night) }
 }
 
 .masthead { display: flex; align-items: center; gap: 1rem; height: 4rem; padding-inline: 1.5rem }
-.masthead h1 { display: flex; align-items: center; gap: .7rem; margin: 0 auto 0 0; font-size: 1.35rem }
+.masthead h1 { display: flex; align-items: center; gap: .7rem; margin: 0; font-size: 1.35rem }
+.masthead > p { margin: 0; color: var(--mist); font-size: .92rem }
+.masthead > button { margin-inline-start: auto }
 .mark { width: 1.1em; height: 1.1em; background: linear-gradient(135deg, var(--paper-red) 50%, var(--paper-white) 50%) }
 
 .play {
@@ -57,9 +59,9 @@ body { background: var(--night) }
 .layer path { fill: none; stroke-linecap: round; stroke-linejoin: round }
 .layer.red .fill { fill: var(--paper-red) }
 .layer.white .fill { fill: var(--paper-white) }
-.layer .shade { stroke: rgb(10 12 30 / .13); stroke-width: .2; translate: .02px .06px }
+.layer .shade { stroke: rgb(10 12 30 / .09); stroke-width: .14; translate: .015px .04px }
 .layer .grid, .layer .edge { stroke-width: 1px; vector-effect: non-scaling-stroke }
-.layer.red .grid { stroke: rgb(255 255 255 / .17) }
+.layer.red .grid { stroke: rgb(255 255 255 / .2) }
 .layer.white .grid { stroke: rgb(60 70 110 / .15) }
 .layer.red .edge { stroke: #9c2014 }
 .layer.white .edge { stroke: #b3aa98 }
@@ -77,6 +79,7 @@ body { background: var(--night) }
 @media (max-width: 60rem) {
   .masthead { height: 3.25rem; padding-inline: .75rem; gap: .25rem }
   .masthead h1 { font-size: 1.1rem }
+  .masthead > p { display: none }
   .play { grid-template-columns: minmax(0, 1fr); gap: .75rem; height: auto; padding-inline: .75rem }
 }
 

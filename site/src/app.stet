@@ -14,6 +14,7 @@ view Page() {
   <div class="page dark" on.keydown={commands.press(event)}>
     <header class="masthead">
       <h1><span class="mark" aria-hidden="true"></span>"Both Sides of the Paper"</h1>
+      <p>"One square, red on one side and white on the other. Fold it to match the card."</p>
       <Help/>
     </header>
     if game.is_opened { <Opened/> } else { <Play/> }

@@ -1,5 +1,5 @@
-import test_tabs { open_tab }
-import ./player { colors_at, on_table }
+import test_tabs { css, open_tab, role }
+import ./player { colors_at, on_table, open_draft }
 
 with test_tabs
 
@@ -19,4 +19,27 @@ test "the sheet can be turned over, and that can be undone and redone" {
   expect on_table(tab, [(1.0, 3.0)]) == "w"
   tab.click("Redo")
   expect on_table(tab, [(1.0, 3.0)]) == "r"
+}
+
+test "on a phone, the card, the paper and the controls are all on the screen at once" {
+  tab = open_draft("checkered-flag", "se.1_s.3")
+  tab.resize(375, 667)
+  expect not tab.overflows_horizontally(css("html"))
+  undo = tab.bounding_box("Undo")
+  expect undo.y + undo.height <= 667.0 and tab.bounding_box(css("#table")).width >= 300.0
+
+  tab.click("Open the sheet")
+  expect not tab.overflows_horizontally(css("html"))
+}
+
+test "choosing a card from the foot of a phone's page brings the table back into view" {
+  tab = open_tab("/")
+  tab.resize(375, 667)
+  tab.click(role(:link, "Swan"))
+  expect tab.bounding_box(css(".goal-card")).y >= 0.0
+}
+
+test "nothing that's pressed at random breaks the page" {
+  set_time_limit(120s)
+  open_draft("fox", "se.-2_turn").run_random_steps(80)
 }

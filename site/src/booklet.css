@@ -10,7 +10,7 @@
 .panels { display: grid; grid-template-columns: repeat(auto-fill, minmax(min(10.5rem, 44%), 1fr)); gap: 1rem }
 
 figure { position: relative; margin: 0; break-inside: avoid }
-figure > svg[role="img"] { display: block; width: 100%; border-radius: 10px; background: #d3deed }
+figure > svg[role="img"] { display: block; width: 100%; padding: 1rem .25rem 0; border-radius: 10px; background: #d3deed }
 .finished > svg[role="img"] { background: var(--mat) }
 figcaption { margin-top: .4rem; color: var(--ink); font-size: .9rem; line-height: 1.3 }
 

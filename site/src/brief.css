@@ -50,10 +50,14 @@
 
 @media (max-width: 60rem) {
   .brief { flex-direction: row; align-items: center }
-  .goal-card { flex: 0 0 8.75rem; gap: .2rem; padding: .4rem .4rem .25rem }
-  .goal-card h2 { font-size: .9rem }
+  .goal-card { flex: 0 0 7.5rem; gap: .2rem; padding: .4rem .4rem .25rem }
+  .goal-card.blank { flex-basis: 11rem; padding: .6rem }
+  .goal-card h2 { font-size: .85rem; line-height: 1.1 }
   .goal-card p { font-size: .75rem }
-  .standing { flex: 1; gap: .6rem; min-width: 0; max-width: 22rem }
-  .figures dd { font-size: 1.4rem }
+  .standing { flex: 1; gap: .4rem; min-width: 0; max-width: 22rem }
+  .figures div { display: flex; align-items: baseline; gap: .4rem }
+  .figures dd { font-size: 1.3rem }
+  .meter { margin: 0 0 .2rem }
+  .seal { right: -.3rem; font-size: .8rem }
   .aids > * { padding-inline: .4rem }
 }

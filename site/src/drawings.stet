@@ -46,7 +46,8 @@ pub view GuideDrawing(guide: Guide, has_dot: Bool) {
 }
 
 pub view PictureDrawing(picture: Picture, stance: Stance, label: Str) {
-  live frame = Frame.around(picture.colors.keys().map(spot => spot.tile()), stance, 1.2)
+  live tight = Frame.around(picture.colors.keys().map(spot => spot.tile()), stance, 0.0)
+  live frame = Frame { ..@tight, size: @tight.size * 1.25 }
 
   <svg class="picture" viewBox={@frame.view_box()} role="img" aria-label={label}>
     <Layers shapes={layers.shapes_of_picture(picture, stance)}/>

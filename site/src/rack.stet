@@ -49,7 +49,7 @@ view RackCard(card: Card, goal: Goal) {
 view BlankCard(card: Card) {
   <a href="/?card={card.id}" aria-current={if card.id == game.card.id { "page" }}>
     <svg class="picture" viewBox="-13 -13 26 26" aria-hidden="true">
-      <g transform={if card.stance == :diamond { "rotate(45)" }}>
+      <g transform={if card.stance == :diamond { "rotate(-45)" }}>
         <path class="white" d="M-8-8H2L8-2V8H-8Z"/>
         <path class="red" d="M2-8V-2H8Z"/>
       </g>

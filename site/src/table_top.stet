@@ -64,7 +64,7 @@ fn lose_focus() {
 }
 
 pub view TableTop() {
-  <div class="mat">
+  <div class="mat" class.solved={game.is_solved}>
     <svg
       id="table"
       class.holding={hand.drag is not none}

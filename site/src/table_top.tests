@@ -31,7 +31,7 @@ test "the chosen number of layers is lifted" {
 
 test "a thick packet offers more layers" {
   tab = open_book()
-  expect tab.count(css("select")) == 0
+  expect tab.is_disabled("Lift more layers")
   fold(tab, (7.8, 1.0), (0.2, 1.0))
   fold(tab, (3.8, 1.0), (0.2, 1.0))
   expect tab.texts(css("option")) == ["More", "4", "5", "6", "7", "8"]

@@ -74,17 +74,17 @@ view LiftChooser() {
         </button>
       }
     </div>
-    if @most > most_layers_on_a_button {
-      <select
-        aria-label="Lift more layers"
-        value={if @chosen > most_layers_on_a_button { "{@chosen}" } else { "" }}
-        on.change={if value.to_int() is some(layers) { hand.choose(:top(layers)) }}
-      >
-        <option value="" disabled>"More"</option>
-        for layers in most_layers_on_a_button + 1..=@most {
-          <option value="{layers}">"{layers}"</option>
-        }
-      </select>
-    }
+    <select
+      aria-label="Lift more layers"
+      class.chosen={@chosen > most_layers_on_a_button}
+      disabled={@most <= most_layers_on_a_button}
+      value={if @chosen > most_layers_on_a_button { "{@chosen}" } else { "" }}
+      on.change={if value.to_int() is some(layers) { hand.choose(:top(layers)) }}
+    >
+      <option value="" disabled>"More"</option>
+      for layers in most_layers_on_a_button + 1..=@most {
+        <option value="{layers}">"{layers}"</option>
+      }
+    </select>
   </div>
 }
