@@ -73,3 +73,29 @@ test "a hint that's asked for off the path appears after undoing" {
   tab.click("Undo")
   expect advice(tab) == "Turn the paper over."
 }
+
+// The two ends of the hint's arrow, whose path is "Mx,y Qx,y x,y".
+fn arrow_ends(tab: BrowserTab) -> ((F64, F64), (F64, F64)) {
+  points = runs_in(tab, ".hint .arrow")[0]
+  ((points[0].x, points[0].y), (points[2].x, points[2].y))
+}
+
+test "someone who drags along each hint's arrow folds the card at par" {
+  set_time_limit(120s)
+  (card, par) = each(("fox", "6"), ("sailboat", "6"), ("checkered-flag", "7"))
+  tab = open_tab("/?card={card}")
+  tab.set_frame_rate(10)
+  while not tab.is_visible("Folded") {
+    tab.click("Hint")
+    if advice(tab) == "Turn the paper over." {
+      tab.click("Turn over")
+    } else {
+      (from, to) = arrow_ends(tab)
+      fold(tab, from, to)
+    }
+
+    test_tabs.wait(1s)
+  }
+
+  expect figures(tab) == [par, "100%"] and tab.is_visible("1 of 12 folded")
+}

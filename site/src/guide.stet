@@ -1,9 +1,9 @@
 // The dashed line and the arrow that show how a fold is made.
 import ./fold { Fold, LayerCount }
 import ./folding { Stance }
-import ./grid { Spot }
+import ./grid { Crease, Spot, Tile }
 import ./paper { Paper }
-import ./screen { Hinge, Vector }
+import ./screen { Frame, Hinge, Vector }
 
 // The dashes run this far past the flap at each end.
 const overhang = 0.9
@@ -12,33 +12,29 @@ const arrowhead_size = 0.95
 // Dragging from `start` to `end` makes the fold.
 pub data Guide { crease: (Vector, Vector), start: Vector, end: Vector }
 
-pub fn Guide.of(fold: Fold, paper: Paper, stance: Stance) -> Guide {
+// If there's a `frame`, a fold of all the layers gets an arrow that ends inside it.
+pub fn Guide.of(fold: Fold, paper: Paper, stance: Stance, frame: Frame? = none) -> Guide {
   hinge = Hinge.of(fold.crease, stance, Vector {})
-  along = hinge.toward.sideways()
   flap = fold.flap(paper)
-  corners = Set.of(
-    paper.scraps.filter(scrap => flap.has(scrap)).flat_map(scrap => scrap.tile.corners())
-  )
-    .keys()
-    .sorted_by(corner => screen.place(corner, stance).dot(along))
-
-  on_crease = corners
-    .filter(corner => fold.crease.reach(corner) == 0)
-    .map(corner => screen.place(corner, stance))
+  tiles = paper.scraps.filter(scrap => flap.has(scrap)).map(scrap => scrap.tile)
   start = match fold.grip {
     :top(layers, spot) => screen.middle_of(best_pinch(fold, layers, spot, paper).tile(), stance)
     :all => {
-      deepest = corners.map(corner => fold.crease.reach(corner)).min()
-      farthest = corners.filter(corner => fold.crease.reach(corner) == deepest)
-      screen.place(farthest[farthest.size / 2], stance)
+      corners = corners_by_depth(tiles, fold.crease, stance)
+      corners.first_where(it => frame?.has(hinge.across(it)) else true) else corners[0]
     }
   }
 
-  Guide {
-    crease: (on_crease[0] - along * overhang, on_crease[on_crease.size - 1] + along * overhang),
-    start,
-    end: start + hinge.toward * (2.0 * hinge.depth(start)),
-  }
+  Guide { crease: crease_ends(tiles, fold.crease, stance), start, end: hinge.across(start) }
+}
+
+// The farthest from the crease come first, and of those, the nearest to the middle of the flap.
+fn corners_by_depth(tiles: [Tile], crease: Crease, stance: Stance) -> List<Vector> {
+  middle = Frame.around(tiles, stance, 0.0).center
+  tiles
+    .flat_map(tile => tile.corners())
+    .sorted_by(it => (crease.reach(it), (screen.place(it, stance) - middle).length().round()))
+    .map(it => screen.place(it, stance))
 }
 
 // A pinch beside the crease would give too short an arrow to read. So this finds the spot farthest
@@ -46,11 +42,22 @@ pub fn Guide.of(fold: Fold, paper: Paper, stance: Stance) -> Guide {
 fn best_pinch(fold: Fold, layers: LayerCount, pinch: Spot, paper: Paper) -> Spot {
   flap = fold.flap(paper)
   spots = paper.scraps.filter(scrap => flap.has(scrap)).map(scrap => scrap.tile.spot())
-  candidates = Set.of(spots).keys().filter(spot => spots.count(it => it == spot) == layers)
-  candidates
-      .sorted_by(spot => spot.tile().corners().sum(corner => fold.crease.reach(corner)))
-      .first_where(spot => Fold { ..fold, grip: :top(layers, spot) }.flap(paper) == flap)
-    else pinch
+  var candidates = Set.of(spots).keys().filter(spot => spots.count(it => it == spot) == layers)
+  candidates.sort_by(spot => spot.tile().corners().sum(corner => fold.crease.reach(corner)))
+  best =
+    candidates.first_where(spot => Fold { ..fold, grip: :top(layers, spot) }.flap(paper) == flap)
+  best else pinch
+}
+
+// The flap of any fold that was allowed is joined to the rest somewhere on the crease.
+fn crease_ends(tiles: [Tile], crease: Crease, stance: Stance) -> (Vector, Vector) {
+  along = screen.step(crease.toward, stance).unit().sideways()
+  points = tiles
+    .flat_map(tile => tile.corners())
+    .filter(corner => crease.reach(corner) == 0)
+    .map(corner => screen.place(corner, stance))
+    .sorted_by(point => point.dot(along))
+  (points[0] - along * overhang, points[points.size - 1] + along * overhang)
 }
 
 pub fn Guide.dashes(self) -> Text { "M{@crease.0.in_path()} {@crease.1.in_path()}" }

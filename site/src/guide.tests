@@ -1,14 +1,16 @@
 import ./cards
 import ./folding { Folding }
 import ./gesture { Drag, Lift }
-import ./grid { Crease }
+import ./layers
 import ./notation
 
-test "dragging along the arrow makes the fold, for every fold of every card" {
+test "for every fold of every card, the arrow stays on the table, and dragging along it folds" {
   for card in cards.deck {
     for step in Folding.of(card.stance, card.goal?.solution else []).steps {
       :fold(fold) = step.move else continue
-      arrow = Guide.of(fold, step.before, card.stance)
+      frame = layers.table_frame(step.before, card.stance)
+      arrow = Guide.of(fold, step.before, card.stance, frame: frame)
+      expect frame.has(arrow.end)
       pinch =
         gesture.spot_near(arrow.start, step.before, card.stance) else panic("it's off the paper")
       lift: Lift = if fold.grip is :top(layers, _) { :top(layers) } else { :all }

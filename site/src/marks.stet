@@ -7,7 +7,7 @@ import ./guide { Guide }
 import ./layers
 import ./paper { Refusal }
 import ./picture { Comparison }
-import ./screen { Hinge, Vector }
+import ./screen { Frame, Hinge, Vector }
 import ./swing { Swing }
 
 // It's long enough to run off the table at both ends.
@@ -34,8 +34,8 @@ view Cross(at: Vector) {
 }
 
 // A fingertip runs along the arrow, to show that it's a drag.
-pub view Hint(fold: Fold) {
-  live arrow = Guide.of(fold, game.folding.paper, @stance)
+pub view Hint(fold: Fold, frame: Frame) {
+  live arrow = Guide.of(fold, game.folding.paper, @stance, frame: frame)
   live travel = @arrow.end - @arrow.start
 
   <g class="hint">

@@ -2,10 +2,10 @@
 import test_tabs { BrowserTab, css, open_blank_tab, wait }
 import ./screen { Vector }
 
-// The runs of points in a path that's made of straight lines.
+// The runs of points in a path, each from one M to the next.
 pub fn runs_in(tab: BrowserTab, selector: Str) -> List<List<Vector>> {
   path = tab.attribute(css(selector), "d") else panic("it isn't a path")
-  runs = path.replace("Z", "").split('M').list().filter(run => not run.is_empty())
+  runs = path.replace("Z", "").replace("Q", "").split('M').list().filter(run => not run.is_empty())
   runs.map(run => run.split(' ').list().map(read_point))
 }
 

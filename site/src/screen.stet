@@ -53,6 +53,10 @@ pub fn Frame.around_points(points: [Vector], margin: F64) -> Frame {
   Frame { center: (low + high) / 2.0, size: max(high.x - low.x, high.y - low.y) + 2.0 * margin }
 }
 
+pub fn Frame.has(self, point: Vector) -> Bool {
+  max((point.x - @center.x).abs(), (point.y - @center.y).abs()) <= @size / 2.0
+}
+
 pub fn Frame.view_box(self) -> Text {
   corner = @center - @size / 2.0
   [corner.x, corner.y, @size, @size].map(it => "{it.round_to(3)}").join(" ")
@@ -70,6 +74,8 @@ pub fn Hinge.of(crease: Crease, stance: Stance, near: Vector) -> Hinge {
 
 // How far the point is behind the hinge, on the flap's side.
 pub fn Hinge.depth(self, point: Vector) -> F64 { (@origin - point).dot(@toward) }
+
+pub fn Hinge.across(self, point: Vector) -> Vector { point + @toward * (2.0 * @depth(point)) }
 
 pub fn Hinge.line(self, length: F64) -> Text {
   half = @toward.sideways() * (length / 2.0)

@@ -105,7 +105,7 @@ view Scene() {
     if game.is_comparing and not game.is_solved and game.comparison is some(comparison) {
       <Differences comparison={comparison}/>
     }
-    if game.hint is some(:fold(fold)) { <Hint fold={fold}/> }
+    if game.hint is some(:fold(fold)) { <Hint fold={fold} frame={@frame}/> }
   }
   if hand.attempt is some(attempt) and attempt.refusal is some(refusal) {
     <RefusalMarks fold={attempt.fold} refusal={refusal} middle={@frame.center}/>
