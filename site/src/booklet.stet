@@ -25,9 +25,12 @@ pub view Booklet() {
         <button on.click={Window.print()}><Icon name={icons.printer}/>"Print"</button>
       </div>
     </header>
+    if @written.diagrams.is_empty() {
+      <p>"There’s nothing to draw yet. Go back to the table, and make a fold."</p>
+    }
     <div class="panels">
       for diagram in @written.diagrams { <Panel diagram={diagram}/> }
-      <LastPanel turns_over={@written.turns_over_last}/>
+      if not @written.diagrams.is_empty() { <LastPanel turns_over={@written.turns_over_last}/> }
     </div>
   </article>
 }

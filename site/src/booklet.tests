@@ -50,7 +50,8 @@ test "a folding that ends by turning over says so" {
 
 test "a sheet with no folds has no numbered diagrams" {
   tab = open_tab("/?card=fox&view=opened")
-  expect tab.count(css(".step-number")) == 0 and captions(tab) == ["It’s done."]
+  expect tab.count(css(".step-number")) == 0 and captions(tab).is_empty()
+  expect tab.is_visible("There’s nothing to draw yet. Go back to the table, and make a fold.")
 }
 
 test "a printout has the diagrams and the creases, but no buttons" {

@@ -24,7 +24,7 @@ pub view Brief() {
     }
     <div class="standing">
       <Figures/>
-      if game.card.goal is not none and not game.is_solved { <Aids/> }
+      if game.has_work_left { <Aids/> }
       if game.folding.fold_count() > 0 {
         <a
           class="button open"

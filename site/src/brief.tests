@@ -99,3 +99,11 @@ test "someone who drags along each hint's arrow folds the card at par" {
 
   expect figures(tab) == [par, "100%"] and tab.is_visible("1 of 12 folded")
 }
+
+test "asking for a hint clears a refusal" {
+  tab = open_draft("house", "turn")
+  fold(tab, (7.0, 1.0), (10.0, 1.0))
+  expect advice(tab) == "That crease misses the paper."
+  tab.click("Hint")
+  expect advice(tab) == "Turn the paper over."
+}

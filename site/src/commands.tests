@@ -60,3 +60,9 @@ test "the keys leave the paper alone while the sheet is open, or the help is" {
   tab.press("ctrl+z")
   expect tab.texts(css("h2")) == ["House, in 2 folds"]
 }
+
+test "a blank sheet has no hint to give, and no card to compare" {
+  tab = open_tab("/?card=square")
+  tab.press(each("h", "c"))
+  expect player.advice(tab) == "Drag a corner or an edge to where you want it."
+}

@@ -24,6 +24,7 @@ pub var wants_hint = false
 live shown = Picture { colors: @folding.paper.colors() }
 pub live comparison = @card.goal.map(goal => picture.compare(@shown, goal.picture))
 pub live is_solved = @comparison?.is_match() else false
+pub live has_work_left = @card.goal is not none and not @is_solved
 
 pub live hint = if @wants_hint and not @is_solved and @card.goal is some(goal) {
   hints.next_move(goal, @folding.paper, @card.stance)
@@ -89,9 +90,9 @@ fn save() {
   })
 }
 
-pub fn toggle_comparing() { @is_comparing = not @is_comparing }
+pub fn toggle_comparing() { @is_comparing = @has_work_left and not @is_comparing }
 
-pub fn toggle_hint() { @wants_hint = not @wants_hint }
+pub fn toggle_hint() { @wants_hint = @has_work_left and not @wants_hint }
 
 // The table only offers moves that the rules allow.
 pub fn make(move: Move, from_angle: F64 = 0.0) {

@@ -56,9 +56,14 @@ fn refusal_of(fold: Fold) -> Refusal? {
   none
 }
 
-// A drag or a refusal means nothing once the paper has changed.
-task forget_old_paper {
-  restart on game.folding.steps.size, game.card.id
+// A drag or a refusal means nothing once the paper has changed, or the player has turned to
+// something else.
+task forget_attempt {
+  restart on game.folding.steps.size,
+    game.card.id,
+    game.is_opened,
+    game.wants_hint,
+    game.is_comparing
 
   cancel()
 }

@@ -78,6 +78,7 @@ pub view TableTop() {
       on.keydown.down.prevent={nudge(0.0, 1.0)}
       on.keydown.enter.prevent={pinch_or_fold(event)}
       on.keydown.space.prevent={pinch_or_fold(event)}
+      on.mount={@pinching_pointer = none}
       on.blur={lose_focus()}
       on.pointerdown={press(event)}
       on.pointermove={follow(event)}
