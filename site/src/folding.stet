@@ -75,6 +75,7 @@ pub fn Folding.moves(self) -> List<Move> { @steps.map(step => step.move) }
 pub fn Folding.fold_count(self) -> Int { @steps.count(step => step.move is :fold(_)) }
 
 pub fn Folding.make(edit self, move: Move) fails Refusal {
+  claim succeeds == (move.made_on(old @paper, @stance) succeeds)
   claim if fails { identical(self, old self) } else { @moves() == old @moves() + [move] }
 
   after = move.made_on(@paper, @stance)

@@ -27,7 +27,7 @@ pub live is_solved = @comparison?.is_match() else false
 pub live has_work_left = @card.goal is not none and not @is_solved
 
 pub live hint = if @wants_hint and not @is_solved and @card.goal is some(goal) {
-  hints.next_move(goal, @folding.paper, @card.stance)
+  hints.next_move(goal, @folding)
 } else {
   none
 }

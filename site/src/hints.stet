@@ -1,17 +1,19 @@
 // Suggests a next move, from the card's own solution.
 import ./cards { Goal }
-import ./folding { Move, Stance }
-import ./paper { Paper }
+import ./folding { Folding, Move }
 import ./picture { Picture }
 
 // The player may have made the solution's folds in another order, or be looking at the back. So
 // this tries each tail of the solution from both sides, and starts on the shortest that works.
-pub fn next_move(goal: Goal, paper: Paper, stance: Stance) -> Move? {
+pub fn next_move(goal: Goal, folding: Folding) -> Move? {
   var routes = List<List<Move>>()
   for start in 0..=goal.solution.size {
+    // The player can't have got further than this, and a friend's solution may be very long.
+    if goal.solution[..start].count(move => move is :fold(_)) > folding.fold_count() { break }
+
     tail: List<Move> = goal.solution[start..]
     for moves in [tail, [Move.turn_over] + tail] {
-      if route(moves, goal, paper, stance) is some(found) { routes.push(found) }
+      if route(moves, goal, folding) is some(found) { routes.push(found) }
     }
   }
 
@@ -20,10 +22,10 @@ pub fn next_move(goal: Goal, paper: Paper, stance: Stance) -> Move? {
 
 // The moves that can be made, if they end at the picture. A fold that's already there misses the
 // paper, and so is passed over.
-fn route(moves: [Move], goal: Goal, start: Paper, stance: Stance) -> List<Move>? {
-  var paper = copy start, made = List<Move>()
+fn route(moves: [Move], goal: Goal, folding: Folding) -> List<Move>? {
+  var paper = copy folding.paper, made = List<Move>()
   for move in moves {
-    paper = move.made_on(paper, stance) catch _ { continue }
+    paper = move.made_on(paper, folding.stance) catch _ { continue }
     made.push(move)
   }
 

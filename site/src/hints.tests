@@ -1,9 +1,8 @@
-import ./folding { Folding }
 import ./notation
 
 fn hint_after(moves: Str) -> Text? {
   goal = try cards.deck[0].goal
-  move = try next_move(goal, (try notation.replay(:square, moves)).paper, :square)
+  move = try next_move(goal, try notation.replay(:square, moves))
   notation.write([move])
 }
 
@@ -13,9 +12,9 @@ test "hints alone solve every card at par, from either side of the sheet" {
   goal = card.goal else panic("the card is blank")
   var folding = Folding(card.stance)
   if each(false, true) { folding.make(:turn_over) }
-  while next_move(goal, folding.paper, card.stance) is some(move) { folding.make(move) }
+  while next_move(goal, folding) is some(move) { folding.make(move) }
   expect picture.compare(Picture { colors: folding.paper.colors() }, goal.picture).is_match()
-  expect folding.fold_count() <= goal.par
+  expect folding.fold_count() == goal.par
 }
 
 test "a hint allows for folds made in another order, and for a look at the back" {
@@ -25,3 +24,8 @@ test "a hint allows for folds made in another order, and for a look at the back"
 }
 
 test "there's no hint once the paper has left the solution" { expect hint_after("e.0") is none }
+
+test "a friend's card with a very long solution still gets a hint" {
+  card = cards.find("square_{"e.0_w.0.1.1.0.top_".repeat(150)}se.-4") else panic("it wasn't dealt")
+  expect next_move(card.goal else panic("it's blank"), Folding(:square)) is not none
+}
