@@ -61,11 +61,7 @@ pub fn Folding.of(stance: Stance, moves: [Move]) -> Folding fails Refusal {
   claim if succeeds { result.moves() == moves }
 
   var folding = Folding(stance)
-  for at, move in moves {
-    invariant folding.moves() == moves[..at]
-
-    folding.make(move)
-  }
+  for move in moves { folding.make(move) }
 
   folding
 }

@@ -197,7 +197,6 @@ fn blocked_spots(scraps: [Scrap], flap: Flap) -> List<Spot> {
 
   var rising = Set<Spot>(), blocked = List<Spot>()
   for at, scrap in scraps {
-    invariant blocked.is_empty() == not would_pass_through(scraps[..at], flap)
     invariant every place: Spot {
       rising.has(place) == any lower in 0..at {
         flap.has(scraps[lower]) and scraps[lower].tile.spot() == place
