@@ -62,3 +62,9 @@ test "a printout has the diagrams and the creases, but no buttons" {
   expect not tab.is_visible("Print") and not tab.is_visible("Back to the table")
   expect captions(tab).size == 3 and tab.is_visible(css(".pattern"))
 }
+
+test "the last panel has the finished picture" {
+  tab = open_draft("house", "se.-4_sw.-4")
+  tab.click("Open the sheet")
+  expect colors_at(tab, ".finished .paper", [(-7.0, -7.5), (1.0, -3.0), (1.0, 3.0)]) == ".rw"
+}

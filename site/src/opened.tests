@@ -33,3 +33,11 @@ test "the next card follows, with a fresh sheet" {
   tab.click(role(:link, "Next: Mountain"))
   expect tab.texts(css(".goal-card h2")) == ["Mountain"] and tab.is_disabled("Undo")
 }
+
+test "a diamond's creases are drawn on a diamond" {
+  tab = open_draft("mountain", "nw.0")
+  tab.click("Open the sheet")
+  wait(1s)
+  valleys = runs_in(tab, ".pattern .valley")
+  expect valleys.size == 16 and valleys.all(ends => ends.all(it => it.y == 0.0))
+}

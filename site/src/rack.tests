@@ -51,3 +51,12 @@ test "a link to no card says so" {
   expect tab.is_visible("That link isn’t to any card, so here’s the first one.")
   expect tab.texts(css(".goal-card h2")) == ["House"]
 }
+
+test "starting over is saved, and so is a redo" {
+  tab = open_draft("house", "se.-4_sw.-4")
+  tab.click("Start over")
+  redoes = each(false, true)
+  if redoes { tab.click("Redo") }
+  tab.reload()
+  expect tab.texts(css(".figures dd"))[0] == if redoes { "1" } else { "0" }
+}

@@ -1,5 +1,5 @@
-import test_tabs { BrowserTab, css, open_tab, wait }
-import ./player { advice, fold, hold, on_table }
+import test_tabs { BrowserTab, css, open_tab, role, wait }
+import ./player { advice, colors_at, fold, hold, on_table, open_draft, runs_in }
 
 with test_tabs
 
@@ -57,7 +57,7 @@ test "a fold that would pass through a layer is refused" {
   tab.click("Lift 1 layer")
   fold(tab, (7.8, 1.0), (-3.8, 1.0))
   expect advice(tab).starts_with("That would pass through")
-  marked = player.runs_in(tab, ".blocked")
+  marked = runs_in(tab, ".blocked")
   expect marked.size == 32 and marked.all(corners => corners.all(corner => 2.0 <= corner.x <= 4.0))
   expect on_table(tab, [(3.0, 0.5), (7.0, 0.5)]) == "rw"
 }
@@ -116,4 +116,20 @@ test "nothing is animated for someone who has asked for less motion" {
   tab.set_reduced_motion(true)
   tab.click("Turn over")
   expect tab.count(css(".flap")) == 0 and tab.count(css("#table .layer.red")) == 1
+}
+
+test "a flap of two layers is held with its lower one on top, over an outline of where it will land" {
+  tab = open_draft("house", "e.-2")
+  hold(tab, (1.0, -7.8), (1.0, -0.2))
+
+  // The hem was on top at the left, so now it's hidden under the back of the sheet.
+  expect colors_at(tab, "#table .flap", [(-2.0, -2.5), (4.0, -2.5)]) == "rr"
+  expect runs_in(tab, ".landing").all(ends => ends.all(it => -4.0 <= it.y <= 0.0))
+}
+
+test "each card starts with all the layers chosen" {
+  tab = open_tab("/?card=fox")
+  tab.click("Lift 2 layers")
+  tab.click(role(:link, "Swan"))
+  expect tab.attribute("Lift all layers", "aria-pressed") == "true"
 }
