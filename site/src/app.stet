@@ -1,6 +1,7 @@
 // A game in which one square of paper, red on one side and white on the other, is folded until it
 // shows the picture on a card.
 import widgets/toasts
+import widgets/tooltips
 import ./brief { Brief }
 import ./commands
 import ./game
@@ -19,6 +20,7 @@ view Page() {
     </header>
     if game.is_opened { <Opened/> } else { <Play/> }
     <toasts.ToastList/>
+    <tooltips.Tooltips/>
   </div>
 }
 

@@ -43,3 +43,10 @@ test "nothing that's pressed at random breaks the page" {
   set_time_limit(120s)
   open_draft("fox", "se.-2_turn").run_random_steps(80)
 }
+
+test "a button that's only an icon has a tooltip" {
+  tab = open_draft("house", "turn")
+  tab.hover("Start over")
+  test_tabs.wait(1s)
+  expect tab.texts(role(:tooltip)) == ["Start over"]
+}

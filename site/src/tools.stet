@@ -22,7 +22,7 @@ pub view Tools() {
       <button
         class="ghost icon"
         aria-label="Undo"
-        title="Undo"
+        data-tip="Undo"
         disabled={@has_no_moves}
         on.click={game.undo()}
       >
@@ -31,7 +31,7 @@ pub view Tools() {
       <button
         class="ghost icon"
         aria-label="Redo"
-        title="Redo"
+        data-tip="Redo"
         disabled={game.folding.undone.is_empty()}
         on.click={game.redo()}
       >
@@ -40,7 +40,7 @@ pub view Tools() {
       <button
         class="ghost icon"
         aria-label="Start over"
-        title="Start over"
+        data-tip="Start over"
         disabled={@has_no_moves}
         on.click={game.start_over()}
       >
