@@ -5,8 +5,7 @@ const squares_from_center = 4
 
 pub type Side = red | white
 
-// One tile's worth of paper. `home` is where it is on the open sheet, and `tile` is where it is
-// now.
+// One tile's worth of paper. It's at `home` on the open sheet, and at `tile` now.
 pub data Scrap { home: Tile, tile: Tile }
 
 // A corner of a scrap, on the open sheet and on the table.
@@ -26,7 +25,7 @@ pub fn Scrap.side_up(self) -> Side {
 }
 
 pub fn Scrap.flipped(self, crease: Crease) -> Scrap {
-  claim result.side_up() != @side_up()
+  claim is_mirror_of(result, self, crease) and result.side_up() != @side_up()
 
   Scrap { home: @home, tile: @tile.mirrored(crease) }
 }
@@ -96,10 +95,13 @@ pub type Refusal =
 
 // Swings the flap up, over the crease, and down on top of the rest.
 pub fn Paper.folded(self, crease: Crease, flap: Flap) -> Paper fails Refusal {
+  // It's refused if it misses, would tear, or would pass through a layer, and for no other reason.
   claim succeeds
     == (fits(@scraps, crease, flap)
       and not would_tear(@scraps, crease, flap)
       and not would_pass_through(@scraps, flap))
+
+  // The flap lands on top, mirrored and with its layers reversed, and nothing else moves.
   claim if succeeds {
     result.scraps
       == @scraps.filter(scrap => not flap.has(scrap))
