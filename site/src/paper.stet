@@ -101,6 +101,21 @@ pub fn Paper.folded(self, crease: Crease, flap: Flap) -> Paper fails Refusal {
       and not would_tear(@scraps, crease, flap)
       and not would_pass_through(@scraps, flap))
 
+  // The reason that's given is a true one, and it marks all the places at fault and no others.
+  claim if fails :misses { not fits(@scraps, crease, flap) }
+  claim if fails :tears(places) {
+    fits(@scraps, crease, flap)
+      and not places.is_empty()
+      and every place: Point { places.has(place) == tears_at(@scraps, crease, flap, place) }
+  }
+
+  claim if fails :passes_through(spots) {
+    fits(@scraps, crease, flap)
+      and not would_tear(@scraps, crease, flap)
+      and not spots.is_empty()
+      and every spot: Spot { spots.has(spot) == is_blocked_at(@scraps, flap, spot) }
+  }
+
   // The flap lands on top, mirrored and with its layers reversed, and nothing else moves.
   claim if succeeds {
     result.scraps
@@ -165,6 +180,30 @@ spec fn would_pass_through(scraps: [Scrap], flap: Flap) -> Bool {
   }
 }
 
+// The place is off the crease, and the flap is joined there to paper that stays.
+spec fn tears_at(scraps: [Scrap], crease: Crease, flap: Flap, place: Point) -> Bool {
+  crease.reach(place) != 0 and any moving in scraps {
+    any still in scraps {
+      flap.has(moving) and not flap.has(still) and are_joined_at(place, moving, still)
+    }
+  }
+}
+
+spec fn are_joined_at(place: Point, a: Scrap, b: Scrap) -> Bool {
+  any pin in b.pins() { pin.place == place and a.home.corners().has(pin.home) }
+}
+
+spec fn is_blocked_at(scraps: [Scrap], flap: Flap, spot: Spot) -> Bool {
+  any upper in 0..scraps.size {
+    any lower in 0..upper {
+      flap.has(scraps[lower])
+        and not flap.has(scraps[upper])
+        and scraps[lower].tile.spot() == spot
+        and scraps[upper].tile.spot() == spot
+    }
+  }
+}
+
 spec fn meet_only_on(crease: Crease, a: Scrap, b: Scrap) -> Bool {
   every pin in b.pins() {
     if a.home.corners().has(pin.home) { crease.reach(pin.place) == 0 }
@@ -177,12 +216,24 @@ fn torn_places(lifted: [Scrap], resting: [Scrap], crease: Crease) -> List<Point>
     every still in resting { meet_only_on(crease, moving, still) }
   }
 
+  claim every place: Point {
+    result.has(place)
+      == (crease.reach(place) != 0 and any moving in lifted {
+        any still in resting { are_joined_at(place, moving, still) }
+      })
+  }
+
   carried = home_corners(lifted)
-  resting
-    .flat_map(
-      scrap => scrap.pins().filter(pin => crease.reach(pin.place) != 0 and carried.has(pin.home))
-    )
-    .map(pin => pin.place)
+  pins = resting.flat_map(scrap => scrap.pins())
+  prove every still in resting {
+    every pin in still.pins() { pins.has(pin) }
+  }
+
+  prove every pin in pins {
+    any still in resting { still.pins().has(pin) }
+  }
+
+  pins.filter(pin => crease.reach(pin.place) != 0 and carried.has(pin.home)).map(pin => pin.place)
 }
 
 fn home_corners(scraps: [Scrap]) -> Set<Point> {
@@ -196,6 +247,7 @@ fn home_corners(scraps: [Scrap]) -> Set<Point> {
 // The spots where paper that stays is lying on the flap.
 fn blocked_spots(scraps: [Scrap], flap: Flap) -> List<Spot> {
   claim result.is_empty() == not would_pass_through(scraps, flap)
+  claim every spot: Spot { result.has(spot) == is_blocked_at(scraps, flap, spot) }
 
   var rising = Set<Spot>(), blocked = List<Spot>()
   for at, scrap in scraps {
