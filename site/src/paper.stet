@@ -1,6 +1,8 @@
 // The sheet of paper, and the two things that can be done to it: folding and turning over.
 import ./grid { Crease, Point, Quarter, Spot, Tile }
 
+part proofs/paper
+
 const squares_from_center = 4
 
 pub type Side = red | white
@@ -61,6 +63,11 @@ pub type Paper { pub readonly scraps: List<Scrap> }
   claim every a in @scraps {
     every b in @scraps { stay_joined(a, b) }
   }
+  // It's always the whole square: each of the 256 tiles of 8 by 8 squares is there once.
+  claim @scraps.size == 256 and @scraps.all_distinct(scrap => scrap.home.spot())
+  claim every scrap in @scraps {
+    -4 <= scrap.home.spot().column < 4 and -4 <= scrap.home.spot().row < 4
+  }
 
 pub spec fn Paper.is_open(self) -> Bool {
   every scrap in @scraps { scrap.tile == scrap.home }
@@ -73,6 +80,9 @@ pub fn Paper.new() -> Paper {
 }
 
 fn sheet_tiles() -> List<Tile> {
+  claim result.size == 256 and result.all_distinct(tile => tile.spot())
+  claim every tile in result { -4 <= tile.spot().column < 4 and -4 <= tile.spot().row < 4 }
+
   var tiles = List<Tile>()
   for row in -squares_from_center..squares_from_center {
     for column in -squares_from_center..squares_from_center {
@@ -143,6 +153,14 @@ pub fn Paper.folded(self, crease: Crease, flap: Flap) -> Paper fails Refusal {
   }
 
   proof landing_keeps_joins(lifted, resting, landed, crease)
+  proof landing_reorders(@scraps, resting, lifted, landed, crease, flap)
+  proof reordering_keeps_homes(
+    resting + landed,
+    @scraps,
+    origins(@scraps, flap),
+    resting.size,
+    crease,
+  )
   Paper { scraps: resting + landed }
 }
 
@@ -293,27 +311,4 @@ spec fn is_mirror_of(after: Scrap, before: Scrap, crease: Crease) -> Bool {
     and crease.mirrors(before.tile.tip, after.tile.tip)
     and crease.mirrors(before.tile.left, after.tile.left)
     and crease.mirrors(before.tile.right, after.tile.right)
-}
-
-// A mirror keeps the flap in one piece, and leaves the points on the crease where they were.
-proof fn landing_keeps_joins(lifted: [Scrap], resting: [Scrap], landed: [Scrap], crease: Crease) {
-  require every a in landed {
-    any before in lifted { is_mirror_of(a, before, crease) }
-  }
-
-  require every a in lifted {
-    every b in lifted { stay_joined(a, b) }
-  }
-
-  require every a in lifted {
-    every b in resting { stay_joined(a, b) and meet_only_on(crease, a, b) }
-  }
-
-  claim every a in landed {
-    every b in landed { stay_joined(a, b) }
-  }
-
-  claim every a in landed {
-    every b in resting { stay_joined(a, b) and stay_joined(b, a) }
-  }
 }
