@@ -1,7 +1,7 @@
 // The sheet of paper, and the two things that can be done to it: folding and turning over.
 import ./grid { Crease, Point, Quarter, Spot, Tile }
 
-part proofs/paper
+part joins, proofs/paper, proofs/crossing
 
 const squares_from_center = 4
 
@@ -63,6 +63,8 @@ pub type Paper { pub readonly scraps: List<Scrap> }
   claim every a in @scraps {
     every b in @scraps { stay_joined(a, b) }
   }
+  // No layer passes through another.
+  claim no_joins_cross(@scraps)
   // It's always the whole square: each of the 256 tiles of 8 by 8 squares is there once.
   claim @scraps.size == 256 and @scraps.all_distinct(scrap => scrap.home.spot())
   claim every scrap in @scraps {
@@ -76,7 +78,9 @@ pub spec fn Paper.is_open(self) -> Bool {
 pub fn Paper.new() -> Paper {
   claim result.is_open()
 
-  Paper { scraps: sheet_tiles().map(tile => Scrap { home: tile, tile }) }
+  scraps = sheet_tiles().map(tile => Scrap { home: tile, tile })
+  proof one_layer_crosses_nothing(scraps)
+  Paper { scraps }
 }
 
 fn sheet_tiles() -> List<Tile> {
@@ -153,21 +157,20 @@ pub fn Paper.folded(self, crease: Crease, flap: Flap) -> Paper fails Refusal {
   }
 
   proof landing_keeps_joins(lifted, resting, landed, crease)
+  spec after = resting + landed
+  spec from = origins(@scraps, flap)
   proof landing_reorders(@scraps, resting, lifted, landed, crease, flap)
-  proof reordering_keeps_homes(
-    resting + landed,
-    @scraps,
-    origins(@scraps, flap),
-    resting.size,
-    crease,
-  )
+  proof reordering_keeps_homes(after, @scraps, from, resting.size, crease)
+  proof folding_crosses_nothing(after, @scraps, from, resting.size, crease, flap)
   Paper { scraps: resting + landed }
 }
 
 pub fn Paper.turned_over(self, axis: Crease) -> Paper {
   claim result.scraps == @scraps.reversed().map(scrap => scrap.flipped(axis))
 
-  Paper { scraps: @scraps.reversed().map(scrap => scrap.flipped(axis)) }
+  scraps = @scraps.reversed().map(scrap => scrap.flipped(axis))
+  proof turning_crosses_nothing(scraps, @scraps, axis)
+  Paper { scraps }
 }
 
 spec fn fits(scraps: [Scrap], crease: Crease, flap: Flap) -> Bool {
