@@ -19,7 +19,7 @@ pub fn Move.fold_made(self) -> Fold? {
 
 pub fn Move.made_on(self, paper: Paper, stance: Stance) -> Paper fails Refusal {
   match self {
-    :fold(fold) => paper.folded(fold.crease, fold.flap(paper))
+    :fold(fold) => fold.made_on(paper)
     :turn_over => paper.turned_over(stance.turning_axis())
   }
 }

@@ -51,8 +51,7 @@ fn spot_under_hand() -> Spot? {
 }
 
 fn refusal_of(fold: Fold) -> Refusal? {
-  paper = game.folding.paper
-  _ = paper.folded(fold.crease, fold.flap(paper)) catch refusal { return refusal }
+  _ = fold.made_on(game.folding.paper) catch refusal { return refusal }
   none
 }
 

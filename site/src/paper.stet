@@ -34,11 +34,20 @@ pub fn Scrap.flipped(self, crease: Crease) -> Scrap {
 
 // Whether both scraps lie as they would if no fold came between them.
 pub fn Scrap.is_flat_with(self, other: Scrap) -> Bool {
+  claim if other == self { result }
+
+  // Paper that runs on flat never comes back over itself.
+  claim if result and other.tile.spot() == @tile.spot() { other.home.spot() == @home.spot() }
+
+  proof grid.a_spot_names_one_triangle(@tile, other.tile)
+  proof grid.a_spot_names_one_triangle(@home, other.home)
   other.pins().all(pin => @place_of(pin.home) == pin.place)
 }
 
 // Where a point of the sheet would be, if the paper ran on flat from this scrap.
 fn Scrap.place_of(self, point: Point) -> Point {
+  claim every pin in @pins() { (result == pin.place) == (point == pin.home) }
+
   (home, tile) = (@home, @tile)
   (dx, dy) = (point.x - home.tip.x, point.y - home.tip.y)
 
@@ -47,11 +56,12 @@ fn Scrap.place_of(self, point: Point) -> Point {
   to_right = dx * (home.right.x - home.tip.x) + dy * (home.right.y - home.tip.y)
   x = to_left * (tile.left.x - tile.tip.x) + to_right * (tile.right.x - tile.tip.x)
   y = to_left * (tile.left.y - tile.tip.y) + to_right * (tile.right.y - tile.tip.y)
+  proof legs_keep_corners_apart(self, point, to_left, to_right, x, y)
   Point { x: tile.tip.x + x / 2, y: tile.tip.y + y / 2 }
 }
 
 // If the two scraps touch on the open sheet, they still touch there.
-spec fn stay_joined(a: Scrap, b: Scrap) -> Bool {
+pub spec fn stay_joined(a: Scrap, b: Scrap) -> Bool {
   every p in a.pins() {
     every q in b.pins() { p.home != q.home or p.place == q.place }
   }
@@ -119,6 +129,7 @@ pub fn Paper.folded(self, crease: Crease, flap: Flap) -> Paper fails Refusal {
   claim if fails :misses { not fits(@scraps, crease, flap) }
   claim if fails :tears(places) {
     fits(@scraps, crease, flap)
+      and would_tear(@scraps, crease, flap)
       and not places.is_empty()
       and every place: Point { places.has(place) == tears_at(@scraps, crease, flap, place) }
   }
@@ -126,6 +137,7 @@ pub fn Paper.folded(self, crease: Crease, flap: Flap) -> Paper fails Refusal {
   claim if fails :passes_through(spots) {
     fits(@scraps, crease, flap)
       and not would_tear(@scraps, crease, flap)
+      and would_pass_through(@scraps, flap)
       and not spots.is_empty()
       and every spot: Spot { spots.has(spot) == is_blocked_at(@scraps, flap, spot) }
   }
@@ -173,7 +185,7 @@ pub fn Paper.turned_over(self, axis: Crease) -> Paper {
   Paper { scraps }
 }
 
-spec fn fits(scraps: [Scrap], crease: Crease, flap: Flap) -> Bool {
+pub spec fn fits(scraps: [Scrap], crease: Crease, flap: Flap) -> Bool {
   (any scrap in scraps { flap.has(scrap) })
     and (any scrap in scraps { not flap.has(scrap) })
     and every scrap in scraps {
@@ -182,7 +194,7 @@ spec fn fits(scraps: [Scrap], crease: Crease, flap: Flap) -> Bool {
 }
 
 // The flap is joined to paper that stays, somewhere other than along the crease.
-spec fn would_tear(scraps: [Scrap], crease: Crease, flap: Flap) -> Bool {
+pub spec fn would_tear(scraps: [Scrap], crease: Crease, flap: Flap) -> Bool {
   any moving in scraps {
     any still in scraps {
       flap.has(moving) and not flap.has(still) and not meet_only_on(crease, moving, still)
@@ -191,7 +203,7 @@ spec fn would_tear(scraps: [Scrap], crease: Crease, flap: Flap) -> Bool {
 }
 
 // A scrap that's lifted has one lying over it that isn't.
-spec fn would_pass_through(scraps: [Scrap], flap: Flap) -> Bool {
+pub spec fn would_pass_through(scraps: [Scrap], flap: Flap) -> Bool {
   any upper in 0..scraps.size {
     any lower in 0..upper {
       flap.has(scraps[lower])
@@ -225,7 +237,7 @@ spec fn is_blocked_at(scraps: [Scrap], flap: Flap, spot: Spot) -> Bool {
   }
 }
 
-spec fn meet_only_on(crease: Crease, a: Scrap, b: Scrap) -> Bool {
+pub spec fn meet_only_on(crease: Crease, a: Scrap, b: Scrap) -> Bool {
   every pin in b.pins() {
     if a.home.corners().has(pin.home) { crease.reach(pin.place) == 0 }
   }
@@ -287,6 +299,30 @@ fn blocked_spots(scraps: [Scrap], flap: Flap) -> List<Spot> {
 
 // The layers at one spot, with the top one first.
 pub fn Paper.stack_at(self, spot: Spot) -> List<Scrap> {
+  claim result.size == @scraps.count(scrap => scrap.tile.spot() == spot)
+  claim every height, scrap in @scraps {
+    if scrap.tile.spot() == spot {
+      result.get(@scraps[height + 1..].count(over => over.tile.spot() == spot)) == scrap
+    }
+  }
+
+  claim every scrap in result { @scraps.has(scrap) and scrap.tile.spot() == spot }
+  claim every scrap in @scraps { scrap.tile.spot() != spot or result.has(scrap) }
+  claim result.all_distinct(scrap => scrap.home.spot())
+
+  prove every height in 0..@scraps.size {
+    if @scraps[height].tile.spot() == spot {
+      @scraps
+          .filter(scrap => scrap.tile.spot() == spot)
+          .reversed()
+          .get(@scraps[height + 1..].count(over => over.tile.spot() == spot))
+        == @scraps[height]
+    }
+  } by {
+    depth_in_stack(@scraps, spot, height)
+  }
+
+  proof stack_is_distinct(@scraps, spot)
   @scraps.filter(scrap => scrap.tile.spot() == spot).reversed()
 }
 

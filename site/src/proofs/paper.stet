@@ -117,3 +117,85 @@ proof fn reordering_keeps_homes(
   require before.all_distinct(scrap => scrap.home.spot())
   claim after.size == before.size and after.all_distinct(scrap => scrap.home.spot())
 }
+
+proof fn depth_in_stack(scraps: [Scrap], spot: Spot, height: Int) {
+  require 0 <= height < scraps.size, scraps[height].tile.spot() == spot
+
+  spec over = scraps[height + 1..]
+  claim scraps
+      .filter(it => it.tile.spot() == spot)
+      .reversed()
+      .get(over.count(it => it.tile.spot() == spot))
+    == scraps[height]
+
+  prove scraps == scraps[..height] + [scraps[height]] + over
+  filter_join(scraps[..height] + [scraps[height]], over, it => it.tile.spot() == spot)
+  filter_join(scraps[..height], [scraps[height]], it => it.tile.spot() == spot)
+  filter_is(over, it => it.tile.spot() == spot)
+}
+
+proof fn stack_is_distinct(scraps: [Scrap], spot: Spot) {
+  require scraps.all_distinct(it => it.home.spot())
+  claim scraps.filter(it => it.tile.spot() == spot).all_distinct(it => it.home.spot())
+}
+
+// `Scrap.place_of` takes a scrap's corners to their places, and takes no other point there.
+proof fn legs_keep_corners_apart(
+  scrap: Scrap,
+  point: Point,
+  to_left: Int,
+  to_right: Int,
+  x: Int,
+  y: Int,
+) {
+  spec home = scrap.home
+  spec tile = scrap.tile
+  spec dx = point.x - home.tip.x
+  spec dy = point.y - home.tip.y
+
+  require to_left == dx * (home.left.x - home.tip.x) + dy * (home.left.y - home.tip.y)
+  require to_right == dx * (home.right.x - home.tip.x) + dy * (home.right.y - home.tip.y)
+  require x == to_left * (tile.left.x - tile.tip.x) + to_right * (tile.right.x - tile.tip.x)
+  require y == to_left * (tile.left.y - tile.tip.y) + to_right * (tile.right.y - tile.tip.y)
+
+  claim (x / 2 == 0 and y / 2 == 0) == (point == home.tip)
+  claim (tile.tip.x + x / 2 == tile.left.x and tile.tip.y + y / 2 == tile.left.y)
+    == (point == home.left)
+  claim (tile.tip.x + x / 2 == tile.right.x and tile.tip.y + y / 2 == tile.right.y)
+    == (point == home.right)
+
+  along_legs(home, dx, dy, to_left, to_right)
+  from_legs(tile, to_left, to_right, x, y)
+}
+
+proof fn along_legs(tile: Tile, dx: Int, dy: Int, to_left: Int, to_right: Int) {
+  require to_left == dx * (tile.left.x - tile.tip.x) + dy * (tile.left.y - tile.tip.y)
+  require to_right == dx * (tile.right.x - tile.tip.x) + dy * (tile.right.y - tile.tip.y)
+  claim (to_left + to_right).floor_mod(2) == 0
+  claim (to_left == 0 and to_right == 0) == (dx == 0 and dy == 0)
+  claim (to_left == 2 and to_right == 0)
+    == (tile.tip.x + dx == tile.left.x and tile.tip.y + dy == tile.left.y)
+  claim (to_left == 0 and to_right == 2)
+    == (tile.tip.x + dx == tile.right.x and tile.tip.y + dy == tile.right.y)
+
+  cases tile.left.x - tile.tip.x == 1,
+    tile.left.y - tile.tip.y == 1,
+    tile.right.x - tile.tip.x == 1,
+    tile.right.y - tile.tip.y == 1
+}
+
+proof fn from_legs(tile: Tile, to_left: Int, to_right: Int, x: Int, y: Int) {
+  require (to_left + to_right).floor_mod(2) == 0
+  require x == to_left * (tile.left.x - tile.tip.x) + to_right * (tile.right.x - tile.tip.x)
+  require y == to_left * (tile.left.y - tile.tip.y) + to_right * (tile.right.y - tile.tip.y)
+  claim (to_left == 0 and to_right == 0) == (x / 2 == 0 and y / 2 == 0)
+  claim (to_left == 2 and to_right == 0)
+    == (tile.tip.x + x / 2 == tile.left.x and tile.tip.y + y / 2 == tile.left.y)
+  claim (to_left == 0 and to_right == 2)
+    == (tile.tip.x + x / 2 == tile.right.x and tile.tip.y + y / 2 == tile.right.y)
+
+  cases tile.left.x - tile.tip.x == 1,
+    tile.left.y - tile.tip.y == 1,
+    tile.right.x - tile.tip.x == 1,
+    tile.right.y - tile.tip.y == 1
+}
