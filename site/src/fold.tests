@@ -1,5 +1,5 @@
-import ./grid { Direction }
-import ./paper { Refusal }
+import ./games { Opening, Try }
+import ./grid { Direction, Point, Tile }
 
 fn fold_all(paper: Paper, toward: Direction, offset: Int) -> Paper {
   make(paper, Fold { crease: Crease { toward, offset } })
@@ -10,7 +10,7 @@ fn fold_top(paper: Paper, layers: Int, at: (Int, Int), toward: Direction, offset
   make(paper, Fold { crease: Crease { toward, offset }, grip: :top(layers, spot) })
 }
 
-fn make(paper: Paper, fold: Fold) -> Paper { paper.folded(fold.crease, fold.flap(paper)) }
+fn make(paper: Paper, fold: Fold) -> Paper { fold.made_on(paper) }
 
 // The upward sides of the layers in a square, from the top down.
 fn layers_at(paper: Paper, column: Int, row: Int) -> Text {
@@ -60,17 +60,6 @@ test "a grip on bare table, or on the far side of the crease, lifts nothing" {
   expect fold_top(book(), 1, each((9, 0), (1, 0)), :w, -3) fails Refusal.misses
 }
 
-// A fold that's described in terms of the paper, so that most generated ones land on it.
-data Try { scrap: u8, toward: Direction, beyond: u8, layers: u8, turns_over: Bool }
-
-fn Try.on(self, paper: Paper) -> Fold {
-  tile = paper.scraps[@scrap].tile
-  through_origin = Crease { toward: @toward, offset: 0 }
-  offset = through_origin.reach(tile.tip).floor_div(2) + 1 + Int(@beyond % 4)
-  grip: Grip = if @layers % 4 == 3 { :all } else { :top(1 + Int(@layers % 4), tile.spot()) }
-  Fold { crease: Crease { toward: @toward, offset }, grip }
-}
-
 // Looks along each side of a tile, end on. The layers that meet there stand in a ring, up one hand
 // and down the other, and each join between two of them is a chord. No two chords may cross.
 fn has_crossing_layers(paper: Paper) -> Bool {
@@ -92,20 +81,95 @@ fn has_crossing_layers(paper: Paper) -> Bool {
   })
 }
 
-test "whatever is tried, just the layers asked for are lifted, and no two layers ever cross" (
+// The paper that moves if these scraps do, found by sweeping the sheet until no more is added.
+fn joined_to(pinched: [Scrap], paper: Paper, crease: Crease) -> Set<Tile> {
+  var moving = Set.of(pinched.map(scrap => scrap.home)), carried = Set<Point>(), known = -1
+  while known != moving.size + carried.size {
+    known = moving.size + carried.size
+    for scrap in paper.scraps {
+      for pin in scrap.pins() {
+        if carried.has(pin.home) { moving.add(scrap.home) }
+        if moving.has(scrap.home) and crease.reach(pin.place) != 0 { carried.add(pin.home) }
+      }
+    }
+  }
+
+  moving
+}
+
+type Outcome = moves(Set<Tile>) | misses | tears | passes_through
+
+// What real paper would do. The pinch has to be on the paper, and behind the crease.
+fn by_hand(fold: Fold, paper: Paper) -> Outcome {
+  (pinched, held) = match fold.grip {
+    :all => (paper.scraps.filter(scrap => scrap.tile.is_behind(fold.crease)), List<Scrap>())
+    :top(layers, spot) => {
+      upward = paper.scraps.filter(scrap => scrap.tile.spot() == spot)
+      cut = max(upward.size - layers, 0)
+      (upward[cut..].map(it => it), upward[..cut].map(it => it))
+    }
+  }
+
+  moving = joined_to(pinched, paper, fold.crease)
+  if held.any(scrap => moving.has(scrap.home)) { return :tears }
+  if moving.size == 256 { return :misses }
+
+  var rising = Set<Spot>()
+  for scrap in paper.scraps {
+    if moving.has(scrap.home) {
+      rising.add(scrap.tile.spot())
+    } else if rising.has(scrap.tile.spot()) {
+      return :passes_through
+    }
+  }
+
+  :moves(moving)
+}
+
+fn in_the_game(fold: Fold, paper: Paper) -> Outcome {
+  after = fold.made_on(paper) catch refusal {
+    return match refusal {
+      :misses => :misses
+      :tears(_) => :tears
+      :passes_through(_) => :passes_through
+    }
+  }
+
+  expect after.scraps.size == 256 and not has_crossing_layers(after)
+  if fold.grip is :top(layers, spot) {
+    before = paper.stack_at(spot)
+    expect after.stack_at(spot) == before[min(layers, before.size)..]
+  }
+
+  unmoved = Set.of(paper.scraps)
+  :moves(Set.of(after.scraps.filter(scrap => not unmoved.has(scrap)).map(scrap => scrap.home)))
+}
+
+test "however many layers are pinched, a fold is made or refused as real paper would have it" (
+  opening: Opening,
   tries: [Try; 8],
 ) {
-  var paper = Paper()
+  set_time_limit(120s)
+  var folding = opening.made(:square)
   for attempt in tries {
-    if attempt.turns_over { paper = paper.turned_over(Crease { toward: :e, offset: 0 }) }
-    fold = attempt.on(paper)
-    after = make(paper, fold) catch _ { continue }
-    if fold.grip is :top(layers, spot) {
-      before = paper.stack_at(spot)
-      expect after.stack_at(spot) == before[min(layers, before.size)..]
+    for fold in attempt.folds(folding.paper) {
+      expect in_the_game(fold, folding.paper) == by_hand(fold, folding.paper)
     }
 
-    expect after.scraps.size == 256 and not has_crossing_layers(after)
-    paper = after
+    attempt.play(edit folding)
   }
+}
+
+test "a packet of 32 layers opens only between the leaves that aren't bound together" {
+  // A strip of 8 layers is folded into four leaves. The top two are joined at the loose end.
+  paper = Opening.strip_of_32.made(:square).paper
+  (crease, spot) = (Crease { toward: :n, offset: -3 }, Spot { column: 3, row: 3, quarter: :top })
+  var opened = List<Int>()
+  for layers in 1..=32 {
+    after = Fold { crease, grip: :top(layers, spot) }.made_on(paper) catch :tears(_) { continue }
+    expect after.stack_at(spot).size == 32 - layers
+    opened.push(layers)
+  }
+
+  expect opened == [16, 24, 32]
 }

@@ -1,0 +1,46 @@
+// Helpers that make up games for the generated tests.
+import ./fold { Fold }
+import ./folding { Folding, Stance }
+import ./grid { Crease, Direction }
+import ./notation
+import ./paper { Paper }
+
+// Folds that are chosen at random seldom make a thick packet, so most games start from one.
+pub table Opening | moves: Str {
+  flat            | ""
+  hems            | "e.-1_w.-3_turn_s.-2"
+  pleats          | "e.0_w.-1.1.1.0.top_e.2.1.-1.0.top_s.0"
+  book_of_16      | "e.0_e.2_s.0_s.2"
+  strip_of_32 | "e.0_e.2_e.3_s.0_s.2"
+  swan            | "turn_se.0_w.-1_nw.-2_sw.1_e.-3.2.-4.-1.bottom_ne.-3.2.-2.1.left_w.0_turn"
+}
+
+pub fn Opening.made(self, stance: Stance) -> Folding {
+  notation.replay(stance, @moves) else panic("an opening breaks the rules")
+}
+
+// A fold that's described in terms of the paper, so that most generated ones land on it.
+pub data Try { scrap: u8, toward: Direction, beyond: u8, layers: u8, turns_over: Bool }
+
+// The fold with each number of layers that's there to pinch, and with all of them. `layers` says
+// which comes first.
+pub fn Try.folds(self, paper: Paper) -> List<Fold> {
+  tile = paper.scraps[@scrap].tile
+  through_origin = Crease { toward: @toward, offset: 0 }
+  offset = through_origin.reach(tile.tip).floor_div(2) + 1 + Int(@beyond % 3)
+  crease = Crease { toward: @toward, offset }
+  choices = paper.scraps.count(scrap => scrap.tile.spot() == tile.spot()) + 1
+  List.filled_by(choices, i => {
+    layers = (i + @layers) % choices
+    Fold { crease, grip: if layers == 0 { :all } else { :top(layers, tile.spot()) } }
+  })
+}
+
+// Makes the first of the folds that's allowed, if any is.
+pub fn Try.play(self, edit folding: Folding) {
+  if @turns_over { folding.make(:turn_over) }
+  for fold in @folds(folding.paper) {
+    folding.make(:fold(fold)) catch _ { continue }
+    return
+  }
+}
