@@ -11,7 +11,7 @@ pub table Opening | moves: Str {
   hems            | "e.-1_w.-3_turn_s.-2"
   pleats          | "e.0_w.-1.1.1.0.top_e.2.1.-1.0.top_s.0"
   book_of_16      | "e.0_e.2_s.0_s.2"
-  strip_of_32 | "e.0_e.2_e.3_s.0_s.2"
+  strip_of_32     | "e.0_e.2_e.3_s.0_s.2"
   swan            | "turn_se.0_w.-1_nw.-2_sw.1_e.-3.2.-4.-1.bottom_ne.-3.2.-2.1.left_w.0_turn"
 }
 

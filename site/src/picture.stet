@@ -2,6 +2,8 @@
 import ./grid { Crease, Direction, Spot }
 import ./paper { Side }
 
+part proofs/picture
+
 // A picture has a color at each spot that's inside its outline.
 pub data Picture { colors: Map<Spot, Side> }
 
@@ -16,6 +18,8 @@ pub type Comparison {
   }
 
 fn Comparison.new(take shown: Picture, take wanted: Picture) -> Comparison {
+  claim identical(result.shown, shown) and identical(result.wanted, wanted)
+
   unlike = shown.colors.keys().filter(spot => shown.colors.get(spot) != wanted.colors.get(spot))
   bare = wanted.colors.keys().filter(spot => not shown.colors.has(spot))
   Comparison { shown, wanted, wrong: unlike + bare }
@@ -31,8 +35,37 @@ pub fn Comparison.is_match(self) -> Bool {
 // The share of all that either picture covers on which they agree. It's rounded down, so a near
 // miss never reads as 100.
 pub fn Comparison.percent(self) -> Int {
+  claim result <= 100
+  claim if result == 100 { @is_match() }
+  claim if @is_match() and not @shown.colors.is_empty() { result == 100 }
+
   covered = @shown.colors.size + @wanted.colors.count((spot, _) => not @shown.colors.has(spot))
   100 * (covered - @wrong.size) / max(covered, 1)
+}
+
+// A way to lay a card down: so many quarter turns clockwise, and then a slide.
+pub spec data Placing { turns: Int, columns: Int = 0, rows: Int = 0 }
+
+spec fn Placing.carries(self, from: Spot, to: Spot) -> Bool {
+  (column, row) = (to.column - @columns, to.row - @rows)
+  Int(to.quarter) == (Int(from.quarter) + @turns).floor_mod(4) and match @turns {
+    0 => column == from.column and row == from.row
+    1 => column == -1 - from.row and row == from.column
+    2 => column == -1 - from.column and row == -1 - from.row
+    else => column == from.row and row == -1 - from.column
+  }
+}
+
+// Each spot of the card goes to one of the same color in `laid`, which has no others.
+spec fn Placing.lays(self, card: Picture, laid: Picture) -> Bool {
+  opaque
+  0 <= @turns < 4
+    and (every from, side in card.colors {
+      any to: Spot { @carries(from, to) and laid.colors.get(to) == side }
+    })
+    and every to, side in laid.colors {
+      any from: Spot { @carries(from, to) and card.colors.get(from) == side }
+    }
 }
 
 // Slides and turns the card to where it fits best, since nobody minds where on the table a picture
@@ -40,31 +73,130 @@ pub fn Comparison.percent(self) -> Int {
 pub fn compare(shown: Picture, card: Picture) -> Comparison {
   claim identical(result.shown, shown)
 
-  var best = Comparison(shown, card), best_percent = -1, turned = copy card
-  for _ in 0..4 {
-    for columns in shifts(turned, shown, spot => spot.column) {
-      for rows in shifts(turned, shown, spot => spot.row) {
-        tried = Comparison(shown, turned.shifted(columns, rows))
-        if tried.percent() > best_percent { (best_percent, best) = (tried.percent(), tried) }
-      }
+  // What's wanted is the card's own picture, only turned and slid.
+  claim any placing: Placing { placing.lays(card, result.wanted) }
+
+  // It's a match just when the paper shows that picture, somewhere and some way up.
+  claim result.is_match() == any placing: Placing { placing.lays(card, shown) }
+
+  var best = best_slide(shown, card), turned = copy card
+  proof lays_unmoved(card)
+  proof slides_of_turned(card, card, 0, best)
+  for turns in 1..4 {
+    invariant identical(best.shown, shown)
+    invariant Placing { turns: turns - 1 }.lays(card, turned)
+    invariant any placing: Placing { placing.lays(card, best.wanted) }
+    invariant every placing: Placing {
+      if placing.turns < turns and placing.lays(card, shown) { best.is_match() }
     }
 
-    turned = turned.mirrored(:e).mirrored(:se)
+    spec before = turned
+    turned = turned.quarter_turned()
+    proof one_more_turn(card, before, turned, turns)
+    tried = best_slide(shown, turned)
+    proof slides_of_turned(card, turned, turns, tried)
+    if tried.percent() > best.percent() { best = tried }
   }
 
+  proof only_four_turns(card, shown)
+  proof a_match_is_laid(card, best)
   best
 }
 
+// Of the slides that fit equally well, this takes the first.
+fn best_slide(shown: Picture, card: Picture) -> Comparison {
+  claim identical(result.shown, shown) and is_best_slide(card, result)
+
+  var best = Comparison(shown, card), best_percent = -1
+  proof lays_unmoved(card)
+  tries = slides(card, shown)
+  for at, (columns, rows) in tries {
+    invariant identical(best.shown, shown) and is_slid(card, best.wanted)
+    invariant best_percent == -1 or best_percent == best.percent()
+    invariant every slide in tries[..at] {
+      if Placing { turns: 0, columns: slide.0, rows: slide.1 }.lays(card, shown)
+          and not shown.colors.is_empty() {
+        best_percent == 100
+      }
+    }
+
+    invariant if tries.is_empty() { identical(best.wanted, card) }
+
+    tried = Comparison(shown, card.shifted(columns, rows))
+    proof laid_alike(Placing { turns: 0, columns, rows }, card, tried)
+    if tried.percent() > best_percent { (best_percent, best) = (tried.percent(), tried) }
+  }
+
+  proof blank_is_laid_blank(card, best)
+  best
+}
+
+// The slides, by columns and rows, that are worth trying.
+fn slides(card: Picture, shown: Picture) -> List<(Int, Int)> {
+  claim every placing: Placing {
+    if placing.turns == 0 and placing.lays(card, shown) and not shown.colors.is_empty() {
+      any slide in result { slide.0 == placing.columns and slide.1 == placing.rows }
+    }
+  }
+
+  (own, other) = (card.colors.keys(), shown.colors.keys())
+  across = shifts(own.map(spot => spot.column), other.map(spot => spot.column))
+  down = shifts(own.map(spot => spot.row), other.map(spot => spot.row))
+  prove every placing: Placing {
+    if placing.turns == 0 and placing.lays(card, shown) and not shown.colors.is_empty() {
+      (any columns in across { columns == placing.columns })
+        and any rows in down { rows == placing.rows }
+    }
+  } by {
+    a_slide_moves_the_edges(placing, card, shown)
+  }
+
+  across.flat_map(columns => down.map(rows => (columns, rows)))
+}
+
 // The shifts, along one axis, that leave the narrower picture within the wider one.
-fn shifts(from: Picture, onto: Picture, coordinate: fn(Spot) -> Int) -> List<Int> {
-  (own, other) = (from.colors.keys().map(coordinate), onto.colors.keys().map(coordinate))
+fn shifts(own: [Int], other: [Int]) -> List<Int> {
+  claim if own.min() is some(from) and other.min() is some(to) {
+    any it in result { it == to - from }
+  }
+
   to_start = (other.min() else return []) - (own.min() else return [])
   to_end = (other.max() else return []) - (own.max() else return [])
-  List.filled_by((to_end - to_start).abs() + 1, i => min(to_start, to_end) + i)
+  found = List.filled_by((to_end - to_start).abs() + 1, i => min(to_start, to_end) + i)
+  prove found[to_start - min(to_start, to_end)] == to_start
+  found
 }
 
 fn Picture.shifted(self, columns: Int, rows: Int) -> Picture {
-  @moved(spot => Spot { ..spot, column: spot.column + columns, row: spot.row + rows })
+  claim Placing { turns: 0, columns, rows }.lays(self, result)
+
+  shifted = @moved(spot => shift(spot, columns, rows))
+  proof unfold Placing { turns: 0, columns, rows }.lays(self, shifted)
+  shifted
+}
+
+fn shift(spot: Spot, columns: Int, rows: Int) -> Spot {
+  claim Placing { turns: 0, columns, rows }.carries(spot, result)
+
+  Spot { ..spot, column: spot.column + columns, row: spot.row + rows }
+}
+
+fn Picture.quarter_turned(self) -> Picture {
+  claim Placing { turns: 1 }.lays(self, result)
+
+  turned = @moved(spot => quarter_turn(spot))
+  proof unfold Placing { turns: 1 }.lays(self, turned)
+  turned
+}
+
+// Two mirrors that meet at an eighth of a turn make a quarter turn.
+fn quarter_turn(spot: Spot) -> Spot {
+  claim Placing { turns: 1 }.carries(spot, result)
+
+  spot.tile()
+    .mirrored(Crease { toward: :e, offset: 0 })
+    .mirrored(Crease { toward: :se, offset: 0 })
+    .spot()
 }
 
 pub fn Picture.mirrored(self, toward: Direction) -> Picture {
@@ -72,6 +204,11 @@ pub fn Picture.mirrored(self, toward: Direction) -> Picture {
 }
 
 fn Picture.moved(self, to: fn(Spot) -> Spot) -> Picture {
+  claim every from, _ in @colors { result.colors.has(to(from)) }
+  claim every spot, side in result.colors {
+    any from, own in @colors { own == side and to(from) == spot }
+  }
+
   var colors = Map<Spot, Side>()
   for spot, side in @colors { colors[to(spot)] = side }
   Picture { colors }

@@ -44,3 +44,16 @@ test "a mirror image isn't a match" {
   expect not compare(drawn([" w", " r", "rr"]), boot()).is_match()
   expect compare(drawn([" w", " r", "rr"]), boot().mirrored(:e)).is_match()
 }
+
+test "the card is laid where it fits best, even if that isn't the first way up that's tried" {
+  shown = drawn(["rrr", "r"]).shifted(5, -3)
+  comparison = compare(shown, boot())
+  expect comparison.wanted == drawn(["rrw", "r"]).shifted(5, -3)
+  expect comparison.wrong.size == 4
+  expect comparison.wrong.all(spot => (spot.column, spot.row) == (7, -3))
+}
+
+test "a small picture is tried at every place inside a large one" {
+  comparison = compare(drawn(["wwww", "wwrw", "wwww"]), drawn(["r"]))
+  expect comparison.wanted == drawn(["", "  r"]) and comparison.percent() == 8
+}
