@@ -18,6 +18,8 @@ pub fn Move.fold_made(self) -> Fold? {
 }
 
 pub fn Move.made_on(self, paper: Paper, stance: Stance) -> Paper fails Refusal {
+  claim if self == :turn_over { succeeds and result.is_back_of(paper, stance.turning_axis()) }
+
   match self {
     :fold(fold) => fold.made_on(paper)
     :turn_over => paper.turned_over(stance.turning_axis())
@@ -43,12 +45,14 @@ pub type Folding {
     leads_to(@steps[i], @stance, paper_after(@steps, @paper, i + 1))
   }
 
-spec fn paper_after(steps: [Step], last: Paper, count: Int) -> Paper {
+pub spec fn paper_after(steps: [Step], last: Paper, count: Int) -> Paper {
   if 0 <= count < steps.size { steps[count].before } else { last }
 }
 
 spec fn leads_to(step: Step, stance: Stance, after: Paper) -> Bool {
-  step.move.made_on(step.before, stance) returns paper and identical(paper, after)
+  step.move.made_on(step.before, stance) returns _
+    and step.move.made_on(step.before, stance) returns paper
+    and identical(paper, after)
 }
 
 pub fn Folding.new(stance: Stance) -> Folding {

@@ -179,10 +179,26 @@ pub fn Paper.folded(self, crease: Crease, flap: Flap) -> Paper fails Refusal {
 
 pub fn Paper.turned_over(self, axis: Crease) -> Paper {
   claim result.scraps == @scraps.reversed().map(scrap => scrap.flipped(axis))
+  claim result.is_back_of(self, axis)
 
   scraps = @scraps.reversed().map(scrap => scrap.flipped(axis))
   proof turning_crosses_nothing(scraps, @scraps, axis)
   Paper { scraps }
+}
+
+pub spec fn Paper.is_back_of(self, front: Paper, axis: Crease) -> Bool {
+  every i in 0..256 { is_mirror_of(@scraps[i], front.scraps[255 - i], axis) }
+}
+
+pub proof fn turning_twice_changes_nothing(front: Paper, back: Paper, again: Paper, axis: Crease) {
+  require back.is_back_of(front, axis), again.is_back_of(back, axis)
+  claim identical(again, front)
+
+  prove every i in 0..256 { again.scraps[i] == front.scraps[i] } by {
+    prove is_mirror_of(again.scraps[i], back.scraps[255 - i], axis)
+    prove is_mirror_of(back.scraps[255 - i], front.scraps[i], axis)
+    cases axis.toward
+  }
 }
 
 pub spec fn fits(scraps: [Scrap], crease: Crease, flap: Flap) -> Bool {
