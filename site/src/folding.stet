@@ -44,6 +44,7 @@ pub type Folding {
   claim every i in 0..@steps.size {
     leads_to(@steps[i], @stance, paper_after(@steps, @paper, i + 1))
   }
+  claim every method { @stance == old @stance }
 
 pub spec fn paper_after(steps: [Step], last: Paper, count: Int) -> Paper {
   if 0 <= count < steps.size { steps[count].before } else { last }
@@ -62,7 +63,7 @@ pub fn Folding.new(stance: Stance) -> Folding {
 }
 
 pub fn Folding.of(stance: Stance, moves: [Move]) -> Folding fails Refusal {
-  claim if succeeds { result.moves() == moves }
+  claim if succeeds { result.moves() == moves and result.stance == stance }
 
   var folding = Folding(stance)
   for move in moves { folding.make(move) }
@@ -77,6 +78,9 @@ pub fn Folding.fold_count(self) -> Int { @steps.count(step => step.move is :fold
 pub fn Folding.make(edit self, move: Move) fails Refusal {
   claim succeeds == (move.made_on(old @paper, @stance) succeeds)
   claim if fails { identical(self, old self) } else { @moves() == old @moves() + [move] }
+
+  // A fold that was undone can't come back once another has been made in its place.
+  claim if succeeds { @undone.is_empty() }
 
   after = move.made_on(@paper, @stance)
   @steps.push(Step { before: replace(edit @paper, after), move })
@@ -103,7 +107,7 @@ pub fn Folding.redo(edit self) {
 
 // Undoes every move, so Redo can still bring them all back.
 pub fn Folding.start_over(edit self) {
-  claim @steps.is_empty()
+  claim @steps.is_empty() and @undone.reversed() == old @moves() + (old @undone).reversed()
 
   while not @steps.is_empty() { @undo() }
 }

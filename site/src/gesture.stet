@@ -25,6 +25,16 @@ pub fn spot_near(pointer: Vector, paper: Paper, stance: Stance) -> Spot? {
 
 // It's none while the pointer is near where it began, so a click folds nothing.
 pub fn Drag.fold(self, paper: Paper, stance: Stance, lift: Lift) -> Fold? {
+  // It pinches as many layers as were chosen, or all that are there, on the side that's lifted.
+  claim if result is some(fold) {
+    @pinch.tile().is_behind(fold.crease) and match lift {
+      :all => fold.grip == :all
+      :top(chosen) => fold.grip is :top(layers, spot)
+        and spot == @pinch
+        and layers == min(chosen, paper.scraps.count(scrap => scrap.tile.spot() == spot))
+    }
+  }
+
   if (@to - @from).length() < shortest_drag { return none }
   grip: Grip = match lift {
     :all => :all

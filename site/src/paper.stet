@@ -344,8 +344,23 @@ pub fn Paper.stack_at(self, spot: Spot) -> List<Scrap> {
 
 // The most layers that there are at any one spot.
 pub fn Paper.thickness(self) -> Int {
+  claim every spot: Spot { @scraps.count(scrap => scrap.tile.spot() == spot) <= result }
+  claim any spot: Spot { @scraps.count(scrap => scrap.tile.spot() == spot) == result }
+
   var counts = Map<Spot, Int>()
-  for scrap in @scraps { counts.get_or_insert(scrap.tile.spot(), 0) += 1 }
+  for at, scrap in @scraps {
+    invariant every spot: Spot {
+      (counts.get(spot) else 0) == @scraps[..at].count(it => it.tile.spot() == spot)
+    }
+
+    counts.get_or_insert(scrap.tile.spot(), 0) += 1
+  }
+
+  prove every spot: Spot {
+    (counts.get(spot) else 0) == @scraps.count(it => it.tile.spot() == spot)
+  }
+
+  prove counts.has(@scraps[0].tile.spot())
   counts.values().max() else 0
 }
 

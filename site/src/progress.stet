@@ -14,6 +14,13 @@ pub fn Progress.draft_of(self, card: Card) -> Folding {
 
 pub fn Progress.note_solved(edit self, id: Str, folds: Int) {
   claim @fewest_folds.get(id) is some(fewest) and fewest <= folds
+
+  // No result is made up, and nothing else is touched.
+  claim every card, fewest in @fewest_folds {
+    (card == id and fewest == folds) or (old @fewest_folds).get(card) == fewest
+  }
+
+  claim identical(@drafts, old @drafts)
   claim every other, before in old @fewest_folds {
     @fewest_folds.get(other) is some(now) and now <= before
   }

@@ -40,6 +40,18 @@ test "a thick packet offers more layers" {
   expect on_table(tab, [(1.0, 0.5), (3.0, 0.5), (5.0, 0.5)]) == "rr."
 }
 
+test "every layer of a very thick packet is on offer, and the number that's chosen is lifted" {
+  // This strip is 32 layers thick, and 2 units wide by 4 tall.
+  tab = open_draft("square", "e.0_e.2_e.3_s.0_s.2")
+  expect tab.texts(css("option")).last() == "32"
+  tab.type("Lift more layers", "24")
+  fold(tab, (7.0, 7.8), (7.0, 4.2))
+  tab.point_at(css("#table"), 7.0, 7.5)
+  expect tab.texts(css(".gauge p")) == ["8 layers here"]
+  tab.point_at(css("#table"), 7.0, 4.5)
+  expect tab.texts(css(".gauge p")) == ["56 layers here"]
+}
+
 test "a fold that would tear is refused, and marked along the spine" {
   tab = open_book()
   tab.click("Lift 1 layer")
