@@ -1,5 +1,10 @@
 import test_tabs { BrowserTab, css, open_tab }
+import ./cards
+import ./folding { Folding }
+import ./games { Opening, Try }
+import ./notation
 import ./player { colors_at, fold, open_draft, runs_in }
+import ./reader { follow_booklet }
 
 with test_tabs
 
@@ -45,7 +50,32 @@ test "a folding that ends by turning over says so" {
   tab.click("Open the sheet")
   expect tab.texts(css("h2")) == ["Gem, in 4 folds"]
   expect captions(tab)[..2] == ["Fold down.", "Fold all the layers down."]
-  expect captions(tab)[4] == "Turn over. It’s done."
+  expect captions(tab)[4] == "Turn over. It’s done." and tab.is_visible(css(".finished .turn-sign"))
+}
+
+fn expect_booklet_makes(card: Str, folding: Folding) {
+  tab = open_draft(card, notation.write(folding.moves()))
+  tab.click("Open the sheet")
+  by_hand = follow_booklet(tab, folding.stance)
+  expect by_hand.paper == folding.paper and by_hand.fold_count() == folding.fold_count()
+}
+
+test "following what's printed for a card makes that card" {
+  set_time_limit(120s)
+  card = cards.deck[each(0..cards.deck.size)]
+  expect_booklet_makes(card.id, Folding.of(card.stance, card.goal?.solution else []))
+}
+
+test "following what's printed for any game makes the same paper, layer for layer" (
+  opening: Opening,
+  tries: [Try; 5],
+  turns_over_last: Bool,
+) {
+  set_time_limit(120s)
+  var folding = opening.made()
+  for attempt in tries { attempt.play(edit folding) }
+  if turns_over_last { folding.make(:turn_over) }
+  if folding.fold_count() > 0 { expect_booklet_makes(folding.stance.name, folding) }
 }
 
 test "a sheet with no folds has no numbered diagrams" {

@@ -116,6 +116,12 @@ pub fn Diagram.caption(self, stance: Stance) -> Text {
 }
 
 pub fn describe(fold: Fold, paper: Paper, stance: Stance) -> Text {
+  claim if fold.grip is :top(layers, _) {
+    result.starts_with(
+      if layers == 1 { "Lift the top layer " } else { "Lift the top {layers} layers " }
+    )
+  }
+
   way = heading(fold, stance)
   match fold.grip {
     :top(1, _) => "Lift the top layer at the dot, and fold it {way}."

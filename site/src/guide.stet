@@ -18,7 +18,8 @@ pub fn Guide.of(fold: Fold, paper: Paper, stance: Stance, frame: Frame? = none) 
   flap = fold.flap(paper)
   tiles = paper.scraps.filter(scrap => flap.has(scrap)).map(scrap => scrap.tile)
   start = match fold.grip {
-    :top(layers, spot) => screen.middle_of(best_pinch(fold, layers, spot, paper).tile(), stance)
+    :top(layers, spot) =>
+      screen.middle_of(best_pinch(fold.crease, layers, spot, paper).tile(), stance)
     :all => {
       corners = corners_by_depth(tiles, fold.crease, stance)
       corners.first_where(it => frame?.has(hinge.across(it)) else true) else corners[0]
@@ -39,13 +40,16 @@ fn corners_by_depth(tiles: [Tile], crease: Crease, stance: Stance) -> List<Vecto
 
 // A pinch beside the crease would give too short an arrow to read. So this finds the spot farthest
 // from it where lifting as many layers gives the same flap.
-fn best_pinch(fold: Fold, layers: LayerCount, pinch: Spot, paper: Paper) -> Spot {
-  flap = fold.flap(paper)
+fn best_pinch(crease: Crease, layers: LayerCount, pinch: Spot, paper: Paper) -> Spot {
+  claim Fold { crease, grip: :top(layers, result) }.flap(paper)
+    == Fold { crease, grip: :top(layers, pinch) }.flap(paper)
+
+  flap = Fold { crease, grip: :top(layers, pinch) }.flap(paper)
   spots = paper.scraps.filter(scrap => flap.has(scrap)).map(scrap => scrap.tile.spot())
   var candidates = Set.of(spots).keys().filter(spot => spots.count(it => it == spot) == layers)
-  candidates.sort_by(spot => spot.tile().corners().sum(corner => fold.crease.reach(corner)))
+  candidates.sort_by(spot => spot.tile().corners().sum(corner => crease.reach(corner)))
   best =
-    candidates.first_where(spot => Fold { ..fold, grip: :top(layers, spot) }.flap(paper) == flap)
+    candidates.first_where(spot => Fold { crease, grip: :top(layers, spot) }.flap(paper) == flap)
   best else pinch
 }
 

@@ -17,7 +17,7 @@ fn read_point(text: Str) -> Vector {
   }
 }
 
-fn is_inside(point: Vector, corners: [Vector]) -> Bool {
+pub fn is_inside(point: Vector, corners: [Vector]) -> Bool {
   turns = [0, 1, 2].map(i => (corners[(i + 1) % 3] - corners[i]).sideways().dot(point - corners[i]))
   turns.all(turn => turn >= 0.0) or turns.all(turn => turn <= 0.0)
 }

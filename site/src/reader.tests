@@ -1,0 +1,112 @@
+// Helpers that fold as a person would who has only the printed diagrams to go by.
+import test_tabs { BrowserTab, css }
+import ./fold { Fold, Grip }
+import ./folding { Folding, Stance }
+import ./grid { Crease, Direction, Spot }
+import ./paper { Paper }
+import ./player { colors_at, is_inside, runs_in }
+import ./screen { Vector }
+
+// A drawing's numbers are rounded to three places.
+const blur = 0.01
+
+// Follows every panel on the page, and expects each to show the paper that's then in the hand.
+pub fn follow_booklet(tab: BrowserTab, stance: Stance) -> Folding {
+  var folding = Folding(stance)
+  captions = tab.texts(css("figcaption"))
+  for i, caption in captions {
+    panel = "figure:nth-child({i + 1})"
+    turns_over = tab.count(css("{panel} .turn-sign")) == 1
+    expect caption.starts_with("Turn over. ") == turns_over
+    if turns_over { folding.make(:turn_over) }
+    expect_drawn(tab, "{panel} .paper", folding.paper, stance)
+
+    words = caption.strip_prefix("Turn over. ") else caption
+    if i == captions.size - 1 {
+      expect words == "It’s done."
+    } else {
+      expect tab.texts(css("{panel} .step-number")) == ["{i + 1}"]
+      folding.make(:fold(read_fold(tab, panel, words, folding.paper, stance)))
+    }
+  }
+
+  folding
+}
+
+// The drawing has the top layer's color at each spot, and no paper anywhere else.
+pub fn expect_drawn(tab: BrowserTab, group: Str, paper: Paper, stance: Stance) {
+  colors = paper.colors()
+  middles = colors.keys().map(spot => screen.middle_of(spot.tile(), stance))
+  expect colors_at(tab, group, middles.map(it => (it.x, it.y)))
+    == colors.values().map(side => if side == :red { "r" } else { "w" }).join("")
+
+  for n in 1..=tab.count(css("{group} > .layer")) {
+    for corners in runs_in(tab, "{group} > .layer:nth-child({n}) .fill") {
+      middle = (corners[0] + corners[1] + corners[2]) / 3.0
+      expect middles.any(it => (it - middle).length() < blur)
+    }
+  }
+}
+
+fn read_fold(tab: BrowserTab, panel: Str, words: Str, paper: Paper, stance: Stance) -> Fold {
+  arrow = runs_in(tab, "{panel} .arrow")[0]
+  (start, end) = (arrow[0], arrow[2])
+  crease = read_crease(runs_in(tab, "{panel} .dashes")[0], start, end, stance)
+  way = way_of(end - start)
+  if tab.count(css("{panel} .dot")) == 0 {
+    lifted = paper.scraps.filter(it => it.tile.is_behind(crease)).map(it => it.tile.spot())
+    is_thick = lifted.any(spot => paper.stack_at(spot).size > 1)
+    expect words == if is_thick { "Fold all the layers {way}." } else { "Fold {way}." }
+    return Fold { crease }
+  }
+
+  layers = words.split(' ').list()[3].to_int() else 1
+  expect words
+    == if layers == 1 {
+      "Lift the top layer at the dot, and fold it {way}."
+    } else {
+      "Lift the top {layers} layers at the dot, and fold them {way}."
+    }
+
+  dot = Vector { x: number(tab, "{panel} .dot", "cx"), y: number(tab, "{panel} .dot", "cy") }
+  expect (dot - start).length() < blur
+  spot = spot_under(dot, paper, stance)
+  expect layers <= paper.stack_at(spot).size
+  Fold { crease, grip: Grip.top(layers, spot) }
+}
+
+// The grid line that the dashes lie on. The arrow has to end at its start's mirror image.
+fn read_crease(dashes: [Vector], start: Vector, end: Vector, stance: Stance) -> Crease {
+  way = (end - start).unit()
+  toward = Direction.all.first_where(it => (screen.step(it, stance).unit() - way).length() < blur)
+    else panic("the arrow isn't along the grid")
+  offsets =
+    [dashes[0], dashes[1], (start + end) / 2.0].map(it => it.dot(screen.step(toward, stance)) / 2.0)
+  expect offsets.all(offset => (offset - offsets[0].round()).abs() < blur)
+  expect (dashes[0] - dashes[1]).length() > 1.0
+  Crease { toward, offset: offsets[0].round().to_int() else panic("the dashes are nowhere") }
+}
+
+fn way_of(arrow: Vector) -> Text {
+  var parts = List<Text>()
+  if arrow.y.abs() > blur {
+    parts.push(if arrow.y < 0.0 { "up" } else { "down" })
+  }
+
+  if arrow.x.abs() > blur {
+    parts.push(if arrow.x < 0.0 { "to the left" } else { "to the right" })
+  }
+
+  parts.join(" and ")
+}
+
+fn spot_under(dot: Vector, paper: Paper, stance: Stance) -> Spot {
+  found =
+    paper.colors().keys().filter(spot => is_inside(dot, screen.corners_of([spot.tile()], stance)))
+  [spot] = found else panic("the dot isn't on just one spot of the paper")
+  spot
+}
+
+fn number(tab: BrowserTab, selector: Str, name: Str) -> F64 {
+  tab.attribute(css(selector), name)?.to_float() else panic("it isn't a number")
+}
