@@ -7,13 +7,13 @@ import ./paper { Paper }
 
 // Folds that are chosen at random seldom make a thick packet, so most games start from one.
 pub table Opening | stance: Stance | moves: Str {
-  square | :square | ""
-  diamond | :diamond | ""
-  hems | :square | "e.-1_w.-3_turn_s.-2"
-  pleats | :diamond | "e.0_w.-1.1.1.0.top_e.2.1.-1.0.top_s.0"
-  book_of_16 | :diamond | "e.0_e.2_s.0_s.2"
-  strip_of_32 | :square | "e.0_e.2_e.3_s.0_s.2"
-  swan | :diamond | "turn_se.0_w.-1_nw.-2_sw.1_e.-3.2.-4.-1.bottom_ne.-3.2.-2.1.left_w.0"
+  square          | :square        | ""
+  diamond         | :diamond       | ""
+  hems            | :square        | "e.-1_w.-3_turn_s.-2"
+  pleats          | :diamond       | "e.0_w.-1.1.1.0.top_e.2.1.-1.0.top_s.0"
+  book_of_16      | :diamond       | "e.0_e.2_s.0_s.2"
+  strip_of_32     | :square        | "e.0_e.2_e.3_s.0_s.2"
+  swan            | :diamond       | "turn_se.0_w.-1_nw.-2_sw.1_e.-3.2.-4.-1.bottom_ne.-3.2.-2.1.left_w.0"
 }
 
 pub fn Opening.made(self) -> Folding {

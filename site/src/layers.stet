@@ -10,17 +10,31 @@ import ./screen { Frame, Vector }
 pub data Layer { side: Side, tiles: List<Tile> }
 
 pub fn layers_of(scraps: [Scrap]) -> List<Layer> {
+  // Each scrap is painted once, in its order, with the side that it has up.
+  claim result.flat_map(painted) == scraps.map(scrap => (scrap.tile, scrap.side_up()))
+
   var layers = List<Layer>()
   for i, scrap in scraps {
-    if i == 0 or not scrap.is_flat_with(scraps[i - 1]) {
+    invariant layers.flat_map(painted) == scraps[..i].map(it => (it.tile, it.side_up()))
+
+    if layers.last()?.side != scrap.side_up() or not scrap.is_flat_with(scraps[i - 1]) {
       layers.push(Layer { side: scrap.side_up(), tiles: [] })
     }
 
+    spec before = layers
+    spec top = layers.size - 1
+    prove before.flat_map(painted) == scraps[..i].map(it => (it.tile, it.side_up()))
     layers[layers.size - 1].tiles.push(scrap.tile)
+    prove painted(layers[top]) == painted(before[top]) + [(scrap.tile, scrap.side_up())]
+    prove before == before[..top] + [before[top]]
+    prove layers == before[..top] + [layers[top]]
+    prove layers.flat_map(painted) == before.flat_map(painted) + [(scrap.tile, scrap.side_up())]
   }
 
   layers
 }
+
+spec fn painted(layer: Layer) -> List<(Tile, Side)> { layer.tiles.map(tile => (tile, layer.side)) }
 
 // A layer as SVG paths. `grid` has the sides of its squares.
 pub data Shape { side: Side, fill: Text, outline: Text, grid: Text }

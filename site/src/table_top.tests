@@ -1,5 +1,8 @@
 import test_tabs { BrowserTab, css, open_tab, role, wait }
+import ./games { Opening, Try }
+import ./notation
 import ./player { advice, colors_at, fold, hold, on_table, open_draft, runs_in }
+import ./reader { expect_drawn }
 
 with test_tabs
 
@@ -16,6 +19,17 @@ test "a dragged corner is folded, and shows the red side" {
   expect tab.count(css(".flap .layer.red")) == 1 and tab.is_disabled("Undo")
   tab.pointer_up()
   expect on_table(tab, [(-6.0, -6.5), (-2.0, -2.5), (2.0, -2.5), (-2.0, 2.5)]) == ".rww"
+}
+
+test "after any game, the table shows the top layer's color at each spot" (
+  opening: Opening,
+  tries: [Try; 3],
+) {
+  set_time_limit(60s)
+  var folding = opening.made()
+  for attempt in tries { attempt.play(edit folding) }
+  tab = open_draft(folding.stance.name, notation.write(folding.moves()))
+  expect_drawn(tab, "#table .resting", folding.paper, folding.stance)
 }
 
 test "the chosen number of layers is lifted" {
