@@ -1,6 +1,8 @@
 // Suggests a next move, from the card's own solution.
 import ./cards { Goal }
+import ./fold { Fold, LayerCount }
 import ./folding { Folding, Move }
+import ./paper { Paper }
 import ./picture { Picture }
 
 // The player may have made the solution's folds in another order, or be looking at the back. So
@@ -17,7 +19,16 @@ pub fn next_move(goal: Goal, folding: Folding) -> Move? {
     }
   }
 
-  try (try routes.min_by(it => it.size)).first()
+  trimmed(try (try routes.min_by(it => it.size)).first(), folding.paper)
+}
+
+// A link may ask for more layers than there are, and a hint has to name the number that's lifted.
+fn trimmed(move: Move, paper: Paper) -> Move {
+  :fold(fold) = move else return move
+  :top(layers, spot) = fold.grip else return move
+  there =
+    LayerCount.of(paper.stack_at(spot).size) else panic("a fold that was made had paper to pinch")
+  :fold(Fold { ..fold, grip: :top(min(layers, there), spot) })
 }
 
 // The moves that can be made, if they end at the picture. A fold that's already there misses the

@@ -29,3 +29,10 @@ test "a friend's card with a very long solution still gets a hint" {
   card = cards.find("square_{"e.0_w.0.1.1.0.top_".repeat(150)}se.-4") else panic("it wasn't dealt")
   expect next_move(card.goal else panic("it's blank"), Folding(:square)) is not none
 }
+
+test "a hint never asks for more layers than are there, even if a friend's link does" {
+  card = cards.find("square_e.0_w.-3.5.3.0.top") else panic("it wasn't dealt")
+  folding = notation.replay(:square, "e.0") else panic("it was refused")
+  move = next_move(card.goal else panic("it's blank"), folding) else panic("there's no hint")
+  expect notation.write([move]) == "w.-3.2.3.0.top"
+}
