@@ -1,3 +1,4 @@
+import ./games { Opening, Try }
 import ./picture { compare }
 
 // The picture's squares, a row to a line. A square that isn't all one color is a slash.
@@ -39,4 +40,16 @@ test "the deck gets no easier, and no two cards are alike" {
       expect not compare(goals[earlier].picture, goals[later].picture).is_match()
     }
   }
+}
+
+test "the link for any game deals a card with its picture, and with its folds as par" (
+  opening: Opening,
+  tries: [Try; 4],
+) {
+  var folding = opening.made()
+  for attempt in tries { attempt.play(edit folding) }
+  dealt = card(id_for(folding))
+  goal = dealt.goal else panic("the card is blank")
+  expect dealt.stance == folding.stance and goal.par == folding.fold_count()
+  expect goal.picture.colors == folding.paper.colors()
 }

@@ -1,3 +1,4 @@
+import ./games { Opening, Try }
 import ./notation
 
 fn folded(moves: Str) -> Folding {
@@ -34,4 +35,48 @@ test "a hem's red comes from the sheet's edge, and the white from beyond what it
   paper = folded("e.-2").paper
   expect showing(paper, :red).size == 64 and showing(paper, :red).all(tile => tile.tip.x < -4)
   expect showing(paper, :white).size == 128 and showing(paper, :white).all(tile => tile.tip.x > 0)
+}
+
+// This is Maekawa's theorem, which holds of anything that's folded flat.
+test "wherever creases meet inside the sheet, mountains and valleys differ by two" (
+  opening: Opening,
+  tries: [Try; 6],
+) {
+  var folding = opening.made()
+  for attempt in tries { attempt.play(edit folding) }
+  var balances = Map<Point, Int>()
+  for (from, to), bend in pattern(folding) {
+    if bend == :reopened { continue }
+    for end in [from, to] {
+      balances.get_or_insert(end, 0) += if bend == :mountain { 1 } else { -1 }
+    }
+  }
+
+  for point, balance in balances {
+    if point.x.abs() < 8 and point.y.abs() < 8 { expect balance.abs() == 2 }
+  }
+}
+
+test "an edge is marked just if the paper on its two sides has ever lain differently" (
+  opening: Opening,
+  tries: [Try; 4],
+) {
+  var folding = opening.made()
+  for attempt in tries { attempt.play(edit folding) }
+  var ever_bent = Set<(Point, Point)>()
+  for step in folding.steps { ever_bent.add_all(doubled_edges(step.before)) }
+  bent = doubled_edges(folding.paper)
+  marks = pattern(folding)
+  expect Set.of(marks.keys()) == ever_bent.union(bent)
+  expect marks.all((edge, bend) => (bend == :reopened) != bent.has(edge))
+}
+
+// The edges of the sheet whose two scraps lie on one spot.
+fn doubled_edges(paper: Paper) -> Set<(Point, Point)> {
+  var spots = Map<(Point, Point), List<Spot>>()
+  for scrap in paper.scraps {
+    for edge in scrap.home.edges() { spots.get_or_insert(edge, []).push(scrap.tile.spot()) }
+  }
+
+  Set.of(spots.filter((_, both) => both.size == 2 and both[0] == both[1]).keys())
 }

@@ -86,7 +86,7 @@ pub spec fn Paper.is_open(self) -> Bool {
 }
 
 pub fn Paper.new() -> Paper {
-  claim result.is_open()
+  claim result.is_open() and every scrap in result.scraps { scrap.side_up() == :white }
 
   scraps = sheet_tiles().map(tile => Scrap { home: tile, tile })
   proof one_layer_crosses_nothing(scraps)
@@ -95,6 +95,7 @@ pub fn Paper.new() -> Paper {
 
 fn sheet_tiles() -> List<Tile> {
   claim result.size == 256 and result.all_distinct(tile => tile.spot())
+  claim every tile in result { tile.is_clockwise() }
   claim every tile in result { -4 <= tile.spot().column < 4 and -4 <= tile.spot().row < 4 }
 
   var tiles = List<Tile>()
