@@ -32,9 +32,6 @@ pub fn instructions(folding: Folding) -> Instructions {
   for at, step in folding.steps {
     invariant diagrams.map(it => it.fold)
       == folding.steps[..at].filter_map(it => it.move.fold_made())
-    invariant every i, diagram in diagrams {
-      leads_to(sheet, diagrams[..i], diagram.turns_over_first, diagram.paper, folding.stance)
-    }
 
     invariant is_left_by(sheet, diagrams, in_hand, folding.stance)
     invariant is_shown_as(
@@ -48,7 +45,6 @@ pub fn instructions(folding: Folding) -> Instructions {
     prove step.move.made_on(step.before, folding.stance) returns made and identical(made, after)
     match step.move {
       :turn_over => {
-        prove after.is_back_of(step.before, folding.stance.turning_axis())
         proof if is_turned {
           turning_twice_changes_nothing(in_hand, step.before, after, folding.stance.turning_axis())
         }

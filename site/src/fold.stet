@@ -59,8 +59,6 @@ pub fn Fold.flap(self, paper: Paper) -> Flap {
     if scrap.tile.spot() == spot {
       scrap.tile.is_behind(@crease) == spot.tile().is_behind(@crease)
     }
-  } by {
-    grid.a_spot_names_one_triangle(scrap.tile, spot.tile())
   }
 
   if not spot.tile().is_behind(@crease) { return flap_of([]) }
@@ -73,6 +71,9 @@ pub fn Fold.flap(self, paper: Paper) -> Flap {
   // whole layer puts the tear along the fold that joins them, where real paper would give.
   strained = stack[count..].filter(held => pulled.has(held))
   lifted = pulled.filter(scrap => not strained.any(held => held.is_flat_with(scrap)))
+  flap = flap_of(lifted)
+
+  // No pinched scrap is left out with a strained layer, since it's on the same spot as that layer.
   prove every scrap in lifted { pulled.has(scrap) }
   prove every depth, scrap in stack { depth >= count or pulled.has(scrap) }
   prove every depth, scrap in stack {
@@ -82,29 +83,23 @@ pub fn Fold.flap(self, paper: Paper) -> Flap {
   }
 
   prove every depth, scrap in stack { depth >= count or lifted.has(scrap) }
-  prove every depth, scrap in stack {
-    depth < count or not pulled.has(scrap) or strained.has(scrap)
-  }
-
   prove every depth, scrap in stack { depth < count or not lifted.has(scrap) }
-  flap = flap_of(lifted)
   prove every scrap in paper.scraps { flap.has(scrap) == lifted.has(scrap) }
   prove @is_obeyed_by(paper, flap)
   prove every scrap in lifted { behind.has(scrap) }
-  prove @has_hold(paper) or stack.is_empty()
+
+  // A flap that doesn't tear has all that's pulled, so if it leaves the rest, nothing is strained.
   prove every other: Flap {
     if @is_obeyed_by(paper, other) and not would_tear(paper.scraps, @crease, other) {
       not would_tear(paper.scraps, @crease, flap)
         and every scrap in paper.scraps { not flap.has(scrap) or other.has(scrap) }
     }
   } by {
-    prove every scrap in stack[..count] { other.has(scrap) }
     prove not would_tear(behind, @crease, other)
     prove lifts_cleanly(other, stack[..count], behind, @crease)
     prove every scrap in pulled { other.has(scrap) }
     prove every scrap in stack[count..] { not other.has(scrap) }
     prove strained.is_empty()
-    prove every scrap in pulled { lifted.has(scrap) }
   }
 
   flap
@@ -146,11 +141,6 @@ pub fn Fold.made_on(self, paper: Paper) -> Paper fails Refusal {
   }
 
   lifted = @flap(paper)
-  prove if would_tear(paper.scraps, @crease, lifted) {
-    every flap: Flap {
-      not @is_obeyed_by(paper, flap) or would_tear(paper.scraps, @crease, flap)
-    }
-  }
 
   paper.folded(@crease, lifted)
 }

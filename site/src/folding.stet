@@ -50,6 +50,7 @@ pub spec fn paper_after(steps: [Step], last: Paper, count: Int) -> Paper {
   if 0 <= count < steps.size { steps[count].before } else { last }
 }
 
+// `returns _` adds that the move doesn't panic, which the diagrams' proof needs.
 spec fn leads_to(step: Step, stance: Stance, after: Paper) -> Bool {
   step.move.made_on(step.before, stance) returns _
     and step.move.made_on(step.before, stance) returns paper

@@ -80,5 +80,4 @@ pub proof fn layers_never_cross(paper: Paper, a: Int, b: Int, c: Int, d: Int) {
   claim if not first_folds_back and not second_folds_back { b < d }
 
   these_joins_do_not_cross(scraps, a, b, c, d)
-  unfold joins_cross(scraps, a, b, c, d)
 }

@@ -23,12 +23,9 @@ pub fn layers_of(scraps: [Scrap]) -> List<Layer> {
 
     spec before = layers
     spec top = layers.size - 1
-    prove before.flat_map(painted) == scraps[..i].map(it => (it.tile, it.side_up()))
     layers[layers.size - 1].tiles.push(scrap.tile)
-    prove painted(layers[top]) == painted(before[top]) + [(scrap.tile, scrap.side_up())]
     prove before == before[..top] + [before[top]]
     prove layers == before[..top] + [layers[top]]
-    prove layers.flat_map(painted) == before.flat_map(painted) + [(scrap.tile, scrap.side_up())]
   }
 
   layers

@@ -39,8 +39,6 @@ pub fn Scrap.is_flat_with(self, other: Scrap) -> Bool {
   // Paper that runs on flat never comes back over itself.
   claim if result and other.tile.spot() == @tile.spot() { other.home.spot() == @home.spot() }
 
-  proof grid.a_spot_names_one_triangle(@tile, other.tile)
-  proof grid.a_spot_names_one_triangle(@home, other.home)
   other.pins().all(pin => @place_of(pin.home) == pin.place)
 }
 
@@ -194,12 +192,6 @@ pub spec fn Paper.is_back_of(self, front: Paper, axis: Crease) -> Bool {
 pub proof fn turning_twice_changes_nothing(front: Paper, back: Paper, again: Paper, axis: Crease) {
   require back.is_back_of(front, axis), again.is_back_of(back, axis)
   claim identical(again, front)
-
-  prove every i in 0..256 { again.scraps[i] == front.scraps[i] } by {
-    prove is_mirror_of(again.scraps[i], back.scraps[255 - i], axis)
-    prove is_mirror_of(back.scraps[255 - i], front.scraps[i], axis)
-    cases axis.toward
-  }
 }
 
 pub spec fn fits(scraps: [Scrap], crease: Crease, flap: Flap) -> Bool {
@@ -361,7 +353,6 @@ pub fn Paper.thickness(self) -> Int {
     (counts.get(spot) else 0) == @scraps.count(it => it.tile.spot() == spot)
   }
 
-  prove counts.has(@scraps[0].tile.spot())
   counts.values().max() else 0
 }
 

@@ -80,11 +80,11 @@ pub fn compare(shown: Picture, card: Picture) -> Comparison {
   claim result.is_match() == any placing: Placing { placing.lays(card, shown) }
 
   var best = best_slide(shown, card), turned = copy card
-  proof lays_unmoved(card)
   proof slides_of_turned(card, card, 0, best)
   for turns in 1..4 {
-    invariant identical(best.shown, shown)
+    // Every way up that's been tried so far is accounted for in `best`.
     invariant Placing { turns: turns - 1 }.lays(card, turned)
+    invariant identical(best.shown, shown)
     invariant any placing: Placing { placing.lays(card, best.wanted) }
     invariant every placing: Placing {
       if placing.turns < turns and placing.lays(card, shown) { best.is_match() }
@@ -98,7 +98,6 @@ pub fn compare(shown: Picture, card: Picture) -> Comparison {
     if tried.percent() > best.percent() { best = tried }
   }
 
-  proof only_four_turns(card, shown)
   proof a_match_is_laid(card, best)
   best
 }
@@ -111,7 +110,6 @@ fn best_slide(shown: Picture, card: Picture) -> Comparison {
   proof lays_unmoved(card)
   tries = slides(card, shown)
   for at, (columns, rows) in tries {
-    invariant identical(best.shown, shown) and is_slid(card, best.wanted)
     invariant best_percent == -1 or best_percent == best.percent()
     invariant every slide in tries[..at] {
       if Placing { turns: 0, columns: slide.0, rows: slide.1 }.lays(card, shown)
@@ -119,8 +117,6 @@ fn best_slide(shown: Picture, card: Picture) -> Comparison {
         best_percent == 100
       }
     }
-
-    invariant if tries.is_empty() { identical(best.wanted, card) }
 
     tried = Comparison(shown, card.shifted(columns, rows))
     proof laid_alike(Placing { turns: 0, columns, rows }, card, tried)
@@ -162,17 +158,13 @@ fn shifts(own: [Int], other: [Int]) -> List<Int> {
 
   to_start = (other.min() else return []) - (own.min() else return [])
   to_end = (other.max() else return []) - (own.max() else return [])
-  found = List.filled_by((to_end - to_start).abs() + 1, i => min(to_start, to_end) + i)
-  prove found[to_start - min(to_start, to_end)] == to_start
-  found
+  List.filled_by((to_end - to_start).abs() + 1, i => min(to_start, to_end) + i)
 }
 
 fn Picture.shifted(self, columns: Int, rows: Int) -> Picture {
   claim Placing { turns: 0, columns, rows }.lays(self, result)
 
-  shifted = @moved(spot => shift(spot, columns, rows))
-  proof unfold Placing { turns: 0, columns, rows }.lays(self, shifted)
-  shifted
+  @moved(spot => shift(spot, columns, rows))
 }
 
 fn shift(spot: Spot, columns: Int, rows: Int) -> Spot {
@@ -184,9 +176,7 @@ fn shift(spot: Spot, columns: Int, rows: Int) -> Spot {
 fn Picture.quarter_turned(self) -> Picture {
   claim Placing { turns: 1 }.lays(self, result)
 
-  turned = @moved(spot => quarter_turn(spot))
-  proof unfold Placing { turns: 1 }.lays(self, turned)
-  turned
+  @moved(spot => quarter_turn(spot))
 }
 
 // Two mirrors that meet at an eighth of a turn make a quarter turn.

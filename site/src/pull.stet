@@ -79,9 +79,8 @@ fn meetings(scraps: [Scrap], crease: Crease) -> Map<Point, List<Scrap>> {
   claim every scrap in scraps { is_listed(scrap, result, crease) }
 
   var meeting_at = Map<Point, List<Scrap>>()
-  for at, scrap in scraps {
+  for scrap in scraps {
     invariant has_only_meetings(meeting_at, scraps, crease)
-    invariant every it in scraps[..at] { is_listed(it, meeting_at, crease) }
 
     for pin in scrap.pins() {
       if crease.reach(pin.place) != 0 { meeting_at.get_or_insert(pin.home, []).push(scrap) }

@@ -15,13 +15,10 @@ proof fn one_layer_crosses_nothing(scraps: [Scrap]) {
       }
     }
   } by {
-    unfold joins_cross(scraps, a, b, c, d)
     if are_joined_along_one_edge(scraps[a], scraps[b], scraps[c], scraps[d]) {
       an_edge_has_two_hands(scraps[a], scraps[b], scraps[c], scraps[d])
     }
   }
-
-  unfold no_joins_cross(scraps)
 }
 
 proof fn an_edge_has_two_hands(a: Scrap, b: Scrap, c: Scrap, d: Scrap) {
@@ -48,8 +45,6 @@ proof fn turning_crosses_nothing(after: [Scrap], before: [Scrap], axis: Crease) 
     }
   } by {
     these_joins_do_not_cross(before, top - a, top - b, top - c, top - d)
-    unfold joins_cross(after, a, b, c, d)
-    unfold joins_cross(before, top - a, top - b, top - c, top - d)
     mirror_keeps_joins(
       after[a],
       after[b],
@@ -62,16 +57,12 @@ proof fn turning_crosses_nothing(after: [Scrap], before: [Scrap], axis: Crease) 
       axis,
     )
   }
-
-  unfold no_joins_cross(after)
 }
 
 proof fn these_joins_do_not_cross(scraps: [Scrap], a: Int, b: Int, c: Int, d: Int) {
   require 0 <= a < scraps.size, 0 <= b < scraps.size, 0 <= c < scraps.size, 0 <= d < scraps.size
   require no_joins_cross(scraps)
   claim not joins_cross(scraps, a, b, c, d)
-
-  unfold no_joins_cross(scraps)
 }
 
 proof fn mirror_keeps_joins(
@@ -132,8 +123,6 @@ proof fn mirror_keeps_pair(a: Scrap, b: Scrap, a0: Scrap, b0: Scrap, crease: Cre
 proof fn mirror_is_one_to_one(crease: Crease, p0: Point, p: Point, q0: Point, q: Point) {
   require crease.mirrors(p0, p), crease.mirrors(q0, q)
   claim (p == q) == (p0 == q0)
-
-  cases crease.toward
 }
 
 proof fn folding_crosses_nothing(
@@ -159,12 +148,12 @@ proof fn folding_crosses_nothing(
     }
   } by {
     these_joins_do_not_cross(before, from[a], from[b], from[c], from[d])
-    unfold joins_cross(after, a, b, c, d)
-    unfold joins_cross(before, from[a], from[b], from[c], from[d])
     spec w = track(after, before, from, kept, a)
     spec x = track(after, before, from, kept, b)
     spec y = track(after, before, from, kept, c)
     spec z = track(after, before, from, kept, d)
+
+    // The fold's rules settle how each pair of the four moves.
     tracks_agree(after, before, from, kept, crease, flap, a, b)
     tracks_agree(after, before, from, kept, crease, flap, a, c)
     tracks_agree(after, before, from, kept, crease, flap, a, d)
@@ -173,8 +162,6 @@ proof fn folding_crosses_nothing(
     tracks_agree(after, before, from, kept, crease, flap, c, d)
     crossing_was_there_before(w, x, y, z, after.size, crease)
   }
-
-  unfold no_joins_cross(after)
 }
 
 // One scrap's part in a fold.
@@ -385,5 +372,4 @@ proof fn one_spot_each_side(a: Tile, b: Tile, from: Point, to: Point, crease: Cr
   claim (a.spot() == b.spot()) == (a.is_behind(crease) == b.is_behind(crease))
 
   grid.a_spot_names_one_triangle(a, b)
-  cases crease.toward
 }

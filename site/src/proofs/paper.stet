@@ -90,14 +90,7 @@ proof fn landing_reorders(
     0 <= from[i] < before.size and flap.has(before[from[i]]) == (i >= resting.size)
   }
 
-  filter_same(before, scrap => not flap.has(scrap), scrap => flap.has(scrap) == false)
-  filter_same(before, scrap => flap.has(scrap), scrap => flap.has(scrap) == true)
   permutation_partition(before, scrap => not flap.has(scrap), scrap => flap.has(scrap))
-  prove resting.size + lifted.size == before.size
-  prove from.size == before.size
-  prove every i in 0..resting.size {
-    0 <= from[i] < before.size and before[from[i]] == resting[i] and not flap.has(resting[i])
-  }
 
   prove every i in resting.size..from.size {
     0 <= from[i] < before.size
@@ -127,11 +120,6 @@ proof fn depth_in_stack(scraps: [Scrap], spot: Spot, height: Int) {
       .reversed()
       .get(over.count(it => it.tile.spot() == spot))
     == scraps[height]
-
-  prove scraps == scraps[..height] + [scraps[height]] + over
-  filter_join(scraps[..height] + [scraps[height]], over, it => it.tile.spot() == spot)
-  filter_join(scraps[..height], [scraps[height]], it => it.tile.spot() == spot)
-  filter_is(over, it => it.tile.spot() == spot)
 }
 
 proof fn stack_is_distinct(scraps: [Scrap], spot: Spot) {
@@ -165,7 +153,6 @@ proof fn legs_keep_corners_apart(
     == (point == home.right)
 
   along_legs(home, dx, dy, to_left, to_right)
-  from_legs(tile, to_left, to_right, x, y)
 }
 
 proof fn along_legs(tile: Tile, dx: Int, dy: Int, to_left: Int, to_right: Int) {
@@ -177,25 +164,4 @@ proof fn along_legs(tile: Tile, dx: Int, dy: Int, to_left: Int, to_right: Int) {
     == (tile.tip.x + dx == tile.left.x and tile.tip.y + dy == tile.left.y)
   claim (to_left == 0 and to_right == 2)
     == (tile.tip.x + dx == tile.right.x and tile.tip.y + dy == tile.right.y)
-
-  cases tile.left.x - tile.tip.x == 1,
-    tile.left.y - tile.tip.y == 1,
-    tile.right.x - tile.tip.x == 1,
-    tile.right.y - tile.tip.y == 1
-}
-
-proof fn from_legs(tile: Tile, to_left: Int, to_right: Int, x: Int, y: Int) {
-  require (to_left + to_right).floor_mod(2) == 0
-  require x == to_left * (tile.left.x - tile.tip.x) + to_right * (tile.right.x - tile.tip.x)
-  require y == to_left * (tile.left.y - tile.tip.y) + to_right * (tile.right.y - tile.tip.y)
-  claim (to_left == 0 and to_right == 0) == (x / 2 == 0 and y / 2 == 0)
-  claim (to_left == 2 and to_right == 0)
-    == (tile.tip.x + x / 2 == tile.left.x and tile.tip.y + y / 2 == tile.left.y)
-  claim (to_left == 0 and to_right == 2)
-    == (tile.tip.x + x / 2 == tile.right.x and tile.tip.y + y / 2 == tile.right.y)
-
-  cases tile.left.x - tile.tip.x == 1,
-    tile.left.y - tile.tip.y == 1,
-    tile.right.x - tile.tip.x == 1,
-    tile.right.y - tile.tip.y == 1
 }
