@@ -1,5 +1,8 @@
 import test_tabs { BrowserTab, css, open_tab }
+import ./cards
+import ./folding { Folding }
 import ./player { advice, fold, fold_house, open_draft, runs_in, settle }
+import ./reader { expect_drawn }
 
 with test_tabs
 
@@ -22,6 +25,20 @@ test "the house's outline in the wrong colors isn't the house, and turning over 
   tab.click("Turn over")
   fold_house(tab)
   expect figures(tab)[0] == "2" and not tab.is_visible("Folded")
+}
+
+test "each card is drawn just as its solution comes out" {
+  card = cards.deck[each(0..cards.deck.size)]
+  solved = Folding.of(card.stance, card.goal?.solution else [])
+  expect_drawn(open_tab("/?card={card.id}"), ".goal-card svg > g", solved.paper, card.stance)
+}
+
+test "a picture that's off by the smallest fold isn't solved" {
+  // The card has one corner turned in, which takes away 2 of the 256 tiles and reddens 2.
+  tab = open_tab("/?card=square_se.-7")
+  expect figures(tab) == ["0", "98%"] and not tab.is_visible("Folded")
+  fold(tab, (-7.9, -7.9), (-6.0, -6.0))
+  expect figures(tab) == ["1", "100%"] and tab.is_visible("Folded")
 }
 
 test "a house on its side counts" {

@@ -66,3 +66,12 @@ test "a blank sheet has no hint to give, and no card to compare" {
   tab.press(each("h", "c"))
   expect player.advice(tab) == "Drag a corner or an edge to where you want it."
 }
+
+test "one more layer can be asked for until there are no more" {
+  tab = open_draft("square", "e.0_e.2_e.3")
+  tab.press("3")
+  press_times(tab, "m", 2)
+  expect tab.value("Lift more layers") == "5"
+  press_times(tab, "m", 9)
+  expect tab.value("Lift more layers") == "8"
+}

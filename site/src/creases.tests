@@ -80,3 +80,15 @@ fn doubled_edges(paper: Paper) -> Set<(Point, Point)> {
 
   Set.of(spots.filter((_, both) => both.size == 2 and both[0] == both[1]).keys())
 }
+
+test "the parts that are tinted on the sheet are those on top of the finished paper" (
+  opening: Opening,
+  tries: [Try; 4],
+  side: Side,
+) {
+  var folding = opening.made()
+  for attempt in tries { attempt.play(edit folding) }
+  tops = folding.paper.colors().keys().map(spot => folding.paper.stack_at(spot)[0])
+  expect Set.of(showing(folding.paper, side))
+    == Set.of(tops.filter(top => top.side_up() == side).map(top => top.home))
+}

@@ -77,6 +77,20 @@ test "a fold that would tear is refused, and marked along the spine" {
   expect tab.is_disabled("Undo") and tab.count(css(".tear")) == 0
 }
 
+test "a tear through many layers is marked at each point of it, and nowhere else" {
+  // Of this strip's 8 layers, the top 3 are joined to the rest along both of its long edges.
+  tab = open_draft("square", "e.0_e.2_e.3")
+  tab.click("Lift 3 layers")
+  fold(tab, (7.0, 7.8), (7.0, -7.8))
+  expect advice(tab).starts_with("That would tear the paper")
+  expect tab.count(css(".tear")) == 8
+  for x in [6, 8] {
+    for y in [2, 4, 6, 8] {
+      expect tab.count(css(".tear[transform='translate({x} {y})']")) == 1
+    }
+  }
+}
+
 test "a fold that would pass through a layer is refused" {
   tab = open_tab("/")
   fold(tab, (-7.8, 1.0), (3.8, 1.0))
