@@ -124,3 +124,11 @@ test "asking for a hint clears a refusal" {
   tab.click("Hint")
   expect advice(tab) == "Turn the paper over."
 }
+
+test "a picture that's folded half a square from where the card's was is solved" {
+  // Both are the same red diamond. One is trimmed evenly, and the other twice as much on one side.
+  corners_in = "se.-4_sw.-4_ne.-4_nw.-4"
+  card = "square_{corners_in}_se.-3_sw.-3_nw.-3_ne.-3"
+  tab = open_draft(card, "{corners_in}_se.-2_sw.-3_ne.-3")
+  expect figures(tab) == ["7", "100%"] and tab.is_visible("Folded")
+}
