@@ -68,16 +68,49 @@ spec fn Placing.lays(self, card: Picture, laid: Picture) -> Bool {
     }
 }
 
+// The middle of the side of a square that the spot's tile stands on.
+spec fn base_of(spot: Spot) -> (Int, Int) {
+  (x, y) = (2 * spot.column + 1, 2 * spot.row + 1)
+  match spot.quarter {
+    :top => (x, y - 1)
+    :right => (x + 1, y)
+    :bottom => (x, y + 1)
+    :left => (x - 1, y)
+  }
+}
+
+// Two tiles on one base make a diamond. Half a square across and down from it is another, which is
+// cut the other way. So each tile of the first lands on both of the second, and all have to agree.
+spec fn is_half_slid(card: Picture, slid: Picture) -> Bool {
+  opaque
+  every from: Spot {
+    every to: Spot {
+      if base_of(to) == (base_of(from).0 + 1, base_of(from).1 + 1) {
+        card.colors.get(from) == slid.colors.get(to)
+      }
+    }
+  }
+}
+
+spec fn is_placed(card: Picture, laid: Picture) -> Bool {
+  any placing: Placing { placing.lays(card, laid) }
+}
+
+// A picture whose edges are all diagonal also fits the grid half a square across and down.
+spec fn can_lie_as(card: Picture, laid: Picture) -> Bool {
+  is_placed(card, laid) or any slid: Picture { is_half_slid(card, slid) and is_placed(slid, laid) }
+}
+
 // Slides and turns the card to where it fits best, since nobody minds where on the table a picture
 // is, or which way up.
 pub fn compare(shown: Picture, card: Picture) -> Comparison {
   claim identical(result.shown, shown)
 
   // What's wanted is the card's own picture, only turned and slid.
-  claim any placing: Placing { placing.lays(card, result.wanted) }
+  claim can_lie_as(card, result.wanted)
 
   // It's a match just when the paper shows that picture, somewhere and some way up.
-  claim result.is_match() == any placing: Placing { placing.lays(card, shown) }
+  claim result.is_match() == can_lie_as(card, shown)
 
   var best = best_slide(shown, card), turned = copy card
   proof slides_of_turned(card, card, 0, best)

@@ -57,3 +57,74 @@ test "a small picture is tried at every place inside a large one" {
   comparison = compare(drawn(["wwww", "wwrw", "wwww"]), drawn(["r"]))
   expect comparison.wanted == drawn(["", "  r"]) and comparison.percent() == 8
 }
+
+// A model that knows nothing of how tiles move. It looks at a picture only through specks, which
+// are points in quarters of the grid's unit. They're on no line that an edge could be slid or
+// turned to.
+type Speck = (Int, Int)
+
+fn specks_in(spot: Spot) -> List<Speck> {
+  (x, y) = (8 * spot.column + 4, 8 * spot.row + 4)
+  in_top_tile: List<Speck> = [(-2, -3), (-1, -2), (1, -2), (2, -3)]
+  in_top_tile.map(it => turned(it, Int(spot.quarter))).map(((dx, dy)) => (x + dx, y + dy))
+}
+
+fn turned(speck: Speck, turns: Int) -> Speck {
+  if turns == 0 { speck } else { turned((-speck.1, speck.0), turns - 1) }
+}
+
+fn specks_of(picture: Picture, turns: Int = 0) -> Map<Speck, Side> {
+  var specks = Map<Speck, Side>()
+  for spot, side in picture.colors {
+    for speck in specks_in(spot) { specks[turned(speck, turns)] = side }
+  }
+
+  specks
+}
+
+fn look_alike(a: Picture, b: Picture) -> Bool {
+  [0, 1, 2, 3].any(turns => from_first(specks_of(a, turns: turns)) == from_first(specks_of(b)))
+}
+
+fn from_first(specks: Map<Speck, Side>) -> Map<Speck, Side> {
+  (left, top) = specks.keys().min() else return specks
+  Map.of(specks.keys(), it => ((it.0 - left, it.1 - top), specks.get(it) else panic("it's a key")))
+}
+
+// Colors each tile near the origin by one of its specks.
+fn painted(color_at: fn(Speck) -> Side?) -> Picture {
+  var colors = Map<Spot, Side>()
+  for column in -5..5 {
+    for row in -5..5 {
+      for quarter in Quarter.all {
+        spot = Spot { column, row, quarter }
+        if color_at(specks_in(spot)[0]) is some(side) { colors[spot] = side }
+      }
+    }
+  }
+
+  Picture { colors }
+}
+
+// A patchwork of 3 by 3 squares, or of as many diamonds, whose edges are all diagonal.
+data Patchwork { is_diagonal: Bool, patches: [Side?; 9] }
+
+fn Patchwork.picture(self) -> Picture {
+  painted(((x, y)) => {
+    (across, down) = if @is_diagonal { (x + y, y - x) } else { (x, y) }
+    if 0 <= across < 24 and 0 <= down < 24 { @patches[across / 8 + down / 8 * 3] } else { none }
+  })
+}
+
+test "two pictures match just when one is the other, turned and slid by any distance" (
+  patchwork: Patchwork,
+) {
+  card = patchwork.picture()
+  specks = specks_of(card, turns: each(0..4))
+
+  // If the slide takes an edge off the grid's lines, this is another picture.
+  (across, down) = (each(0, 4), each(0, 4))
+  shown = painted(((x, y)) => specks.get((x - across, y - down)))
+  comparison = compare(shown, card)
+  expect comparison.is_match() == look_alike(shown, card) and look_alike(comparison.wanted, card)
+}
