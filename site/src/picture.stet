@@ -80,16 +80,22 @@ spec fn base_of(spot: Spot) -> (Int, Int) {
 }
 
 // Two tiles on one base make a diamond. Half a square across and down from it is another, which is
-// cut the other way. So each tile of the first lands on both of the second, and all have to agree.
+// cut the other way. So each tile of the first lands partly on both of the second.
+spec fn lands_on(from: Spot, to: Spot) -> Bool {
+  base_of(to) == (base_of(from).0 + 1, base_of(from).1 + 1)
+}
+
+// Each tile agrees with both that it lands on, and `slid` has no others.
 spec fn is_half_slid(card: Picture, slid: Picture) -> Bool {
   opaque
-  every from: Spot {
+  (every from: Spot {
     every to: Spot {
-      if base_of(to) == (base_of(from).0 + 1, base_of(from).1 + 1) {
-        card.colors.get(from) == slid.colors.get(to)
-      }
+      not lands_on(from, to) or card.colors.get(from) == slid.colors.get(to)
     }
-  }
+  })
+    and every to, _ in slid.colors {
+      any from: Spot { lands_on(from, to) }
+    }
 }
 
 spec fn is_placed(card: Picture, laid: Picture) -> Bool {
@@ -111,6 +117,19 @@ pub fn compare(shown: Picture, card: Picture) -> Comparison {
 
   // It's a match just when the paper shows that picture, somewhere and some way up.
   claim result.is_match() == can_lie_as(card, shown)
+
+  best = best_placing(shown, card)
+  if best.is_match() { return best }
+  slid = card.half_slid() else return best
+  proof only_one_half_slide(card, slid, shown)
+  tried = best_placing(shown, slid)
+  if tried.is_match() or tried.percent() > best.percent() { tried } else { best }
+}
+
+// The best of the four ways up, each slid by whole squares.
+fn best_placing(shown: Picture, card: Picture) -> Comparison {
+  claim identical(result.shown, shown) and is_placed(card, result.wanted)
+  claim result.is_match() == is_placed(card, shown)
 
   var best = best_slide(shown, card), turned = copy card
   proof slides_of_turned(card, card, 0, best)
@@ -204,6 +223,54 @@ fn shift(spot: Spot, columns: Int, rows: Int) -> Spot {
   claim Placing { turns: 0, columns, rows }.carries(spot, result)
 
   Spot { ..spot, column: spot.column + columns, row: spot.row + rows }
+}
+
+// The picture half a square across and down. It's none if an edge would then be off the grid.
+fn Picture.half_slid(self) -> Picture? {
+  claim if result is some(slid) {
+    is_half_slid(self, slid)
+  } else {
+    every slid: Picture { not is_half_slid(self, slid) }
+  }
+
+  for spot, side in @colors {
+    invariant every done, _ in @colors { _rest.has(done) or is_even_at(self, done) }
+
+    other = across_base(spot)
+    if @colors.get(other) != side {
+      proof an_edge_would_leave_the_grid(self, spot, other)
+      return none
+    }
+  }
+
+  slid = @moved(spot => half_slide(spot))
+  proof diamonds_slide_whole(self, slid)
+  slid
+}
+
+fn across_base(spot: Spot) -> Spot {
+  claim every other: Spot {
+    (base_of(other) == base_of(spot)) == (other == spot or other == result)
+  }
+
+  match spot.quarter {
+    :top => Spot { ..spot, row: spot.row - 1, quarter: :bottom }
+    :right => Spot { ..spot, column: spot.column + 1, quarter: :left }
+    :bottom => Spot { ..spot, row: spot.row + 1, quarter: :top }
+    :left => Spot { ..spot, column: spot.column - 1, quarter: :right }
+  }
+}
+
+// One of the two tiles that this one lands on. The tile across its base is given the other.
+fn half_slide(spot: Spot) -> Spot {
+  claim is_half_slide(spot, result)
+
+  match spot.quarter {
+    :top => Spot { ..spot, quarter: :right }
+    :right => Spot { ..spot, column: spot.column + 1, quarter: :bottom }
+    :bottom => Spot { column: spot.column + 1, row: spot.row + 1, quarter: :left }
+    :left => Spot { ..spot, row: spot.row + 1, quarter: :top }
+  }
 }
 
 fn Picture.quarter_turned(self) -> Picture {

@@ -80,3 +80,59 @@ proof fn a_slide_moves_the_edges(slide: Placing, card: Picture, laid: Picture) {
     any from in own { slide.carries(from, to) }
   }
 }
+
+// The whole diamond that the spot is in has one color.
+spec fn is_even_at(card: Picture, spot: Spot) -> Bool {
+  any other: Spot {
+    other != spot
+      and base_of(other) == base_of(spot)
+      and card.colors.get(other) == card.colors.get(spot)
+  }
+}
+
+spec fn is_half_slide(from: Spot, to: Spot) -> Bool {
+  lands_on(from, to) and Int(to.quarter) == (Int(from.quarter) + 1) % 4
+}
+
+proof fn diamonds_slide_whole(card: Picture, slid: Picture) {
+  require every spot, _ in card.colors { is_even_at(card, spot) }
+  require every from, _ in card.colors {
+    any to: Spot { is_half_slide(from, to) and slid.colors.has(to) }
+  }
+
+  require every to, side in slid.colors {
+    any from, own in card.colors { own == side and lands_on(from, to) }
+  }
+
+  claim is_half_slid(card, slid)
+
+  prove every a, side in card.colors {
+    every b: Spot { base_of(b) != base_of(a) or card.colors.get(b) == side }
+  }
+
+  prove every from, _ in card.colors {
+    every to: Spot { not lands_on(from, to) or slid.colors.has(to) }
+  }
+}
+
+// Both tiles land on one that's in the same square as the lower or the right-hand one.
+proof fn an_edge_would_leave_the_grid(card: Picture, a: Spot, b: Spot) {
+  require base_of(a) == base_of(b), card.colors.get(a) != card.colors.get(b)
+  claim every slid: Picture { not is_half_slid(card, slid) }
+
+  spec later = if a.quarter is :top | :left { a } else { b }
+  spec to = Spot { ..later, quarter: if later.quarter == :top { :right } else { :bottom } }
+  prove lands_on(a, to) and lands_on(b, to)
+}
+
+proof fn only_one_half_slide(card: Picture, slid: Picture, shown: Picture) {
+  require is_half_slid(card, slid)
+  claim can_lie_as(card, shown) == (is_placed(card, shown) or is_placed(slid, shown))
+
+  prove every other: Picture {
+    if is_half_slid(card, other) and is_placed(other, shown) { is_placed(slid, shown) }
+  } by {
+    prove every spot: Spot { other.colors.get(spot) == slid.colors.get(spot) }
+    prove every placing: Placing { placing.lays(other, shown) == placing.lays(slid, shown) }
+  }
+}
