@@ -132,3 +132,8 @@ test "a picture that's folded half a square from where the card's was is solved"
   tab = open_draft(card, "{corners_in}_se.-2_sw.-3_ne.-3")
   expect figures(tab) == ["7", "100%"] and tab.is_visible("Folded")
 }
+
+test "a sailboat with two folds to go gets the likeness of its best fit" {
+  // That fit has the card sticking out past one edge of the paper, and short of the other.
+  expect figures(open_draft("sailboat", "turn_s.-1_turn_se.0_n.-3_e.1")) == ["4", "51%"]
+}
