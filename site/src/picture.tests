@@ -128,3 +128,30 @@ test "two pictures match just when one is the other, turned and slid by any dist
   comparison = compare(shown, card)
   expect comparison.is_match() == look_alike(shown, card) and look_alike(comparison.wanted, card)
 }
+
+test "no other way of laying the card agrees on more specks" (paper: Patchwork, card: Patchwork) {
+  shown = specks_of(paper.picture())
+  specks = specks_of(card.picture(), turns: each(0..4))
+  var best = 0
+  for columns in -7..=7 {
+    for rows in -7..=7 {
+      laid = specks.map(((x, y), side) => ((x + 8 * columns, y + 8 * rows), side))
+      covered = shown.size + laid.count(((speck, _)) => not shown.has(speck))
+      agreed = laid.count(((speck, side)) => shown.get(speck) == side)
+      best = max(best, 100 * agreed / max(covered, 1))
+    }
+  }
+
+  expect compare(paper.picture(), card.picture()).percent() >= best
+}
+
+test "the likeness is the share of the specks on which the paper and the laid card agree" (
+  paper: Patchwork,
+  card: Patchwork,
+) {
+  comparison = compare(paper.picture(), card.picture())
+  (shown, laid) = (specks_of(comparison.shown), specks_of(comparison.wanted))
+  covered = Set.of(shown.keys() + laid.keys()).size
+  agreed = laid.count((speck, side) => shown.get(speck) == side)
+  expect comparison.percent() == 100 * agreed / max(covered, 1)
+}
