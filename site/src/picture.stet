@@ -179,7 +179,7 @@ fn best_slide(shown: Picture, card: Picture) -> Comparison {
   best
 }
 
-// The slides, by columns and rows, that are worth trying.
+// The slides, by columns and rows, that are worth trying. Only the first can make a match.
 fn slides(card: Picture, shown: Picture) -> List<(Int, Int)> {
   claim every placing: Placing {
     if placing.turns == 0 and placing.lays(card, shown) and not shown.colors.is_empty() {
@@ -188,29 +188,45 @@ fn slides(card: Picture, shown: Picture) -> List<(Int, Int)> {
   }
 
   (own, other) = (card.colors.keys(), shown.colors.keys())
-  across = shifts(own.map(spot => spot.column), other.map(spot => spot.column))
-  down = shifts(own.map(spot => spot.row), other.map(spot => spot.row))
+  across = gap(own.map(spot => spot.column), other.map(spot => spot.column))
+  down = gap(own.map(spot => spot.row), other.map(spot => spot.row))
   prove every placing: Placing {
     if placing.turns == 0 and placing.lays(card, shown) and not shown.colors.is_empty() {
-      (any columns in across { columns == placing.columns })
-        and any rows in down { rows == placing.rows }
+      across == placing.columns and down == placing.rows
     }
   } by {
     a_slide_moves_the_edges(placing, card, shown)
   }
 
-  across.flat_map(columns => down.map(rows => (columns, rows)))
+  flush = (across else return [], down else return [])
+  [flush, closest_slide(card, shown)]
 }
 
-// The shifts, along one axis, that leave the narrower picture within the wider one.
-fn shifts(own: [Int], other: [Int]) -> List<Int> {
-  claim if own.min() is some(from) and other.min() is some(to) {
-    any it in result { it == to - from }
+// The shift, along one axis, that makes the two pictures start together.
+fn gap(own: [Int], other: [Int]) -> Int? { (try other.min()) - (try own.min()) }
+
+// How many of a card's tiles lie on the paper, and how many of those are on their own color.
+data Overlap { size: Int = 0, agreed: Int = 0 }
+
+// Each tile of the card is laid on each of the paper's, and counted for the slide that does that.
+// It's far quicker than comparing the pictures once for every slide.
+fn closest_slide(card: Picture, shown: Picture) -> (Int, Int) {
+  var overlaps = Map<(Int, Int), Overlap>()
+  for from, wanted in card.colors {
+    for to, side in shown.colors {
+      if to.quarter != from.quarter { continue }
+      edit overlap =
+        overlaps.get_or_insert((to.column - from.column, to.row - from.row), Overlap {})
+      overlap.size += 1
+      if side == wanted { overlap.agreed += 1 }
+    }
   }
 
-  to_start = (other.min() else return []) - (own.min() else return [])
-  to_end = (other.max() else return []) - (own.max() else return [])
-  List.filled_by((to_end - to_start).abs() + 1, i => min(to_start, to_end) + i)
+  tiles = card.colors.size + shown.colors.size
+  shares = overlaps.map((slide, it) => (slide, F64(it.agreed) / F64(tiles - it.size)))
+
+  // If no tile can lie on another, every slide is as bad as the next.
+  shares.max_by(((_, share)) => share)?.0 else (0, 0)
 }
 
 fn Picture.shifted(self, columns: Int, rows: Int) -> Picture {
