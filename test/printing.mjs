@@ -82,11 +82,23 @@ try {
     source: `localStorage.setItem("both-sides", ${JSON.stringify(saved)})`,
   })
 
-  const atRest = await printWhen(`document.querySelector(".pattern") && !document.getAnimations().length`)
+  const atRest = await printWhen(
+    `document.querySelector(".pattern") && !document.getAnimations().length`,
+  )
   assert.ok(hasCreases(atRest), "a printout of the open sheet has no creases")
 
-  const whileOpening = await printWhen(`document.querySelector("#sheet")`)
-  assert.ok(hasCreases(whileOpening), "a printout that's made while the sheet opens has no creases")
+  // Whatever is moving on the screen, the printout is the same, stroke for stroke.
+  const moments = {
+    "as the sheet starts to open": `document.querySelector("#sheet")`,
+    "when it's partly open": `document.querySelector("#sheet .resting .layer, .pattern")`,
+    "as the creases appear": `document.querySelector(".pattern")`,
+  }
+  const unlike = []
+  for (const [name, moment] of Object.entries(moments)) {
+    if (await printWhen(moment) !== atRest) unlike.push(name)
+  }
+
+  assert.deepEqual(unlike, [], `the printout differs ${unlike.join(", and ")}`)
 } finally {
   site.close()
   chromium.kill()
