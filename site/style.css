@@ -31,7 +31,8 @@ body { background: var(--night) }
 
 .page button[aria-pressed="true"] { background: var(--paper-white); color: var(--ink) }
 
-@media (prefers-reduced-motion: reduce) {
+/* A printout would catch an animation partway through. */
+@media print, (prefers-reduced-motion: reduce) {
   .page * { animation: none !important; transition: none !important }
 }
 
