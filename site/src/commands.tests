@@ -75,3 +75,15 @@ test "one more layer can be asked for until there are no more" {
   press_times(tab, "m", 9)
   expect tab.value("Lift more layers") == "8"
 }
+
+test "the keyboard can still fold a packet that's been turned over far from where the sheet began" {
+  tab = open_draft("square", "e.3_e.5")
+  tab.focus(css("#table"))
+  tab.press("right")
+  tab.press("t")
+  press_times(tab, "left", 5)
+  tab.press("enter")
+  press_times(tab, "left", 2)
+  tab.press("enter")
+  expect tab.texts(css(".figures dd")) == ["3"]
+}
