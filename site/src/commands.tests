@@ -1,5 +1,8 @@
-import test_tabs { BrowserTab, css, open_tab, role }
-import ./player { hold, on_table, open_draft }
+import test_tabs { BrowserTab, css, open_tab, role, wait }
+import ./games { Opening, Try }
+import ./notation
+import ./player { frame_shown, hold, number, on_table, open_draft }
+import ./screen { Vector }
 
 with test_tabs
 
@@ -86,4 +89,46 @@ test "the keyboard can still fold a packet that's been turned over far from wher
   press_times(tab, "left", 2)
   tab.press("enter")
   expect tab.texts(css(".figures dd")) == ["3"]
+}
+
+table Arrow | dx: F64 | dy: F64 {
+  left      | -1.0    | 0.0
+  right     | 1.0     | 0.0
+  up        | 0.0     | -1.0
+  down      | 0.0     | 1.0
+}
+
+table Key | chord: Str {
+  enter   | "enter"
+  escape  | "escape"
+  turn    | "t"
+  undo    | "ctrl+z"
+  redo    | "ctrl+shift+z"
+}
+
+fn cursor(tab: BrowserTab) -> Vector {
+  Vector { x: number(tab, ".cursor", "cx"), y: number(tab, ".cursor", "cy") }
+}
+
+test "whatever is pressed, an empty hand is in sight, and moves unless it's at the table's edge" (
+  opening: Opening,
+  attempt: Try,
+  presses: [(Arrow, u8, Key); 3],
+) {
+  set_time_limit(60s)
+  var folding = opening.made()
+  attempt.play(edit folding)
+  tab = open_draft(folding.stance.name, notation.write(folding.moves()))
+  tab.set_frame_rate(2)
+  tab.focus(css("#table"))
+  tab.press("up")
+  for (arrow, times, key) in presses {
+    way = Vector { x: arrow.dx, y: arrow.dy }
+    (before, frame) = (cursor(tab), frame_shown(tab, "#table"))
+    press_times(tab, arrow.name, 1 + times % 12)
+    if frame.has(before + way) { expect (cursor(tab) - before).dot(way) > 0.0 }
+    tab.press(key.chord)
+    wait(2s)
+    expect tab.count(css(".holding")) == 1 or frame_shown(tab, "#table").has(cursor(tab))
+  }
 }

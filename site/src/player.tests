@@ -1,6 +1,6 @@
 // Helpers that play as a person would, by dragging the paper and looking at the drawings.
 import test_tabs { BrowserTab, css, open_blank_tab, wait }
-import ./screen { Vector }
+import ./screen { Frame, Vector }
 
 // The runs of points in a path, each from one M to the next.
 pub fn runs_in(tab: BrowserTab, selector: Str) -> List<List<Vector>> {
@@ -15,6 +15,18 @@ fn read_point(text: Str) -> Vector {
     x: x.to_float() else panic("x isn't a number"),
     y: y.to_float() else panic("y isn't a number"),
   }
+}
+
+pub fn number(tab: BrowserTab, selector: Str, name: Str) -> F64 {
+  tab.attribute(css(selector), name)?.to_float() else panic("it isn't a number")
+}
+
+// The part of the table that an SVG shows.
+pub fn frame_shown(tab: BrowserTab, selector: Str) -> Frame {
+  box = tab.attribute(css(selector), "viewBox") else panic("it isn't an SVG")
+  numbers = box.split(' ').list().filter_map(word => word.to_float())
+  [x, y, size, _] = numbers else panic("a viewBox has four numbers")
+  Frame { center: Vector { x, y } + size / 2.0, size }
 }
 
 pub fn is_inside(point: Vector, corners: [Vector]) -> Bool {

@@ -4,7 +4,7 @@ import ./fold { Fold, Grip }
 import ./folding { Folding, Stance }
 import ./grid { Crease, Direction, Spot }
 import ./paper { Paper }
-import ./player { colors_at, is_inside, runs_in }
+import ./player { colors_at, is_inside, number, runs_in }
 import ./screen { Vector }
 
 // A drawing's numbers are rounded to three places.
@@ -105,8 +105,4 @@ fn spot_under(dot: Vector, paper: Paper, stance: Stance) -> Spot {
     paper.colors().keys().filter(spot => is_inside(dot, screen.corners_of([spot.tile()], stance)))
   [spot] = found else panic("the dot isn't on just one spot of the paper")
   spot
-}
-
-fn number(tab: BrowserTab, selector: Str, name: Str) -> F64 {
-  tab.attribute(css(selector), name)?.to_float() else panic("it isn't a number")
 }
