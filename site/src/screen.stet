@@ -57,6 +57,12 @@ pub fn Frame.has(self, point: Vector) -> Bool {
   max((point.x - @center.x).abs(), (point.y - @center.y).abs()) <= @size / 2.0
 }
 
+// The point itself if the frame has it, and otherwise the closest one on the frame's edge.
+pub fn Frame.nearest(self, point: Vector) -> Vector {
+  (low, high) = (@center - @size / 2.0, @center + @size / 2.0)
+  Vector { x: point.x.clamp(low.x, high.x), y: point.y.clamp(low.y, high.y) }
+}
+
 pub fn Frame.view_box(self) -> Text {
   corner = @center - @size / 2.0
   [corner.x, corner.y, @size, @size].map(it => "{it.round_to(3)}").join(" ")

@@ -6,7 +6,7 @@ import ./hand
 import ./layers
 import ./marks { Differences, Hint, Landing, RefusalMarks }
 import ./motion
-import ./screen { Vector }
+import ./screen { Frame, Vector }
 
 live frame = layers.table_frame(game.folding.paper, game.card.stance)
 live shapes = layers.shapes_of(game.folding.paper.scraps, game.card.stance)
@@ -14,6 +14,19 @@ live shapes = layers.shapes_of(game.folding.paper.scraps, game.card.stance)
 // Only the pointer that pinched the paper can move it, so a second finger does nothing.
 var pinching_pointer: Int? = none
 var is_using_keys = false
+
+// The keys keep an empty hand in sight, but can carry a flap as far out as any fold would take it.
+live key_reach = Frame {
+  ..@frame,
+  size: if hand.drag is none { @frame.size - 1.0 } else { 3.0 * @frame.size },
+}
+
+// The table is framed afresh when the paper moves, which could leave the hand behind.
+task keep_hand_in_reach {
+  restart on @key_reach, @is_using_keys
+
+  if @is_using_keys and hand.position is some(at) { hand.move_to(@key_reach.nearest(at)) }
+}
 
 fn place_of(event: PointerEvent) -> Vector {
   @frame.center
@@ -47,7 +60,7 @@ fn nudge(right: F64, down: F64) {
   from = (hand.position else @frame.center) / stride
   to = Vector { x: from.x.round() + right, y: from.y.round() + down } * stride
   @is_using_keys = true
-  if (to - @frame.center).length() < @frame.size { hand.move_to(to) }
+  hand.move_to(@key_reach.nearest(to))
 }
 
 fn pinch_or_fold(key: KeyEvent) {
