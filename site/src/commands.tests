@@ -132,3 +132,29 @@ test "whatever is pressed, an empty hand is in sight, and moves unless it's at t
     expect tab.count(css(".holding")) == 1 or frame_shown(tab, "#table").has(cursor(tab))
   }
 }
+
+// Takes the hand as near to the target as the arrow keys will, first without Shift and then with
+// it.
+fn walk_to(tab: BrowserTab, target: Vector) {
+  tab.focus(css("#table"))
+  tab.press("up")
+  for (held, near_enough) in [("", 0.75), ("shift+", 0.18)] {
+    for arrow in Arrow.all {
+      loop {
+        before = cursor(tab)
+        if (target - before).dot(Vector { x: arrow.dx, y: arrow.dy }) < near_enough { break }
+        tab.press("{held}{arrow.name}")
+        if cursor(tab) == before { break }
+      }
+    }
+  }
+}
+
+test "the keyboard can fold a tip that's only one tile wide" {
+  tab = open_draft("square", "se.-2.1.0.-4.top_sw.1.2.0.-2.right_turn_s.2.4.1.1.bottom")
+  tab.type("Lift more layers", "4")
+  walk_to(tab, Vector { x: 3.0, y: 8.4 })
+  expect tab.texts(css(".gauge p")) == ["5 layers here"]
+  for key in ["enter", "up", "enter"] { tab.press(key) }
+  expect tab.texts(css(".figures dd")) == ["4"]
+}
