@@ -1,7 +1,9 @@
 import test_tabs { BrowserTab, css, open_tab, role, wait }
+import ./folding { Stance }
 import ./games { Opening, Try }
 import ./notation
-import ./player { frame_shown, hold, number, on_table, open_draft }
+import ./paper { Paper }
+import ./player { frame_shown, hold, is_inside, number, on_table, open_draft }
 import ./screen { Vector }
 
 with test_tabs
@@ -157,4 +159,14 @@ test "the keyboard can fold a tip that's only one tile wide" {
   expect tab.texts(css(".gauge p")) == ["5 layers here"]
   for key in ["enter", "up", "enter"] { tab.press(key) }
   expect tab.texts(css(".figures dd")) == ["4"]
+}
+
+test "the keys can put the hand inside any tile, clear of its sides" (stance: Stance, scrap: u8) {
+  tile = Paper().scraps[scrap].tile
+  tab = open_tab("/?card={stance.name}")
+  walk_to(tab, screen.middle_of(tile, stance))
+  corners = screen.corners_of([tile], stance)
+  for arrow in Arrow.all {
+    expect is_inside(cursor(tab) + Vector { x: arrow.dx, y: arrow.dy } * 0.05, corners)
+  }
 }
