@@ -1,8 +1,8 @@
 import test_tabs { BrowserTab, css, open_tab, role, wait }
 import ./folding { Stance }
 import ./games { Opening, Try }
+import ./grid { Quarter, Spot }
 import ./notation
-import ./paper { Paper }
 import ./player { frame_shown, hold, is_inside, number, on_table, open_draft }
 import ./screen { Vector }
 
@@ -161,8 +161,11 @@ test "the keyboard can fold a tip that's only one tile wide" {
   expect tab.texts(css(".figures dd")) == ["4"]
 }
 
-test "the keys can put the hand inside any tile, clear of its sides" (stance: Stance, scrap: u8) {
-  tile = Paper().scraps[scrap].tile
+test "the keys can put the hand inside any tile, clear of its sides" {
+  // The grid is the same in every square, so this tries each tile of the corners and the center.
+  (column, row) = each((-4, -4), (3, -4), (-4, 3), (3, 3), (0, 0))
+  tile = Spot { column, row, quarter: Quarter.all[each(0..4)] }.tile()
+  stance = each(Stance.square, Stance.diamond)
   tab = open_tab("/?card={stance.name}")
   walk_to(tab, screen.middle_of(tile, stance))
   corners = screen.corners_of([tile], stance)

@@ -35,7 +35,7 @@ pub view Help() {
       </ul>
       <h3>"Keys"</h3>
       <p>
-        "Tab to the table, and move with the arrow keys. Enter pinches the paper, and Enter again folds it."
+        "Tab to the table, and move with the arrow keys, holding Shift for small steps. Enter pinches the paper, and Enter again folds it."
       </p>
       <shortcuts.Sheet commands={commands.all}/>
     </dialog.Dialog>

@@ -53,10 +53,21 @@ fn release(event: PointerEvent, is_canceled: Bool) {
   if is_canceled { hand.cancel() } else { hand.let_go() }
 }
 
-// Each press moves the hand to the next corner or center of a square, or halfway along a side.
-fn nudge(right: F64, down: F64) {
+// Each press moves the hand to the next corner or center of a square, or halfway along a side. All
+// of those are between tiles, so Shift takes a quarter step, to get inside one.
+fn nudge(key: KeyEvent) {
+  (right, down) = match key.key {
+    "ArrowLeft" => (-1.0, 0.0)
+    "ArrowRight" => (1.0, 0.0)
+    "ArrowUp" => (0.0, -1.0)
+    "ArrowDown" => (0.0, 1.0)
+    else => return
+  }
+
+  key.prevent_default()
   if @pinching_pointer is not none { return }
-  stride = if game.card.stance == :square { 1.0 } else { F64(2).sqrt() }
+  whole_step = if game.card.stance == :square { 1.0 } else { F64(2).sqrt() }
+  stride = if key.shift { whole_step / 4.0 } else { whole_step }
   from = (hand.position else @frame.center) / stride
   to = Vector { x: from.x.round() + right, y: from.y.round() + down } * stride
   @is_using_keys = true
@@ -85,10 +96,7 @@ pub view TableTop() {
       role="application"
       aria-label="The paper. Move with the arrow keys, and press Enter to pinch it and to fold."
       tabindex="0"
-      on.keydown.left.prevent={nudge(-1.0, 0.0)}
-      on.keydown.right.prevent={nudge(1.0, 0.0)}
-      on.keydown.up.prevent={nudge(0.0, -1.0)}
-      on.keydown.down.prevent={nudge(0.0, 1.0)}
+      on.keydown={nudge(event)}
       on.keydown.enter.prevent={pinch_or_fold(event)}
       on.keydown.space.prevent={pinch_or_fold(event)}
       on.mount={@pinching_pointer = none}
