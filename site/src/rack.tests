@@ -60,3 +60,12 @@ test "starting over is saved, and so is a redo" {
   tab.reload()
   expect tab.texts(css(".figures dd"))[0] == if redoes { "1" } else { "0" }
 }
+
+test "a card's best result can be read without a mouse" {
+  tab = open_draft("house", "se.-4")
+  fold(tab, (7.8, -7.8), (0.0, 0.0))
+  tab.focus(role(:link, "Mountain"))
+  tab.press("shift+tab")
+  test_tabs.wait(1s)
+  expect tab.texts(role(:tooltip)) == ["Folded in 2, and par is 2"]
+}
