@@ -24,12 +24,14 @@ pub view Rack() {
 
 view RackCard(card: Card, goal: Goal) {
   live fewest = game.progress.fewest_folds.get(card.id)
+  live record = @fewest.map(folds => "Folded in {folds}, and par is {goal.par}")
 
   <a
     href="/?card={card.id}"
     aria-label={card.title}
     aria-describedby={if @fewest is not none { "award-{card.id}" }}
     aria-current={if card.id == game.card.id { "page" }}
+    data-tip={@record}
   >
     <PictureDrawing picture={goal.picture} stance={card.stance} label={card.title}/>
     <span class="name">{card.title}</span>
@@ -38,7 +40,8 @@ view RackCard(card: Card, goal: Goal) {
         class="award"
         class.at-par={folds <= goal.par}
         id="award-{card.id}"
-        title="Folded in {folds}, and par is {goal.par}"
+        role="img"
+        aria-label={@record}
       >
         <Icon name={if folds <= goal.par { icons.star } else { icons.check }}/>
       </span>

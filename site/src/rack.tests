@@ -23,14 +23,14 @@ test "a card keeps its best result, which earns a star at par" {
   expect tab.is_visible("0 of 12 folded")
   fold_house(tab)
   expect tab.is_visible("1 of 12 folded") and tab.count(css(".at-par")) == 0
-  expect tab.attribute(css(".award"), "title") == "Folded in 4, and par is 2"
+  expect tab.name_of(css(".award")) == "Folded in 4, and par is 2"
 
   tab.click("Start over")
   test_tabs.wait(2s)
   fold_house(tab)
   fold(tab, (1.0, 7.8), (1.0, 4.0))
   tab.reload()
-  expect tab.attribute(css(".at-par"), "title") == "Folded in 2, and par is 2"
+  expect tab.name_of(css(".at-par")) == "Folded in 2, and par is 2"
 }
 
 test "two tabs on one card share its paper" {
