@@ -3,7 +3,7 @@ import ./cards
 import ./folding { Folding }
 import ./games { Opening, Try }
 import ./notation
-import ./player { colors_at, fold, open_draft, runs_in }
+import ./player { colors_at, fold, frame_shown, open_draft, runs_in }
 import ./reader { follow_booklet }
 
 with test_tabs
@@ -97,4 +97,12 @@ test "the last panel has the finished picture" {
   tab = open_draft("house", "se.-4_sw.-4")
   tab.click("Open the sheet")
   expect colors_at(tab, ".finished .paper", [(-7.0, -7.5), (1.0, -3.0), (1.0, 3.0)]) == ".rw"
+}
+
+test "a long arrow that runs down the paper's edge stays in its diagram" {
+  tab = open_draft("square", "se.0_s.0")
+  tab.click("Open the sheet")
+  arrow = runs_in(tab, "figure:nth-child(2) .arrow")[0]
+  crest = (arrow[0] + arrow[1] * 2.0 + arrow[2]) / 4.0
+  expect frame_shown(tab, "figure:nth-child(2) > svg[role='img']").has(crest)
 }
