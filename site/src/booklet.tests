@@ -1,7 +1,8 @@
 import test_tabs { BrowserTab, css, open_tab }
 import ./cards
-import ./folding { Folding }
+import ./folding { Folding, Stance }
 import ./games { Opening, Try }
+import ./grid { Direction }
 import ./notation
 import ./player { colors_at, fold, frame_shown, open_draft, runs_in }
 import ./reader { follow_booklet }
@@ -76,6 +77,16 @@ test "following what's printed for any game makes the same paper, layer for laye
   for attempt in tries { attempt.play(edit folding) }
   if turns_over_last { folding.make(:turn_over) }
   if folding.fold_count() > 0 { expect_booklet_makes(folding.stance.name, folding) }
+}
+
+// These have the longest arrows, and generated games seldom make them.
+test "following what's printed for any two folds through the center makes the same paper" {
+  set_time_limit(60s)
+  stance = each(Stance.square, Stance.diamond)
+  moves = "{each("e", "se")}.0_{Direction.all[each(0..8)].name}.0"
+
+  // The second crease may run along the first, and miss the paper.
+  if notation.replay(stance, moves) is some(folding) { expect_booklet_makes(stance.name, folding) }
 }
 
 test "a sheet with no folds has no numbered diagrams" {

@@ -4,7 +4,7 @@ import ./fold { Fold, Grip }
 import ./folding { Folding, Stance }
 import ./grid { Crease, Direction, Spot }
 import ./paper { Paper }
-import ./player { colors_at, is_inside, number, runs_in }
+import ./player { colors_at, frame_shown, is_inside, number, runs_in }
 import ./screen { Vector }
 
 // A drawing's numbers are rounded to three places.
@@ -20,12 +20,16 @@ pub fn follow_booklet(tab: BrowserTab, stance: Stance) -> Folding {
     expect caption.starts_with("Turn over. ") == turns_over
     if turns_over { folding.make(:turn_over) }
     expect_drawn(tab, "{panel} .paper", folding.paper, stance)
+    frame = frame_shown(tab, "{panel} > svg[role='img']")
+    expect screen.corners_of(folding.paper.scraps.map(it => it.tile), stance)
+      .all(it => frame.has(it))
 
     words = caption.strip_prefix("Turn over. ") else caption
     if i == captions.size - 1 {
       expect words == "It’s done."
     } else {
       expect tab.texts(css("{panel} .step-number")) == ["{i + 1}"]
+      expect guide_points(tab, panel).all(point => frame.has(point))
       folding.make(:fold(read_fold(tab, panel, words, folding.paper, stance)))
     }
   }
@@ -46,6 +50,15 @@ pub fn expect_drawn(tab: BrowserTab, group: Str, paper: Paper, stance: Stance) {
       expect middles.any(it => (it - middle).length() < blur)
     }
   }
+}
+
+// The ends of the dashes and the arrowhead's barbs, and points all along the arrow's curve.
+fn guide_points(tab: BrowserTab, panel: Str) -> List<Vector> {
+  [dashes, arrow, head] = runs_in(tab, "{panel} .halo") else panic("a guide has three strokes")
+  dashes + head + List.filled_by(21, i => {
+    (done, left) = (F64(i) / 20.0, 1.0 - F64(i) / 20.0)
+    arrow[0] * (left * left) + arrow[1] * (2.0 * done * left) + arrow[2] * (done * done)
+  })
 }
 
 fn read_fold(tab: BrowserTab, panel: Str, words: Str, paper: Paper, stance: Stance) -> Fold {
