@@ -39,7 +39,7 @@ view Panel(diagram: Diagram) {
   live stance = game.card.stance
   live arrow = Guide.of(diagram.fold, diagram.paper, @stance)
   live corners = screen.corners_of(diagram.paper.scraps.map(scrap => scrap.tile), @stance)
-  live frame = Frame.around_points(@corners + [@arrow.end], 1.6)
+  live frame = Frame.around_points(@corners + [@arrow.crest(), @arrow.end], 1.6)
 
   <figure class="step">
     <span class="step-number">"{diagram.number}"</span>

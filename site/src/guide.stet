@@ -74,5 +74,8 @@ pub fn Guide.arrowhead(self) -> Text {
   "M{(@end + back + barb).in_path()} {@end.in_path()} {(@end + back - barb).in_path()}"
 }
 
+// The point where the arrow is farthest from a straight line.
+pub fn Guide.crest(self) -> Vector { (@start + @end) / 4.0 + @bow() / 2.0 }
+
 // The arrow bows to one side, to suggest the flap's path through the air.
 fn Guide.bow(self) -> Vector { (@start + @end) / 2.0 + (@start - @end).sideways() * 0.25 }
