@@ -30,3 +30,19 @@ test "the arrow starts at the flap's edge, even if it was pinched beside the cre
   )
   expect arrow.start.x > 7.0 and arrow.end.x < 1.0
 }
+
+test "a hint to lift one layer past the middle of the sheet ends on the table" {
+  pinch = Spot { column: -2, row: 3, quarter: :bottom }
+  fold = Fold { crease: Crease { toward: :e, offset: 1 }, grip: :top(1, pinch) }
+  frame = layers.table_frame(Paper(), :square)
+  expect frame.has(Guide.of(fold, Paper(), :square, frame: frame).end)
+}
+
+test "the arrow for a tip that's one tile wide is long enough to drag along" {
+  moves = "se.-2.1.0.-4.top_sw.1.2.0.-2.right_turn_s.2.4.1.1.bottom"
+  paper = notation.replay(:square, moves)?.paper else panic("it was refused")
+  pinch = Spot { column: 1, row: 4, quarter: :top }
+  fold = Fold { crease: Crease { toward: :n, offset: -4 }, grip: :top(4, pinch) }
+  arrow = Guide.of(fold, paper, :square)
+  expect Drag { pinch, from: arrow.start, to: arrow.end }.fold(paper, :square, :top(4)) == fold
+}
