@@ -1,7 +1,9 @@
 import test_tabs { BrowserTab, css, open_tab }
 import ./cards
 import ./folding { Folding }
-import ./player { advice, fold, fold_house, open_draft, runs_in, settle }
+import ./games { Opening, Try }
+import ./notation
+import ./player { advice, fold, fold_house, frame_shown, open_draft, runs_in, settle }
 import ./reader { expect_drawn }
 
 with test_tabs
@@ -115,6 +117,27 @@ test "someone who drags along each hint's arrow folds the card at par" {
   }
 
   expect figures(tab) == [par, "100%"] and tab.is_visible("1 of 12 folded")
+}
+
+test "on any friend's card, both ends of a hint's arrow are in view" (
+  opening: Opening,
+  tries: [Try; 2],
+  last: Try,
+) {
+  set_time_limit(60s)
+  var folding = opening.made()
+  for attempt in tries { attempt.play(edit folding) }
+  if last.turns_over { folding.make(:turn_over) }
+  draft = notation.write(folding.moves())
+  Try { ..last, turns_over: false }.play(edit folding)
+  tab = open_draft(cards.id_for(folding), draft)
+  tab.press("h")
+
+  // There's no arrow if the last try was refused, or didn't change the picture.
+  if tab.count(css(".hint")) == 0 { return }
+  points = runs_in(tab, ".hint .arrow")[0]
+  frame = frame_shown(tab, "#table")
+  expect frame.has(points[0]) and frame.has(points[2])
 }
 
 test "asking for a hint clears a refusal" {

@@ -1,22 +1,45 @@
 import ./cards
 import ./folding { Folding }
+import ./games { Opening, Try }
 import ./gesture { Drag, Lift }
 import ./layers
 import ./notation
+
+// The pinch may be moved, but dragging along the arrow has to lift the same flap over the same
+// line.
+fn expect_arrow_folds(fold: Fold, paper: Paper, stance: Stance) {
+  frame = layers.table_frame(paper, stance)
+  arrow = Guide.of(fold, paper, stance, frame: frame)
+  pinch = gesture.spot_near(arrow.start, paper, stance) else panic("it's off the paper")
+  lift: Lift = if fold.grip is :top(layers, _) { :top(layers) } else { :all }
+  made = Drag { pinch, from: arrow.start, to: arrow.end }.fold(paper, stance, lift)
+  expect made?.crease == fold.crease and made?.flap(paper) == fold.flap(paper)
+}
 
 test "for every fold of every card, the arrow stays on the table, and dragging along it folds" {
   for card in cards.deck {
     for step in Folding.of(card.stance, card.goal?.solution else []).steps {
       :fold(fold) = step.move else continue
       frame = layers.table_frame(step.before, card.stance)
-      arrow = Guide.of(fold, step.before, card.stance, frame: frame)
-      expect frame.has(arrow.end)
-      pinch =
-        gesture.spot_near(arrow.start, step.before, card.stance) else panic("it's off the paper")
-      lift: Lift = if fold.grip is :top(layers, _) { :top(layers) } else { :all }
-      made = Drag { pinch, from: arrow.start, to: arrow.end }.fold(step.before, card.stance, lift)
-      expect made?.crease == fold.crease and made?.flap(step.before) == fold.flap(step.before)
+      expect frame.has(Guide.of(fold, step.before, card.stance, frame: frame).end)
+      expect_arrow_folds(fold, step.before, card.stance)
     }
+  }
+}
+
+test "for every fold that a game allows, dragging along the arrow makes it" (
+  opening: Opening,
+  tries: [Try; 6],
+) {
+  set_time_limit(60s)
+  var folding = opening.made()
+  for attempt in tries {
+    for fold in attempt.folds(folding.paper) {
+      _ = fold.made_on(folding.paper) catch _ { continue }
+      expect_arrow_folds(fold, folding.paper, folding.stance)
+    }
+
+    attempt.play(edit folding)
   }
 }
 
