@@ -5,6 +5,7 @@ import ./games { Opening, Try }
 import ./notation
 import ./player { advice, fold, fold_house, frame_shown, open_draft, runs_in, settle }
 import ./reader { expect_drawn }
+import ./screen { Vector }
 
 with test_tabs
 
@@ -138,6 +139,17 @@ test "on any friend's card, both ends of a hint's arrow are in view" (
   points = runs_in(tab, ".hint .arrow")[0]
   frame = frame_shown(tab, "#table")
   expect frame.has(points[0]) and frame.has(points[2])
+}
+
+test "the table makes room for a hint that can only be pinched far from its crease" {
+  tab = open_draft("square_turn_sw.3_turn_sw.6.2.0.3.top", "turn_sw.3_turn")
+  before = frame_shown(tab, "#table")
+  tab.click("Hint")
+  (from, to) = arrow_ends(tab)
+  end = Vector { x: to.0, y: to.1 }
+  expect not before.has(end) and frame_shown(tab, "#table").has(end)
+  fold(tab, from, to)
+  expect tab.is_visible("Folded")
 }
 
 test "asking for a hint clears a refusal" {

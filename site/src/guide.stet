@@ -12,21 +12,40 @@ const arrowhead_size = 0.95
 // Dragging from `start` to `end` makes the fold.
 pub data Guide { crease: (Vector, Vector), start: Vector, end: Vector }
 
-// If there's a `frame`, a fold of all the layers gets an arrow that ends inside it.
+// If there's a `frame`, the arrow ends inside it wherever that can be done.
 pub fn Guide.of(fold: Fold, paper: Paper, stance: Stance, frame: Frame? = none) -> Guide {
   hinge = Hinge.of(fold.crease, stance, Vector {})
   flap = fold.flap(paper)
   tiles = paper.scraps.filter(scrap => flap.has(scrap)).map(scrap => scrap.tile)
   start = match fold.grip {
-    :top(layers, spot) =>
-      screen.middle_of(best_pinch(fold.crease, layers, spot, paper).tile(), stance)
+    :top(layers, spot) => {
+      pinch = best_pinch(
+        fold.crease,
+        layers,
+        spot,
+        paper,
+        it => lands_in(frame, hinge, dot_in(it, stance)),
+      )
+      dot_in(pinch, stance)
+    }
     :all => {
       corners = corners_by_depth(tiles, fold.crease, stance)
-      corners.first_where(it => frame?.has(hinge.across(it)) else true) else corners[0]
+      corners.first_where(it => lands_in(frame, hinge, it)) else corners[0]
     }
   }
 
   Guide { crease: crease_ends(tiles, fold.crease, stance), start, end: hinge.across(start) }
+}
+
+fn lands_in(frame: Frame?, hinge: Hinge, start: Vector) -> Bool {
+  frame?.has(hinge.across(start)) else true
+}
+
+// The point that's farthest from all the tile's sides, so even an arrow across one is a whole drag.
+fn dot_in(spot: Spot, stance: Stance) -> Vector {
+  tile = spot.tile()
+  base = (screen.place(tile.left, stance) + screen.place(tile.right, stance)) / 2.0
+  base + (screen.place(tile.tip, stance) - base) * (F64(2).sqrt() - 1.0)
 }
 
 // The farthest from the crease come first, and of those, the nearest to the middle of the flap.
@@ -39,15 +58,23 @@ fn corners_by_depth(tiles: [Tile], crease: Crease, stance: Stance) -> List<Vecto
 }
 
 // A pinch beside the crease would give too short an arrow to read. So this finds the spot farthest
-// from it where lifting as many layers gives the same flap.
-fn best_pinch(crease: Crease, layers: LayerCount, pinch: Spot, paper: Paper) -> Spot {
+// from it where lifting as many layers gives the same flap, and tries those that `fits` first.
+fn best_pinch(
+  crease: Crease,
+  layers: LayerCount,
+  pinch: Spot,
+  paper: Paper,
+  fits: fn(Spot) -> Bool,
+) -> Spot {
   claim Fold { crease, grip: :top(layers, result) }.flap(paper)
     == Fold { crease, grip: :top(layers, pinch) }.flap(paper)
 
   flap = Fold { crease, grip: :top(layers, pinch) }.flap(paper)
   spots = paper.scraps.filter(scrap => flap.has(scrap)).map(scrap => scrap.tile.spot())
   var candidates = Set.of(spots).keys().filter(spot => spots.count(it => it == spot) == layers)
-  candidates.sort_by(spot => spot.tile().corners().sum(corner => crease.reach(corner)))
+  candidates.sort_by(
+    spot => (not fits(spot), spot.tile().corners().sum(corner => crease.reach(corner)))
+  )
   best =
     candidates.first_where(spot => Fold { crease, grip: :top(layers, spot) }.flap(paper) == flap)
   best else pinch

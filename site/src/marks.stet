@@ -7,7 +7,7 @@ import ./guide { Guide }
 import ./layers
 import ./paper { Refusal }
 import ./picture { Comparison }
-import ./screen { Frame, Hinge, Vector }
+import ./screen { Hinge, Vector }
 import ./swing { Swing }
 
 // It's long enough to run off the table at both ends.
@@ -34,16 +34,15 @@ view Cross(at: Vector) {
 }
 
 // A fingertip runs along the arrow, to show that it's a drag.
-pub view Hint(fold: Fold, frame: Frame) {
-  live arrow = Guide.of(fold, game.folding.paper, @stance, frame: frame)
-  live travel = @arrow.end - @arrow.start
+pub view Hint(arrow: Guide, has_dot: Bool) {
+  live travel = arrow.end - arrow.start
 
   <g class="hint">
-    <GuideDrawing guide={@arrow} has_dot={fold.grip != :all}/>
+    <GuideDrawing guide={arrow} has_dot={has_dot}/>
     <circle
       class="fingertip"
-      cx={@arrow.start.x}
-      cy={@arrow.start.y}
+      cx={arrow.start.x}
+      cy={arrow.start.y}
       r="0.6"
       style.--travel="{@travel.x}px {@travel.y}px"
     />

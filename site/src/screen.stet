@@ -57,6 +57,12 @@ pub fn Frame.has(self, point: Vector) -> Bool {
   max((point.x - @center.x).abs(), (point.y - @center.y).abs()) <= @size / 2.0
 }
 
+// The same frame if it has the point, and otherwise one with the same center that has it with room.
+pub fn Frame.widened_to(self, point: Vector) -> Frame {
+  if @has(point) { return self }
+  Frame { ..self, size: 2.0 * max((point.x - @center.x).abs(), (point.y - @center.y).abs()) + 2.0 }
+}
+
 // The point itself if the frame has it, and otherwise the closest one on the frame's edge.
 pub fn Frame.nearest(self, point: Vector) -> Vector {
   (low, high) = (@center - @size / 2.0, @center + @size / 2.0)

@@ -2,13 +2,22 @@
 import ./drawings { Layers, SwingDrawing }
 import ./game
 import ./gauge { Gauge }
+import ./guide { Guide }
 import ./hand
 import ./layers
 import ./marks { Differences, Hint, Landing, RefusalMarks }
 import ./motion
 import ./screen { Frame, Vector }
 
-live frame = layers.table_frame(game.folding.paper, game.card.stance)
+live paper_frame = layers.table_frame(game.folding.paper, game.card.stance)
+live hinted = game.hint?.fold_made()
+
+live arrow =
+  @hinted.map(fold => Guide.of(fold, game.folding.paper, game.card.stance, frame: @paper_frame))
+
+// A few folds can only be pinched far from their crease, and then the table makes room for the
+// hint.
+live frame = if @arrow is some(it) { @paper_frame.widened_to(it.end) } else { @paper_frame }
 live shapes = layers.shapes_of(game.folding.paper.scraps, game.card.stance)
 
 // Only the pointer that pinched the paper can move it, so a second finger does nothing.
@@ -127,7 +136,7 @@ view Scene() {
     if game.is_comparing and not game.is_solved and game.comparison is some(comparison) {
       <Differences comparison={comparison}/>
     }
-    if game.hint is some(:fold(fold)) { <Hint fold={fold} frame={@frame}/> }
+    if @arrow is some(arrow) { <Hint arrow={arrow} has_dot={@hinted?.grip != :all}/> }
   }
   if hand.attempt is some(attempt) and attempt.refusal is some(refusal) {
     <RefusalMarks fold={attempt.fold} refusal={refusal} middle={@frame.center}/>
