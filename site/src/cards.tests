@@ -53,3 +53,9 @@ test "the link for any game deals a card with its picture, and with its folds as
   expect dealt.stance == folding.stance and goal.par == folding.fold_count()
   expect goal.picture.colors == folding.paper.colors()
 }
+
+test "the candle's par is the four folds that it can be made in" {
+  folding = notation.replay(:diamond, "turn_n.-2_sw.-2_ne.-2_nw.-2") else panic("it was refused")
+  goal = card("candle").goal else panic("the card is blank")
+  expect folding.paper.colors() == goal.picture.colors and goal.par == folding.fold_count()
+}
