@@ -59,3 +59,26 @@ test "the candle's par is the four folds that it can be made in" {
   goal = card("candle").goal else panic("the card is blank")
   expect folding.paper.colors() == goal.picture.colors and goal.par == folding.fold_count()
 }
+
+test "no card can be made with only some of its solution's folds" {
+  set_time_limit(60s)
+  dealt = deck[each(0..deck.size)]
+  goal = dealt.goal else panic("the card is blank")
+
+  // Each fold is both made and left out, wherever the rules allow it.
+  var foldings: List<Folding> = [Folding(dealt.stance)]
+  for move in goal.solution {
+    var next: List<Folding> = if move == :turn_over { [] } else { copy foldings }
+    for before in foldings {
+      var folding = before
+      folding.make(move) catch _ { continue }
+      next.push(folding)
+    }
+
+    foldings = next
+  }
+
+  matches =
+    foldings.filter(it => compare(Picture { colors: it.paper.colors() }, goal.picture).is_match())
+  expect matches.map(it => it.fold_count()).min() == goal.par
+}
