@@ -30,8 +30,8 @@ pub const deck: List<Card> = [
     tip: "Some folds belong on the back. Turn over to make them.",
   ),
   printed("Gem", :diamond, "se.-4_se.0_turn_e.-1_s.-1_turn"),
+  printed("Candle", :diamond, "turn_n.-2_sw.-2_ne.-2_nw.-2"),
   printed("Hat", :diamond, "turn_nw.-2_nw.1_turn_nw.2_sw.-5_ne.-5_turn"),
-  printed("Candle", :diamond, "turn_w.-2_n.-2_sw.-2_ne.-2_nw.-2"),
   printed("Sailboat", :square, "turn_s.-1_turn_se.0_n.-3_e.1_se.3_ne.-1_turn"),
   printed("Fox", :diamond, "se.-2_turn_nw.-3.1.1.1.right_turn_w.-2_n.-2_turn_sw.-4_ne.-4_turn"),
   printed("Puppy", :diamond, "nw.-4_turn_nw.-1_turn_w.-1_n.-1_turn_se.-5.1.-2.-4.left_turn_se.-5"),

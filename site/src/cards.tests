@@ -34,7 +34,7 @@ test "the flag is checkered, and the sailboat has a white sail on a red hull" {
 
 test "the deck gets no easier, and no two cards are alike" {
   goals = deck.filter_map(card => card.goal)
-  expect goals.map(goal => goal.par) == [2, 3, 3, 4, 5, 5, 6, 6, 6, 6, 7, 7]
+  expect goals.map(goal => goal.par) == [2, 3, 3, 4, 4, 5, 6, 6, 6, 6, 7, 7]
   for later in 0..goals.size {
     for earlier in 0..later {
       expect not compare(goals[earlier].picture, goals[later].picture).is_match()
