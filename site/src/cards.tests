@@ -82,3 +82,7 @@ test "no card can be made with only some of its solution's folds" {
     foldings.filter(it => compare(Picture { colors: it.paper.colors() }, goal.picture).is_match())
   expect matches.map(it => it.fold_count()).min() == goal.par
 }
+
+test "a link's idle turns aren't kept, since a hint would try the solution from each of them" {
+  expect card("square_{"turn_".repeat(400)}e.0").goal?.solution.size == 1
+}

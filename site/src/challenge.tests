@@ -34,3 +34,12 @@ test "a link whose folds break the rules isn't dealt" {
   tab = open_tab("/?card=square_e.0_e.1.1.0.0.top")
   expect tab.texts(css(".goal-card h2")) == ["House"]
 }
+
+test "a card that came from a link with a plus sign in it can be passed on" {
+  tab = open_tab("/?card=square_e.%2B1")
+  fold(tab, (-1.0, 1.0), (5.0, 1.0))
+  tab.click("Open the sheet")
+  tab.click("Challenge a friend")
+  (_, some(query)) = (tab.copied() else "").cut('?') else panic("no link was copied")
+  expect open_tab("/?{query}", browser: "friend").is_visible("A friend’s card")
+}
