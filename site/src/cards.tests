@@ -86,3 +86,19 @@ test "no card can be made with only some of its solution's folds" {
 test "a link's idle turns aren't kept, since a hint would try the solution from each of them" {
   expect card("square_{"turn_".repeat(400)}e.0").goal?.solution.size == 1
 }
+
+test "however a game's link is spelled, it deals the very card that the page's own link does" (
+  opening: Opening,
+  tries: [Try; 3],
+  idle_turns: u8,
+  has_signs: Bool,
+  has_zeros: Bool,
+) {
+  var folding = opening.made()
+  for attempt in tries { attempt.play(edit folding) }
+  for _ in 0..2 * (idle_turns % 3) { folding.make(:turn_over) }
+  var moves = notation.write(folding.moves())
+  if has_zeros { moves = moves.replace(".-", ".-0") }
+  if has_signs { moves = moves.replace(".0", ".+0") }
+  expect card("{folding.stance.name}_{moves}") == card(id_for(folding))
+}
