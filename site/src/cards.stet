@@ -53,14 +53,16 @@ pub const deck: List<Card> = [
 ]
 
 fn printed(title: Str, stance: Stance, solution: Str, tip: Str = "") -> Card {
-  goal = goal_of(stance, solution) else panic("a card's solution breaks the rules")
-  Card { id: title.lower_ascii().replace(" ", "-"), title, stance, goal, tip }
+  folding = notation.replay(stance, solution) else panic("a card's solution breaks the rules")
+  Card { id: title.lower_ascii().replace(" ", "-"), title, stance, goal: goal_of(folding), tip }
 }
 
-fn goal_of(stance: Stance, solution: Str) -> Goal? {
-  folding = try notation.replay(stance, solution)
-  picture = Picture { colors: folding.paper.colors() }
-  Goal { picture, solution: folding.moves(), par: folding.fold_count() }
+fn goal_of(folding: Folding) -> Goal {
+  Goal {
+    picture: Picture { colors: folding.paper.colors() },
+    solution: diagrams.instructions(folding).moves(),
+    par: folding.fold_count(),
+  }
 }
 
 pub fn blank(stance: Stance) -> Card {
@@ -78,7 +80,10 @@ pub fn find(id: Str) -> Card? {
   (stance_name, solution) = id.cut('_')
   stance = try Stance.from_name(stance_name)
   moves = solution else return blank(stance)
-  Card { id, title: "A friend’s card", stance, goal: try goal_of(stance, moves) }
+  folding = try notation.replay(stance, moves)
+
+  // The id is written afresh, since a link can spell the same moves in many ways.
+  Card { id: id_for(folding), title: "A friend’s card", stance, goal: goal_of(folding) }
 }
 
 pub fn after(card: Card) -> Card? { deck.get((try deck.find_where(it => it.id == card.id)) + 1) }
