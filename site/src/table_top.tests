@@ -173,3 +173,17 @@ test "each card starts with all the layers chosen" {
   tab.click(role(:link, "Swan"))
   expect tab.attribute("Lift all layers", "aria-pressed") == "true"
 }
+
+// Another tab's save, as it's heard by one that has been asleep through several of them.
+fn save_elsewhere(tab: BrowserTab, moves: Str) {
+  tab.store(:local, "both-sides", "\{\"drafts\": \{\"house\": \"{moves}\"}}")
+}
+
+test "a refusal goes when another tab has made a different fold in place of this one's" {
+  tab = open_draft("house", "e.0")
+  tab.click("Lift 1 layer")
+  fold(tab, (0.2, 1.0), (3.8, 1.0))
+  expect tab.count(css(".tear")) == 9
+  save_elsewhere(tab, "s.0")
+  expect tab.count(css(".tear")) == 0
+}
