@@ -187,3 +187,24 @@ test "a refusal goes when another tab has made a different fold in place of this
   save_elsewhere(tab, "s.0")
   expect tab.count(css(".tear")) == 0
 }
+
+test "however the paper changes, a flap that was held or refused is forgotten" {
+  tab = open_draft("house", "e.0_turn_turn")
+  tab.click("Undo")
+  tab.click("Undo")
+  tab.click("Lift 1 layer")
+  if each(false, true) {
+    hold(tab, (7.8, 1.0), (4.0, 1.0))
+  } else {
+    fold(tab, (0.2, 1.0), (3.8, 1.0))
+  }
+
+  expect tab.count(css(".crease")) == 1
+  if each(false, true) {
+    tab.press(each("t", "ctrl+z", "ctrl+shift+z"))
+  } else {
+    save_elsewhere(tab, each("", "e.1", "e.0_s.0"))
+  }
+
+  expect tab.count(css(".crease")) == 0 and tab.count(css(".holding")) == 0
+}
