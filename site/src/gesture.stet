@@ -46,7 +46,8 @@ pub fn Drag.fold(self, paper: Paper, stance: Stance, lift: Lift) -> Fold? {
 
 fn Drag.crease(self, stance: Stance) -> Crease {
   pull = @to - @from
-  toward = Direction.all.max_by(it => screen.step(it, stance).unit().dot(pull)) else :e
+  toward = Direction.all.max_by(it => screen.step(it, stance).unit().dot(pull))
+    else panic("there are eight directions")
   halfway = (@from + @to) / 2.0
   offset =
     (halfway.dot(screen.step(toward, stance)) / 2.0).round().to_int_clamped(-1_000_000, 1_000_000)
