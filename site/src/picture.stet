@@ -250,8 +250,6 @@ fn Picture.half_slid(self) -> Picture? {
   }
 
   for spot, side in @colors {
-    invariant every done, _ in @colors { _rest.has(done) or is_even_at(self, done) }
-
     other = across_base(spot)
     if @colors.get(other) != side {
       proof an_edge_would_leave_the_grid(self, spot, other)

@@ -106,10 +106,6 @@ proof fn diamonds_slide_whole(card: Picture, slid: Picture) {
 
   claim is_half_slid(card, slid)
 
-  prove every a, side in card.colors {
-    every b: Spot { base_of(b) != base_of(a) or card.colors.get(b) == side }
-  }
-
   prove every from, _ in card.colors {
     every to: Spot { not lands_on(from, to) or slid.colors.has(to) }
   }
@@ -133,6 +129,5 @@ proof fn only_one_half_slide(card: Picture, slid: Picture, shown: Picture) {
     if is_half_slid(card, other) and is_placed(other, shown) { is_placed(slid, shown) }
   } by {
     prove every spot: Spot { other.colors.get(spot) == slid.colors.get(spot) }
-    prove every placing: Placing { placing.lays(other, shown) == placing.lays(slid, shown) }
   }
 }
