@@ -26,7 +26,7 @@ const profile = mkdtempSync(join(tmpdir(), "printing-"))
 const chromium = spawn(
   process.env.CHROME_PATH ?? "chromium",
   ["--headless", "--no-sandbox", "--remote-debugging-pipe", `--user-data-dir=${profile}`],
-  { stdio: ["ignore", "ignore", "ignore", "pipe", "pipe"], timeout: 120_000 },
+  { stdio: ["ignore", "ignore", "pipe", "pipe", "pipe"], timeout: 120_000 },
 )
 
 // Chromium takes and sends messages in JSON, each of which ends in a zero byte.
@@ -38,7 +38,9 @@ chromium.stdio[4].setEncoding("utf8").on("data", text => {
   for (const message of messages.map(it => JSON.parse(it))) waiting[message.id]?.(message)
 })
 
-const exited = once(chromium, "exit")
+// Its helpers go on writing to the profile after it exits, until they let go of its standard error.
+chromium.stderr.resume()
+const exited = once(chromium, "close")
 
 async function call(method, params) {
   const reply = new Promise(resolve => {
@@ -103,5 +105,5 @@ try {
   site.close()
   chromium.kill()
   await exited
-  rmSync(profile, { recursive: true, force: true, maxRetries: 10 })
+  rmSync(profile, { recursive: true })
 }
