@@ -12,14 +12,17 @@ import { inflateSync } from "node:zlib"
 
 const types = { ".html": "text/html", ".css": "text/css", ".js": "text/javascript" }
 const site = createServer((request, response) => {
-  const path = new URL(request.url, process.env.URL).pathname.replace(/^\/$/, "/index.html")
+  const path = new URL(request.url, origin).pathname.replace(/^\/$/, "/index.html")
   try {
     const body = readFileSync(join(process.env.SITE, path))
     response.writeHead(200, { "content-type": types[extname(path)] ?? "" }).end(body)
   } catch {
     response.writeHead(404).end()
   }
-}).listen(process.env.PORT, "127.0.0.1")
+})
+
+await once(site.listen(0, "127.0.0.1"), "listening")
+const origin = `http://127.0.0.1:${site.address().port}`
 
 // It opens nothing but this site, and its sandbox won't start in a container.
 const profile = mkdtempSync(join(tmpdir(), "printing-"))
@@ -61,7 +64,7 @@ async function until(expression) {
 
 // Opens the sheet of a folded Gem, and gives the printout's drawing commands once `moment` is true.
 async function printWhen(moment) {
-  await call("Page.navigate", { url: `${process.env.URL}/?card=gem` })
+  await call("Page.navigate", { url: `${origin}/?card=gem` })
   await until(`document.querySelector("a.open")`)
   await call("Runtime.evaluate", { expression: `document.querySelector("a.open").click()` })
   await until(moment)
