@@ -58,11 +58,7 @@ fn refusal_of(fold: Fold) -> Refusal? {
 // A drag or a refusal means nothing once the paper has changed, or the player has turned to
 // something else.
 task forget_attempt {
-  restart on game.folding.moves(),
-    game.card.id,
-    game.is_opened,
-    game.wants_hint,
-    game.is_comparing
+  restart on game.folding.moves(), game.card.id, game.is_opened, game.wants_hint, game.is_comparing
 
   cancel()
 }
