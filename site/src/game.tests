@@ -1,5 +1,8 @@
 import test_tabs { BrowserTab, css, open_tab, role }
-import ./player { fold, fold_house, on_table }
+import ./games { Opening, Try }
+import ./notation
+import ./player { fold, fold_house, on_table, open_draft }
+import ./reader { expect_drawn }
 
 with test_tabs
 
@@ -38,5 +41,67 @@ test "Redo outlasts a reload, but not a new move" {
   expect folds(tab) == "1" and not tab.is_disabled("Redo")
   tab.click("Turn over")
   tab.reload()
+  expect folds(tab) == "1" and tab.is_disabled("Redo")
+}
+
+type Press = undo | redo | start_over | turn_over
+type Interruption = reload | other_card | other_tab
+
+test "whatever comes between two presses, Undo and Redo do what they would have done" (
+  attempts: [Try; 3],
+  presses: [(Press, Interruption); 4],
+) {
+  set_time_limit(120s)
+  var model = Opening.square.made()
+  for attempt in attempts { attempt.play(edit model) }
+  tabs = [open_draft("house", notation.write(model.moves())), open_tab("/")]
+  var at = 0
+  for (press, interruption) in presses {
+    tab = tabs[at]
+    match press {
+      :undo => {
+        tab.press("ctrl+z")
+        model.undo()
+      }
+      :redo => {
+        tab.press("ctrl+shift+z")
+        model.redo()
+      }
+      :start_over => if not model.steps.is_empty() {
+        tab.click("Start over")
+        model.start_over()
+      }
+      :turn_over => {
+        tab.press("t")
+        model.make(:turn_over)
+      }
+    }
+
+    match interruption {
+      :reload => tab.reload()
+      :other_card => for title in ["Blank square", "House"] { tab.click(role(:link, title)) }
+      :other_tab => at = 1 - at
+    }
+
+    expect folds(tabs[at]) == "{model.fold_count()}"
+    expect tabs[at].is_disabled("Undo") == model.steps.is_empty()
+    expect tabs[at].is_disabled("Redo") == model.undone.is_empty()
+  }
+
+  while not model.undone.is_empty() {
+    tabs[at].click("Redo")
+    model.redo()
+  }
+
+  // A reload cuts short the move that's playing out.
+  tabs[at].reload()
+  expect tabs[at].is_disabled("Redo")
+  expect_drawn(tabs[at], "#table .resting", model.paper, :square)
+}
+
+test "a tab hears that Redo has changed, even when the paper hasn't" {
+  tab = open_draft("house", "se.-4_sw.-4")
+  tab.click("Undo")
+  tab.store(:local, "both-sides", `{"drafts": {"house": "se.-4"}}`)
   expect folds(tab) == "1" and tab.is_disabled("Redo")
 }
