@@ -106,6 +106,19 @@ pub fn Folding.redo(edit self) {
   @steps.push(Step { before: replace(edit @paper, after), move })
 }
 
+// The moves that Redo would make, with the next one first.
+pub fn Folding.moves_ahead(self) -> List<Move> { @undone.reversed() }
+
+// Gives Redo these moves to make. It's refused unless every one of them can be made.
+pub fn Folding.set_moves_ahead(edit self, moves: [Move]) fails Refusal {
+  claim identical(@steps, old @steps) and identical(@paper, old @paper)
+  claim if fails { identical(self, old self) } else { @moves_ahead() == moves }
+
+  var paper = copy @paper
+  for move in moves { paper = move.made_on(paper, @stance) }
+  @undone = moves.reversed()
+}
+
 // Undoes every move, so Redo can still bring them all back.
 pub fn Folding.start_over(edit self) {
   claim @steps.is_empty() and @undone.reversed() == old @moves() + (old @undone).reversed()

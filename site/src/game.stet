@@ -6,9 +6,8 @@ import ./cards
 import ./folding { Folding, Move }
 import ./hints
 import ./motion
-import ./notation
 import ./picture { Picture }
-import ./progress { Progress }
+import ./progress { Draft, Progress }
 
 live saved = storage.slot("both-sides", Progress {}, on.outside_change: follow_other_tab())
 pub live progress = @saved.value
@@ -17,7 +16,7 @@ live card_id = router.query("card") else cards.deck[0].id
 pub live is_opened = router.query("view") == "opened"
 
 pub var card = cards.find(@card_id) else cards.deck[0]
-pub var folding = @progress.draft_of(@card)
+pub var folding = @progress.folding_of(@card)
 pub var is_comparing = false
 pub var wants_hint = false
 
@@ -71,21 +70,19 @@ task hold_still_to_print {
 
 // Without this, the next move here would be saved over what the other tab has folded.
 fn follow_other_tab() {
-  if (@progress.drafts.get(@card.id) else "") != notation.write(@folding.moves()) {
-    take_up_draft()
-  }
+  if @progress.draft(@card.id) != Draft.of(@folding) { take_up_draft() }
 }
 
 fn take_up_draft() {
   motion.stop()
-  @folding = @progress.draft_of(@card)
+  @folding = @progress.folding_of(@card)
 }
 
 fn save() {
-  (id, draft) = (copy @card.id, notation.write(@folding.moves()))
+  (id, draft) = (copy @card.id, Draft.of(@folding))
   (is_match, folds) = (@is_solved, @folding.fold_count())
   @saved.change(it => {
-    it.drafts[id] = draft
+    it.keep_draft(id, draft)
     if is_match { it.note_solved(id, folds) }
   })
 }

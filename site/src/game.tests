@@ -1,5 +1,4 @@
 import test_tabs { BrowserTab, css, open_tab, role }
-import ./games { Opening, Try }
 import ./notation
 import ./player { fold, fold_house, on_table, open_draft }
 import ./reader { expect_drawn }
@@ -47,16 +46,19 @@ test "Redo outlasts a reload, but not a new move" {
 type Press = undo | redo | start_over | turn_over
 type Interruption = reload | other_card | other_tab
 
-test "whatever comes between two presses, Undo and Redo do what they would have done" (
-  attempts: [Try; 3],
-  presses: [(Press, Interruption); 4],
-) {
+test "whatever comes between two presses, Undo and Redo do what they would have done" {
   set_time_limit(120s)
-  var model = Opening.square.made()
-  for attempt in attempts { attempt.play(edit model) }
-  tabs = [open_draft("house", notation.write(model.moves())), open_tab("/")]
+  interruption = each(Interruption.reload, Interruption.other_card, Interruption.other_tab)
+  moves = "e.0_w.-3.1.3.0.top_turn_s.0"
+  var model = notation.replay(:square, moves) else panic("it was refused")
+  tabs = [open_draft("house", moves), open_tab("/")]
+  presses: List<Press> = [
+    :undo, :undo, :redo, :start_over, :undo, :redo, :redo, :redo, :undo, :turn_over, :redo,
+    :turn_over, :undo, :start_over,
+  ]
+
   var at = 0
-  for (press, interruption) in presses {
+  for press in presses {
     tab = tabs[at]
     match press {
       :undo => {
@@ -67,7 +69,7 @@ test "whatever comes between two presses, Undo and Redo do what they would have 
         tab.press("ctrl+shift+z")
         model.redo()
       }
-      :start_over => if not model.steps.is_empty() {
+      :start_over => {
         tab.click("Start over")
         model.start_over()
       }

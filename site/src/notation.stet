@@ -26,7 +26,7 @@ pub fn replay(stance: Stance, text: Str) -> Folding? {
   Folding.of(stance, try read_moves(text)) catch _ { return none }
 }
 
-fn read_moves(text: Str) -> List<Move>? {
+pub fn read_moves(text: Str) -> List<Move>? {
   var moves = List<Move>()
   if text.is_empty() { return moves }
   for word in text.split('_') { moves.push(try read_move(word)) }

@@ -1,15 +1,49 @@
-// What's kept between visits. Both maps are keyed by a card's id.
+// What's kept between visits. The maps are keyed by a card's id.
 import json { Json }
 import ./cards { Card }
 import ./folding { Folding }
 import ./notation
 
-pub data Progress { drafts: Map<Text, Text> = Map(), fewest_folds: Map<Text, Int> = Map() }
+// `drafts` has the moves that have been made, and `redos` has those that Redo would make after
+// them.
+pub data Progress {
+  drafts: Map<Text, Text> = Map(),
+  redos: Map<Text, Text> = Map(),
+  fewest_folds: Map<Text, Int> = Map(),
+}
+
 pub Progress is Json
 
-// The paper as it was left. A draft that can't be replayed gives a fresh sheet.
-pub fn Progress.draft_of(self, card: Card) -> Folding {
-  notation.replay(card.stance, @drafts.get(card.id) else "") else Folding(card.stance)
+// A folding as it's saved.
+pub data Draft { moves: Text, redo: Text }
+
+pub fn Draft.of(folding: Folding) -> Draft {
+  Draft { moves: notation.write(folding.moves()), redo: notation.write(folding.moves_ahead()) }
+}
+
+pub fn Progress.draft(self, id: Str) -> Draft {
+  Draft { moves: @drafts.get(id) else "", redo: @redos.get(id) else "" }
+}
+
+pub fn Progress.keep_draft(edit self, id: Str, draft: Draft) {
+  claim every card: Text {
+    @draft(card) == if card == id { draft } else { old @draft(card) }
+  }
+
+  claim identical(@fewest_folds, old @fewest_folds)
+
+  @drafts[id] = draft.moves
+  @redos[id] = draft.redo
+}
+
+// The paper as it was left. Moves that can't be replayed give a fresh sheet, and a Redo that can't
+// is dropped.
+pub fn Progress.folding_of(self, card: Card) -> Folding {
+  draft = @draft(card.id)
+  var folding = notation.replay(card.stance, draft.moves) else return Folding(card.stance)
+  ahead = notation.read_moves(draft.redo) else return folding
+  folding.set_moves_ahead(ahead) catch _ { return folding }
+  folding
 }
 
 pub fn Progress.note_solved(edit self, id: Str, folds: Int) {
@@ -20,7 +54,7 @@ pub fn Progress.note_solved(edit self, id: Str, folds: Int) {
     (card == id and fewest == folds) or (old @fewest_folds).get(card) == fewest
   }
 
-  claim identical(@drafts, old @drafts)
+  claim identical(@drafts, old @drafts) and identical(@redos, old @redos)
   claim every other, before in old @fewest_folds {
     @fewest_folds.get(other) is some(now) and now <= before
   }
