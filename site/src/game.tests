@@ -18,6 +18,11 @@ fn open_design() -> BrowserTab {
 test "a design comes back by Redo after starting over, a reload and a visit to another card" {
   tab = open_design()
   tab.click("Start over")
+  tab.click("Keep folding")
+  expect folds(tab) == "2" and tab.is_disabled("Redo")
+
+  tab.click("Start over")
+  tab.click("Yes, start over")
   tab.reload()
   tab.click(role(:link, "Fox"))
   expect tab.is_disabled("Redo")
