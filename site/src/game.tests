@@ -112,3 +112,35 @@ test "a tab hears that Redo has changed, even when the paper hasn't" {
   tab.store(:local, "both-sides", `{"drafts": {"house": "se.-4"}}`)
   expect folds(tab) == "1" and tab.is_disabled("Redo")
 }
+
+test "Start over asks first just on a blank sheet that has a fold" {
+  set_time_limit(60s)
+  (id, is_blank) = each(("square", true), ("diamond", true), ("fox", false), ("square_s.1", false))
+  (moves, has_fold) = each(("turn", false), ("e.0", true), ("e.0_turn", true))
+  tab = open_draft(id, moves)
+  tab.click("Start over")
+  asks = is_blank and has_fold
+  expect tab.is_visible("Yes, start over") == asks
+  expect (tab.stored(:local, "both-sides") else "").contains(`"drafts":{"` + id + `":""}`) != asks
+}
+
+test "however the question is declined, and whatever is pressed meanwhile, nothing changes" {
+  tab = open_draft("square", "e.0_s.0_turn")
+  tab.click("Undo")
+  before = tab.stored(:local, "both-sides")
+  tab.click("Start over")
+  for key in ["t", "ctrl+z"] { tab.press(key) }
+  if each(false, true) { tab.click("Keep folding") } else { tab.press("escape") }
+  expect not tab.is_visible("Yes, start over") and tab.stored(:local, "both-sides") == before
+  expect folds(tab) == "2" and not tab.is_disabled("Redo")
+}
+
+test "the question goes with the card that it was about" {
+  tab = open_draft("house", "se.-4")
+  tab.click(role(:link, "Blank square"))
+  tab.store(:local, "both-sides", `{"drafts": {"house": "se.-4", "square": "e.0"}}`)
+  tab.click("Start over")
+  expect tab.is_visible("Yes, start over")
+  tab.back()
+  expect not tab.is_visible("Yes, start over") and folds(tab) == "1"
+}
