@@ -1,5 +1,6 @@
 // A game in which one square of paper, red on one side and white on the other, is folded until it
 // shows the picture on a card.
+import widgets/dialog
 import widgets/toasts
 import widgets/tooltips
 import ./brief { Brief }
@@ -19,6 +20,7 @@ view Page() {
       <Help/>
     </header>
     if game.is_opened { <Opened/> } else { <Play/> }
+    <dialog.ConfirmDialog/>
     <toasts.ToastList/>
     <tooltips.Tooltips/>
   </div>

@@ -1,6 +1,7 @@
 // The card that's being played, and the paper that's on the table.
 import router
 import storage
+import widgets/dialog
 import widgets/toasts
 import ./cards
 import ./folding { Folding, Move }
@@ -113,7 +114,20 @@ pub fn redo() {
   save()
 }
 
-pub fn start_over() {
+// A design of one's own has no card to be folded again from, and the next move would forget it.
+pub action start_over() {
+  skip if running
+
+  if @card.goal is none and @folding.fold_count() > 0 {
+    is_sure = await dialog.confirm(
+      "Start over?",
+      detail: "This unfolds your design. Redo can bring it back, until you make a new move.",
+      accept: "Yes, start over",
+      decline: "Keep folding",
+    )
+    if not is_sure { return }
+  }
+
   motion.backward(@folding.steps, @card.stance)
   @folding.start_over()
   save()
