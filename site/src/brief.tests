@@ -100,11 +100,9 @@ fn arrow_ends(tab: BrowserTab) -> ((F64, F64), (F64, F64)) {
   ((points[0].x, points[0].y), (points[2].x, points[2].y))
 }
 
-test "someone who drags along each hint's arrow folds the card at par" {
-  set_time_limit(120s)
-  (card, par) = each(("fox", "6"), ("sailboat", "6"), ("checkered-flag", "7"))
-  tab = open_tab("/?card={card}")
+fn follow_hints(tab: BrowserTab) {
   tab.set_frame_rate(10)
+  test_tabs.wait(1s)
   while not tab.is_visible("Folded") {
     tab.click("Hint")
     if advice(tab) == "Turn the paper over." {
@@ -116,8 +114,36 @@ test "someone who drags along each hint's arrow folds the card at par" {
 
     test_tabs.wait(1s)
   }
+}
 
+test "someone who drags along each hint's arrow folds the card at par" {
+  set_time_limit(120s)
+  (card, par) = each(("fox", "6"), ("sailboat", "6"), ("checkered-flag", "7"))
+  tab = open_tab("/?card={card}")
+  follow_hints(tab)
   expect figures(tab) == [par, "100%"] and tab.is_visible("1 of 12 folded")
+}
+
+test "a house that's begun at the bottom left gets a hint for a neighboring corner" {
+  tab = open_tab("/")
+  fold(tab, (-7.8, 7.8), (0.0, 0.0))
+  settle()
+  tab.click("Hint")
+  expect tab.count(css(".hint")) == 1
+  (from, to) = arrow_ends(tab)
+  expect (from == (-8.0, -8.0) or from == (8.0, 8.0)) and to == (0.0, 0.0)
+  fold(tab, from, to)
+  expect advice(tab) == "That’s the picture, in 2 folds."
+}
+
+test "hints finish the mountain at par whichever way it's folded in half, and from either side" {
+  set_time_limit(120s)
+  (x, y) = each((0.0, 11.0), (0.0, -11.0), (11.0, 0.0), (-11.0, 0.0))
+  tab = open_tab("/?card=mountain")
+  fold(tab, (x, y), (-x, -y))
+  if each(false, true) { tab.click("Turn over") }
+  follow_hints(tab)
+  expect figures(tab) == ["3", "100%"]
 }
 
 test "on any friend's card, both ends of a hint's arrow are in view" (
