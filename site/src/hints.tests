@@ -1,3 +1,6 @@
+import ./cards { Card }
+import ./games { Opening, Try }
+import ./grid { Crease, Direction, Quarter, Spot }
 import ./notation
 
 fn hint_after(moves: Str) -> Text? {
@@ -35,4 +38,83 @@ test "a hint never asks for more layers than are there, even if a friend's link 
   folding = notation.replay(:square, "e.0") else panic("it was refused")
   move = next_move(card.goal else panic("it's blank"), folding) else panic("there's no hint")
   expect notation.write([move]) == "w.-3.2.3.0.top"
+}
+
+fn is_solved(goal: Goal, folding: Folding) -> Bool {
+  picture.compare(Picture { colors: folding.paper.colors() }, goal.picture).is_match()
+}
+
+// The test fails if a hint is missing or refused, or if they go round in circles.
+fn follow_hints(goal: Goal, edit folding: Folding) {
+  most_moves = folding.steps.size + 4 * goal.par + 1
+  while not is_solved(goal, folding) {
+    expect folding.steps.size < most_moves
+    folding.make(next_move(goal, folding) else panic("there's no hint"))
+  }
+}
+
+// What the moves become for someone who sits a quarter of the way round the table.
+fn from_next_seat(moves: [Move]) -> List<Move> {
+  var is_back_up = false, seen = List<Move>()
+  for move in moves {
+    if move is :fold(fold) {
+      seen.push(
+        :fold(if is_back_up { clockwise(clockwise(clockwise(fold))) } else { clockwise(fold) })
+      )
+    } else {
+      is_back_up = not is_back_up
+      seen.push(move)
+    }
+  }
+
+  seen
+}
+
+fn clockwise(fold: Fold) -> Fold {
+  (dx, dy) = (fold.crease.toward.dx, fold.crease.toward.dy)
+  toward = Direction.all.first_where(it => (it.dx, it.dy) == (-dy, dx)) else panic("there's no way")
+  crease = Crease { ..fold.crease, toward }
+  :top(layers, spot) = fold.grip else return Fold { crease }
+  quarter = Quarter.all[(Int(spot.quarter) + 1) % 4]
+  Fold { crease, grip: :top(layers, Spot { column: -1 - spot.row, row: spot.column, quarter }) }
+}
+
+// The first moves of the card's solution, at some quarter turn.
+fn begun(card: Card, moves_made: Int, turns: Int) -> Folding {
+  var moves: List<Move> = (card.goal?.solution else [])[..moves_made]
+  for _ in 0..turns { moves = from_next_seat(moves) }
+  Folding.of(card.stance, moves)
+}
+
+fn dealt(opening: Opening, tries: [Try]) -> Card {
+  var design = opening.made()
+  for attempt in tries { attempt.play(edit design) }
+  cards.find(cards.id_for(design)) else panic("it wasn't dealt")
+}
+
+test "any start on any card, at any quarter turn and with either side up, is finished at par" {
+  set_time_limit(120s)
+  card = cards.deck[each(0..12)]
+  goal = card.goal else panic("the card is blank")
+  var folding = begun(card, each(0..=goal.solution.size), each(0..4))
+  if each(false, true) { folding.make(:turn_over) }
+  follow_hints(goal, edit folding)
+  expect folding.fold_count() == goal.par
+}
+
+// A friend's solution may have folds to spare, so the picture can come early.
+test "any start on a friend's card, at any quarter turn and with either side up, is finished in par" (
+  opening: Opening,
+  tries: [Try; 3],
+  moves_made: u8,
+  turns: u8,
+  turns_over: Bool,
+) {
+  set_time_limit(120s)
+  card = dealt(opening, tries)
+  goal = card.goal else panic("the card is blank")
+  var folding = begun(card, Int(moves_made) % (goal.solution.size + 1), turns % 4)
+  if turns_over { folding.make(:turn_over) }
+  follow_hints(goal, edit folding)
+  expect folding.fold_count() <= goal.par
 }
