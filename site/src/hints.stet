@@ -2,24 +2,71 @@
 import ./cards { Goal }
 import ./fold { Fold, LayerCount }
 import ./folding { Folding, Move }
+import ./grid { Crease, Direction }
 import ./paper { Paper }
 import ./picture { Picture }
 
-// The player may have made the solution's folds in another order, or be looking at the back. So
-// this tries each tail of the solution from both sides, and starts on the shortest that works.
 pub fn next_move(goal: Goal, folding: Folding) -> Move? {
-  var routes = List<List<Move>>()
-  for start in 0..=goal.solution.size {
-    // The player can't have got further than this, and a friend's solution may be very long.
-    if goal.solution[..start].count(move => move is :fold(_)) > folding.fold_count() { break }
+  trimmed(try (try best_route(goal, folding)).first(), folding.paper)
+}
 
-    tail: List<Move> = goal.solution[start..]
+// A picture counts at any quarter turn, so the solution is tried at each, starting with the card's
+// own. The first route that finishes in par is taken, or else the first that finishes at all.
+fn best_route(goal: Goal, folding: Folding) -> List<Move>? {
+  var solution = copy goal.solution, over_par: List<Move>? = none
+  for _ in 0..4 {
+    for found in routes_along(solution, goal, folding) {
+      if folding.fold_count() + count_folds(found) <= goal.par { return found }
+      if over_par is none { over_par = found }
+    }
+
+    solution = quarter_turned(solution)
+  }
+
+  over_par
+}
+
+// The player may have made the solution's folds in another order, or be looking at the back. So
+// this tries each tail of the solution from both sides, and puts the shortest that works first.
+fn routes_along(solution: [Move], goal: Goal, folding: Folding) -> List<List<Move>> {
+  var routes = List<List<Move>>()
+  for start in 0..=solution.size {
+    // The player can't have got further than this, and a friend's solution may be very long.
+    if count_folds(solution[..start]) > folding.fold_count() { break }
+
+    tail: List<Move> = solution[start..]
     for moves in [tail, [Move.turn_over] + tail] {
       if route(moves, goal, folding) is some(found) { routes.push(found) }
     }
   }
 
-  trimmed(try (try routes.min_by(it => it.size)).first(), folding.paper)
+  routes.sorted_by(it => it.size)
+}
+
+fn count_folds(moves: [Move]) -> Int { moves.count(move => move is :fold(_)) }
+
+// A quarter turn clockwise, seen from the back, is three of them.
+fn quarter_turned(moves: [Move]) -> List<Move> {
+  var turned = List<Move>(), turns = 1
+  for move in moves {
+    if move is :fold(fold) {
+      turned.push(:fold(turned_by(fold, turns)))
+    } else {
+      turned.push(move)
+      turns = 4 - turns
+    }
+  }
+
+  turned
+}
+
+fn turned_by(fold: Fold, quarter_turns: Int) -> Fold {
+  toward = Direction.all[(Int(fold.crease.toward) + 2 * quarter_turns) % 8]
+  crease = Crease { ..fold.crease, toward }
+  :top(layers, pinch) = fold.grip else return Fold { crease }
+  var spot = pinch
+  for _ in 0..quarter_turns { spot = picture.quarter_turn(spot) }
+  Fold { crease, grip: :top(layers, spot) }
 }
 
 // A link may ask for more layers than there are, and a hint has to name the number that's lifted.

@@ -1,6 +1,6 @@
 import ./cards { Card }
 import ./games { Opening, Try }
-import ./grid { Crease, Direction, Quarter, Spot }
+import ./grid { Quarter, Spot }
 import ./notation
 
 fn hint_after(moves: Str) -> Text? {

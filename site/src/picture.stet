@@ -294,7 +294,7 @@ fn Picture.quarter_turned(self) -> Picture {
 }
 
 // Two mirrors that meet at an eighth of a turn make a quarter turn.
-fn quarter_turn(spot: Spot) -> Spot {
+pub fn quarter_turn(spot: Spot) -> Spot {
   claim Placing { turns: 1 }.carries(spot, result)
 
   spot.tile()
