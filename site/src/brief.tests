@@ -89,9 +89,22 @@ test "a hint chooses the layers that it needs" {
 test "a hint that's asked for off the path appears after undoing" {
   tab = open_draft("house", "se.-4_turn_s.0")
   tab.click("Hint")
-  expect advice(tab) == "There’s no hint from here. Undo until one appears."
+  expect advice(tab) == "There’s no hint from here. Undo 1 move to get one."
   tab.click("Undo")
   expect advice(tab) == "Turn the paper over."
+}
+
+test "Hint says how many presses of Undo lead back to one" {
+  tab = open_tab("/")
+  fold(tab, (-7.8, -7.8), (0.0, 0.0))
+  fold(tab, (7.8, 1.0), (-7.8, 1.0))
+  fold(tab, (-1.0, 7.8), (-1.0, -7.8))
+  tab.click("Hint")
+  expect advice(tab) == "There’s no hint from here. Undo 2 moves to get one."
+  tab.click("Undo")
+  expect advice(tab) == "There’s no hint from here. Undo 1 move to get one."
+  tab.click("Undo")
+  expect advice(tab) == "Fold down and to the left."
 }
 
 // The two ends of the hint's arrow, whose path is "Mx,y Qx,y x,y".
