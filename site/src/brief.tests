@@ -107,6 +107,33 @@ test "Hint says how many presses of Undo lead back to one" {
   expect advice(tab) == "Fold down and to the left."
 }
 
+test "a hint comes on the very press of Undo that was promised, counting turns too" {
+  set_time_limit(60s)
+
+  // The house is solved after the first of these, and a solved paper has no hint.
+  start = each("se.-4_sw.-4_", "ne.-4_turn_", "")
+  tab = open_draft("house", start + each("e.1", "e.1_turn", "e.1_turn_turn_s.1"))
+  tab.click("Hint")
+  promised = advice(tab)
+  var presses = 0
+  while advice(tab).starts_with("There’s no hint") or tab.is_visible("Folded") {
+    tab.click("Undo")
+    presses += 1
+  }
+
+  expect promised
+    == "There’s no hint from here. Undo {presses.with_noun("move", "moves")} to get one."
+  settle()
+  expect tab.count(css(".hint")) + tab.count(css(".hinted")) == 1
+}
+
+test "no Undo is promised where none would lead to a hint" {
+  // This friend's picture is the open sheet, which is solved before any move.
+  tab = open_draft("square_", "e.0")
+  tab.click("Hint")
+  expect advice(tab) == "There’s no hint from here."
+}
+
 // The two ends of the hint's arrow, whose path is "Mx,y Qx,y x,y".
 fn arrow_ends(tab: BrowserTab) -> ((F64, F64), (F64, F64)) {
   points = runs_in(tab, ".hint .arrow")[0]
