@@ -17,7 +17,11 @@ fn advice() -> Text {
   }
 
   if game.hint is some(move) { return hint_for(move) }
-  if game.wants_hint { return "There’s no hint from here. Undo until one appears." }
+  if game.nearest_hint is some(hint) {
+    return "There’s no hint from here. Undo {hint.undos.with_noun("move", "moves")} to get one."
+  }
+
+  if game.wants_hint { return "There’s no hint from here." }
   if game.is_mirror_image { return "So close: that’s the picture’s mirror image." }
   if game.is_comparing {
     return "The card is outlined where it fits best. The stripes show what differs."

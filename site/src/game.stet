@@ -26,11 +26,13 @@ pub live comparison = @card.goal.map(goal => picture.compare(@shown, goal.pictur
 pub live is_solved = @comparison?.is_match() else false
 pub live has_work_left = @card.goal is not none and not @is_solved
 
-pub live hint = if @wants_hint and not @is_solved and @card.goal is some(goal) {
-  hints.next_move(goal, @folding)
+pub live nearest_hint = if @wants_hint and not @is_solved and @card.goal is some(goal) {
+  hints.nearest(goal, @folding)
 } else {
   none
 }
+
+pub live hint = @nearest_hint?.move_now()
 
 // Someone who has never folded anything here is shown their first fold.
 pub live is_newcomer = @progress.drafts.is_empty() and @card.id == cards.deck[0].id

@@ -6,8 +6,26 @@ import ./grid { Crease, Direction }
 import ./paper { Paper }
 import ./picture { Picture }
 
-pub fn next_move(goal: Goal, folding: Folding) -> Move? {
-  trimmed(try (try best_route(goal, folding)).first(), folding.paper)
+// The move to make, after so many presses of Undo.
+pub data Hint { undos: Int, move: Move }
+
+pub fn Hint.move_now(self) -> Move? {
+  if @undos == 0 { @move } else { none }
+}
+
+// The hint for the paper on the table, or else for the latest one before it that has a hint. A
+// paper that shows the picture has none.
+pub fn nearest(goal: Goal, folding: Folding) -> Hint? {
+  var earlier = copy folding
+  for undos in 0..=folding.steps.size {
+    if not shows_picture(earlier.paper, goal) and best_route(goal, earlier) is some(moves) {
+      return Hint { undos, move: trimmed(moves[0], earlier.paper) }
+    }
+
+    earlier.undo()
+  }
+
+  none
 }
 
 // A picture counts at any quarter turn, so the solution is tried at each, starting with the card's
@@ -87,8 +105,10 @@ fn route(moves: [Move], goal: Goal, folding: Folding) -> List<Move>? {
     made.push(move)
   }
 
+  if shows_picture(paper, goal) { made } else { none }
+}
+
+fn shows_picture(paper: Paper, goal: Goal) -> Bool {
   shown = Picture { colors: paper.colors() }
-  is_match = shown.colors.size == goal.picture.colors.size
-    and picture.compare(shown, goal.picture).is_match()
-  if is_match { made } else { none }
+  shown.colors.size == goal.picture.colors.size and picture.compare(shown, goal.picture).is_match()
 }

@@ -3,6 +3,8 @@ import ./games { Opening, Try }
 import ./grid { Quarter, Spot }
 import ./notation
 
+fn next_move(goal: Goal, folding: Folding) -> Move? { nearest(goal, folding)?.move_now() }
+
 fn hint_after(moves: Str) -> Text? {
   goal = try cards.deck[0].goal
   move = try next_move(goal, try notation.replay(:square, moves))
