@@ -120,3 +120,17 @@ test "any start on a friend's card, at any quarter turn and with either side up,
   follow_hints(goal, edit folding)
   expect folding.fold_count() <= goal.par
 }
+
+// A friend who tried a fold, opened it again, and then made these moves.
+fn card_with_a_detour(moves: Str) -> Card {
+  cards.find("square_e.-3_w.3.1.-3.0.top_{moves}") else panic("it wasn't dealt")
+}
+
+test "hints lead someone who has skipped a friend's detour all the way to the picture" {
+  goal = card_with_a_detour(each("e.0_w.-3.1.3.0.top_s.-3", "e.0_turn_s.-3")).goal
+    else panic("the card is blank")
+  var folding = notation.replay(:square, "e.0") else panic("it was refused")
+  expect next_move(goal, folding) is not none
+  follow_hints(goal, edit folding)
+  expect folding.fold_count() == goal.par - 2
+}
