@@ -134,3 +134,40 @@ test "hints lead someone who has skipped a friend's detour all the way to the pi
   follow_hints(goal, edit folding)
   expect folding.fold_count() == goal.par - 2
 }
+
+test "from any paper that has a hint, hints alone reach the picture, and Undo finds the nearest" (
+  opening: Opening,
+  tries: [Try; 3],
+  detours: u8,
+  moves_made: u8,
+  left_out: u8,
+  turns: u8,
+  stray: Try?,
+) {
+  set_time_limit(120s)
+  plain = dealt(opening, tries)
+  var moves: List<Move> = plain.goal?.solution else []
+  detour = "e.-3_w.3.1.-3.0.top_".repeat(detours % 3)
+  card = cards.find("{plain.stance.name}_{detour}{notation.write(moves + [Move.turn_over])}")
+  goal = card?.goal else panic("it wasn't dealt")
+
+  // The player makes some of the moves that follow the detours, and perhaps one of their own.
+  moves.truncate(Int(moves_made) % (moves.size + 1))
+  for _ in 0..turns % 4 { moves = from_next_seat(moves) }
+  var folding = Folding(plain.stance)
+  for i, move in moves {
+    if i + 1 != Int(left_out) {
+      folding.make(move) catch _ { continue }
+    }
+  }
+
+  if stray is some(attempt) { attempt.play(edit folding) }
+  hint = nearest(goal, folding)
+  for _ in 0..(hint?.undos else folding.steps.size + 1) {
+    expect next_move(goal, folding) is none
+    folding.undo()
+  }
+
+  expect next_move(goal, folding) == hint?.move
+  if hint is not none { follow_hints(goal, edit folding) }
+}
