@@ -19,13 +19,34 @@ pub fn nearest(goal: Goal, folding: Folding) -> Hint? {
   var earlier = copy folding
   for undos in 0..=folding.steps.size {
     if not shows_picture(earlier.paper, goal) and best_route(goal, earlier) is some(moves) {
-      return Hint { undos, move: trimmed(moves[0], earlier.paper) }
+      return last_hint_along(moves, goal, earlier, undos)
     }
 
     earlier.undo()
   }
 
   none
+}
+
+// A route that passes over folds can get further than `routes_along` will look. So a player who has
+// kept to one since `earlier`, which is so many undos back, goes on along it.
+fn last_hint_along(moves: [Move], goal: Goal, take earlier: Folding, undos: Int) -> Hint {
+  var followed = 0
+  while followed < undos {
+    hinted = moves[followed].made_on(earlier.paper, earlier.stance) catch _ {
+      panic("a route has only moves that can be made")
+    }
+
+    earlier.redo()
+    if earlier.paper != hinted or shows_picture(hinted, goal) {
+      earlier.undo()
+      break
+    }
+
+    followed += 1
+  }
+
+  Hint { undos: undos - followed, move: trimmed(moves[followed], earlier.paper) }
 }
 
 // A picture counts at any quarter turn, so the solution is tried at each, starting with the card's
@@ -97,12 +118,12 @@ fn trimmed(move: Move, paper: Paper) -> Move {
 }
 
 // The moves that can be made, if they end at the picture. A fold that's already there misses the
-// paper, and so is passed over.
+// paper, and so is passed over. The turns on either side of it then cancel out.
 fn route(moves: [Move], goal: Goal, folding: Folding) -> List<Move>? {
   var paper = copy folding.paper, made = List<Move>()
   for move in moves {
     paper = move.made_on(paper, folding.stance) catch _ { continue }
-    made.push(move)
+    if move == :turn_over and made.last() == move { _ = made.pop() } else { made.push(move) }
   }
 
   if shows_picture(paper, goal) { made } else { none }
