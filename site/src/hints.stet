@@ -49,24 +49,46 @@ fn last_hint_along(moves: [Move], goal: Goal, take earlier: Folding, undos: Int)
   Hint { undos: undos - followed, move: trimmed(moves[followed], earlier.paper) }
 }
 
-// A picture counts at any quarter turn, so the solution is tried at each, starting with the card's
-// own. The first route that finishes in par is taken, or else the first that finishes at all.
+// A picture counts at any quarter turn, and so does its solution. The card's own way up comes first,
+// unless that would take a right start over par.
 fn best_route(goal: Goal, folding: Folding) -> List<Move>? {
-  var solution = copy goal.solution, over_par: List<Move>? = none
-  for _ in 0..4 {
-    for found in routes_along(solution, goal, folding) {
-      if folding.fold_count() + count_folds(found) <= goal.par { return found }
-      if over_par is none { over_par = found }
-    }
+  own = shortest(routes_along(goal.solution, goal, folding), goal, folding)
+  if own is some(moves) and is_in_par(moves, goal, folding) { return own }
 
-    solution = quarter_turned(solution)
+  others = [1, 2, 3].map(turns => turned(goal.solution, turns))
+  for solution in others {
+    if rest_of(solution, folding) is some(rest) { return route(rest, goal, folding) }
   }
 
-  over_par
+  if own is not none { return own }
+  shortest(others.flat_map(solution => routes_along(solution, goal, folding)), goal, folding)
+}
+
+fn shortest(routes: [List<Move>], goal: Goal, folding: Folding) -> List<Move>? {
+  routes.min_by(moves => (not is_in_par(moves, goal, folding), moves.size))
+}
+
+fn is_in_par(moves: [Move], goal: Goal, folding: Folding) -> Bool {
+  folding.fold_count() + count_folds(moves) <= goal.par
+}
+
+// What's left to do, if the player has made just the solution's first folds.
+fn rest_of(solution: [Move], folding: Folding) -> List<Move>? {
+  var start = Folding(folding.stance)
+  while start.fold_count() < folding.fold_count() {
+    start.make(try solution.get(start.steps.size)) catch _ {
+      panic("a solution can be made at any quarter turn")
+    }
+  }
+
+  rest: List<Move> = solution[start.steps.size..]
+  if start.paper == folding.paper { return rest }
+  back = start.paper.turned_over(folding.stance.turning_axis())
+  if back == folding.paper { [Move.turn_over] + rest } else { none }
 }
 
 // The player may have made the solution's folds in another order, or be looking at the back. So
-// this tries each tail of the solution from both sides, and puts the shortest that works first.
+// this tries each tail of the solution from both sides.
 fn routes_along(solution: [Move], goal: Goal, folding: Folding) -> List<List<Move>> {
   var routes = List<List<Move>>()
   for start in 0..=solution.size {
@@ -79,24 +101,24 @@ fn routes_along(solution: [Move], goal: Goal, folding: Folding) -> List<List<Mov
     }
   }
 
-  routes.sorted_by(it => it.size)
+  routes
 }
 
 fn count_folds(moves: [Move]) -> Int { moves.count(move => move is :fold(_)) }
 
-// A quarter turn clockwise, seen from the back, is three of them.
-fn quarter_turned(moves: [Move]) -> List<Move> {
-  var turned = List<Move>(), turns = 1
+// The same moves, so many quarter turns clockwise. Seen from the back, that's the other way round.
+fn turned(moves: [Move], quarter_turns: Int) -> List<Move> {
+  var made = List<Move>(), turns = quarter_turns
   for move in moves {
     if move is :fold(fold) {
-      turned.push(:fold(turned_by(fold, turns)))
+      made.push(:fold(turned_by(fold, turns)))
     } else {
-      turned.push(move)
+      made.push(move)
       turns = 4 - turns
     }
   }
 
-  turned
+  made
 }
 
 fn turned_by(fold: Fold, quarter_turns: Int) -> Fold {

@@ -28,6 +28,13 @@ test "a hint allows for folds made in another order, and for a look at the back"
   expect hint_after("se.-4_turn") == "turn"
 }
 
+test "a hint keeps to the card's own way up, unless a right start would then go over par" {
+  goal = cards.find("candle")?.goal else panic("there's no candle")
+  (moves, hinted) = each(("turn_sw.-6", "n.-2"), ("turn_w.-2", "se.-2"))
+  folding = notation.replay(:diamond, moves) else panic("it was refused")
+  expect next_move(goal, folding).map(move => notation.write([move])) == hinted
+}
+
 test "there's no hint once the paper has left the solution" { expect hint_after("e.0") is none }
 
 test "a friend's card with a very long solution still gets a hint" {
