@@ -1,5 +1,5 @@
-import test_tabs { css, open_tab, role }
-import ./player { fold, fold_house, on_table, open_draft }
+import test_tabs { css, open_blank_tab, open_tab, role }
+import ./player { fold, fold_house, on_table, open_draft, runs_in }
 
 with test_tabs
 
@@ -68,4 +68,22 @@ test "a card's best result can be read without a mouse" {
   tab.press("shift+tab")
   test_tabs.wait(1s)
   expect tab.texts(role(:tooltip)) == ["Folded in 2, and par is 2"]
+}
+
+test "every card in the rack shows both colors, and the old Heart's and Swan's bests don't count" {
+  tab = open_blank_tab()
+  tab.store(
+    :local,
+    "both-sides",
+    `{"drafts": {}, "fewest_folds": {"house": 2, "heart": 3, "swan": 7}}`,
+  )
+  tab.visit("/")
+  for n in 1..=12 {
+    picture = ".rack ul:first-of-type li:nth-child({n}) .picture"
+    for side in ["red", "white"] {
+      expect not runs_in(tab, "{picture} .{side} .fill").is_empty()
+    }
+  }
+
+  expect tab.is_visible("1 of 12 folded") and tab.count(css(".award")) == 1
 }
