@@ -1,4 +1,5 @@
 import ./games { Opening, Try }
+import ./paper { Side }
 import ./picture { compare }
 
 // The picture's squares, a row to a line. A square that isn't all one color is a slash.
@@ -101,4 +102,11 @@ test "however a game's link is spelled, it deals the very card that the page's o
   if has_zeros { moves = moves.replace(".-", ".-0") }
   if has_signs { moves = moves.replace(".0", ".+0") }
   expect card("{folding.stance.name}_{moves}") == card(id_for(folding))
+}
+
+test "each color covers at least a twentieth of every card in the deck" {
+  colors = deck[each(0..deck.size)].goal?.picture.colors else panic("the card is blank")
+  for side in Side.all {
+    expect 20 * colors.count((_, it) => it == side) >= colors.size
+  }
 }

@@ -87,3 +87,34 @@ test "every card in the rack shows both colors, and the old Heart's and Swan's b
 
   expect tab.is_visible("1 of 12 folded") and tab.count(css(".award")) == 1
 }
+
+// Each card's solution when the deck was first dealt. Saves from then have results for these.
+const first_deck: List<(Text, Text)> = [
+  ("house", "se.-4_sw.-4"),
+  ("mountain", "nw.0_se.-5.1.-4.-4.right_nw.4.1.-2.-2.top"),
+  ("heart", "w.-1_n.-1_turn_se.-4.1.-1.-4.left_turn"),
+  ("gem", "se.-4_se.0_turn_e.-1_s.-1_turn"),
+  ("candle", "turn_n.-2_sw.-2_ne.-2_nw.-2"),
+  ("hat", "turn_nw.-2_nw.1_turn_nw.2_sw.-5_ne.-5_turn"),
+  ("sailboat", "turn_s.-1_turn_se.0_n.-3_e.1_se.3_ne.-1_turn"),
+  ("fox", "se.-2_turn_nw.-3.1.1.1.right_turn_w.-2_n.-2_turn_sw.-4_ne.-4_turn"),
+  ("puppy", "nw.-4_turn_nw.-1_turn_w.-1_n.-1_turn_se.-5.1.-2.-4.left_turn_se.-5"),
+  ("robin", "se.0_nw.-5.1.3.1.right_turn_w.-2_sw.-1_nw.-5_e.-1.2.-2.-1.bottom_turn"),
+  ("swan", "turn_se.0_w.-1_nw.-2_sw.1_e.-3.2.-4.-1.bottom_ne.-3.2.-2.1.left_w.0_turn"),
+  (
+    "checkered-flag",
+    "se.1_s.3_turn_e.-2_turn_n.-7_turn_nw.-5.4.-1.5.right_turn_e.1_turn_e.-4_turn",
+  ),
+]
+
+test "an old save keeps its paper, and its best counts just if that paper still makes the picture" {
+  set_time_limit(60s)
+  (id, moves) = first_deck[each(0..12)]
+  tab = open_blank_tab()
+  saved = "\{\"drafts\": \{\"{id}\": \"{moves}\"}, \"fewest_folds\": \{\"{id}\": 9}}"
+  tab.store(:local, "both-sides", saved)
+  tab.visit("/?card={id}")
+  is_same_picture = id != "heart" and id != "swan"
+  expect tab.is_visible("Folded") == is_same_picture and not tab.is_disabled("Undo")
+  expect tab.is_visible("1 of 12 folded") == is_same_picture
+}
