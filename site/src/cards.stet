@@ -7,8 +7,20 @@ import ./picture { Picture }
 // `par` is how many folds the solution has. A shorter one may well exist.
 pub data Goal { picture: Picture, solution: List<Move>, par: Int }
 
-// A card with no goal is a blank sheet, to fold freely.
-pub data Card { key id: Text, title: Text, stance: Stance, goal: Goal? = none, tip: Text = "" }
+// A card with no goal is a blank sheet, to fold freely. `edition` goes up when its picture changes.
+pub data Card {
+  key id: Text,
+  title: Text,
+  stance: Stance,
+  goal: Goal? = none,
+  tip: Text = "",
+  edition: Int = 1,
+}
+
+// What its best result is saved under, so that one for an earlier picture doesn't count.
+pub fn Card.result_id(self) -> Text {
+  if @edition == 1 { @id } else { "{@id}/{@edition}" }
+}
 
 pub const deck: List<Card> = [
   printed(
@@ -26,8 +38,9 @@ pub const deck: List<Card> = [
   printed(
     "Heart",
     :diamond,
-    "w.-1_n.-1_turn_se.-4.1.-1.-4.left_turn",
+    "se.-4_turn_w.-1_n.-1_turn",
     tip: "Some folds belong on the back. Turn over to make them.",
+    edition: 2,
   ),
   printed("Gem", :diamond, "se.-4_se.0_turn_e.-1_s.-1_turn"),
   printed("Candle", :diamond, "turn_n.-2_sw.-2_ne.-2_nw.-2"),
@@ -40,11 +53,7 @@ pub const deck: List<Card> = [
     :diamond,
     "se.0_nw.-5.1.3.1.right_turn_w.-2_sw.-1_nw.-5_e.-1.2.-2.-1.bottom_turn",
   ),
-  printed(
-    "Swan",
-    :diamond,
-    "turn_se.0_w.-1_nw.-2_sw.1_e.-3.2.-4.-1.bottom_ne.-3.2.-2.1.left_w.0_turn",
-  ),
+  printed("Swan", :diamond, "se.-4_turn_ne.0_sw.-4_ne.2_e.1_turn_n.-3_e.-3", edition: 2),
   printed(
     "Checkered flag",
     :square,
@@ -52,9 +61,16 @@ pub const deck: List<Card> = [
   ),
 ]
 
-fn printed(title: Str, stance: Stance, solution: Str, tip: Str = "") -> Card {
+fn printed(title: Str, stance: Stance, solution: Str, tip: Str = "", edition: Int = 1) -> Card {
   folding = notation.replay(stance, solution) else panic("a card's solution breaks the rules")
-  Card { id: title.lower_ascii().replace(" ", "-"), title, stance, goal: goal_of(folding), tip }
+  Card {
+    id: title.lower_ascii().replace(" ", "-"),
+    title,
+    stance,
+    goal: goal_of(folding),
+    tip,
+    edition,
+  }
 }
 
 fn goal_of(folding: Folding) -> Goal {

@@ -110,3 +110,9 @@ test "each color covers at least a twentieth of every card in the deck" {
     expect 20 * colors.count((_, it) => it == side) >= colors.size
   }
 }
+
+test "the third card has folds on both sides of the paper, and says to turn over" {
+  folding = Folding.of(deck[2].stance, deck[2].goal?.solution else [])
+  expect diagrams.instructions(folding).diagrams[1..].any(it => it.turns_over_first)
+  expect deck[2].tip.contains("Turn over")
+}

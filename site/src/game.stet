@@ -83,10 +83,10 @@ fn take_up_draft() {
 
 fn save() {
   (id, draft) = (copy @card.id, Draft.of(@folding))
-  (is_match, folds) = (@is_solved, @folding.fold_count())
+  (is_match, result_id, folds) = (@is_solved, @card.result_id(), @folding.fold_count())
   @saved.change(it => {
     it.keep_draft(id, draft)
-    if is_match { it.note_solved(id, folds) }
+    if is_match { it.note_solved(result_id, folds) }
   })
 }
 

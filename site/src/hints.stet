@@ -49,8 +49,8 @@ fn last_hint_along(moves: [Move], goal: Goal, take earlier: Folding, undos: Int)
   Hint { undos: undos - followed, move: trimmed(moves[followed], earlier.paper) }
 }
 
-// A picture counts at any quarter turn, and so does its solution. The card's own way up comes first,
-// unless that would take a right start over par.
+// A picture counts at any quarter turn, and so does its solution. The card's own way up comes
+// first, unless that would take a right start over par.
 fn best_route(goal: Goal, folding: Folding) -> List<Move>? {
   own = shortest(routes_along(goal.solution, goal, folding), goal, folding)
   if own is some(moves) and is_in_par(moves, goal, folding) { return own }

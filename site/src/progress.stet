@@ -1,4 +1,4 @@
-// What's kept between visits. The maps are keyed by a card's id.
+// What's kept between visits. Papers are keyed by a card's id, and results by its `result_id`.
 import json { Json }
 import ./cards { Card }
 import ./folding { Folding }
@@ -45,6 +45,8 @@ pub fn Progress.folding_of(self, card: Card) -> Folding {
   folding.set_moves_ahead(ahead) catch _ { return folding }
   folding
 }
+
+pub fn Progress.best_of(self, card: Card) -> Int? { @fewest_folds.get(card.result_id()) }
 
 pub fn Progress.note_solved(edit self, id: Str, folds: Int) {
   claim @fewest_folds.get(id) is some(fewest) and fewest <= folds

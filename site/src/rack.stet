@@ -6,7 +6,7 @@ import ./folding { Stance }
 import ./game
 
 pub view Rack() {
-  live solved_count = cards.deck.count(card => game.progress.fewest_folds.has(card.id))
+  live solved_count = cards.deck.count(card => game.progress.best_of(card) is not none)
 
   <nav class="rack" aria-label="Cards">
     <header><h2>"Cards"</h2><p>"{@solved_count} of {cards.deck.size} folded"</p></header>
@@ -23,7 +23,7 @@ pub view Rack() {
 }
 
 view RackCard(card: Card, goal: Goal) {
-  live fewest = game.progress.fewest_folds.get(card.id)
+  live fewest = game.progress.best_of(card)
   live record = @fewest.map(folds => "Folded in {folds}, and par is {goal.par}")
 
   <a

@@ -118,3 +118,13 @@ test "an old save keeps its paper, and its best counts just if that paper still 
   expect tab.is_visible("Folded") == is_same_picture and not tab.is_disabled("Undo")
   expect tab.is_visible("1 of 12 folded") == is_same_picture
 }
+
+test "a redrawn card earns a best of its own, which an old and better one doesn't replace" {
+  tab = open_blank_tab()
+  saved = `{"drafts": {"heart": "se.-4_turn_w.-1_n.-1"}, "fewest_folds": {"heart": 1}}`
+  tab.store(:local, "both-sides", saved)
+  tab.visit("/?card=heart")
+  tab.click("Turn over")
+  tab.reload()
+  expect tab.name_of(css(".award")) == "Folded in 3, and par is 3"
+}
