@@ -1,0 +1,41 @@
+import test_tabs { BrowserTab, css, open_tab }
+import ./player { fold }
+
+with test_tabs
+
+fn line(tab: BrowserTab) -> Text { player.advice(tab) }
+
+test "a flap that's pinned under another gets the reason alone, since no layers would open it" {
+  tab = open_tab("/?card=square")
+  fold(tab, (-7.8, 1.0), (-0.2, 1.0))
+  fold(tab, (3.0, -7.8), (3.0, -0.2))
+  tab.click("Lift 1 layer")
+  fold(tab, (-1.0, 4.5), (-7.0, 4.5))
+  expect line(tab) == "That would pass through the marked layer."
+    and tab.count(css(".blocked")) == 1
+
+  tab.click("Lift 2 layers")
+  fold(tab, (-1.0, -0.5), (-7.0, -0.5))
+  expect line(tab) == "That would tear the paper where it’s marked." and tab.count(css(".tear")) > 0
+}
+
+test "a tear that All would avoid still says to lift more" {
+  tab = open_tab("/?card=square")
+  fold(tab, (7.8, 1.0), (-7.8, 1.0))
+  tab.click("Lift 1 layer")
+  fold(tab, (-0.1, -7.9), (-4.0, -4.0))
+  expect line(tab) == "That would tear the paper where it’s marked. Lift more layers."
+  tab.click("Lift all layers")
+  fold(tab, (-0.1, -7.9), (-4.0, -4.0))
+  expect tab.texts(css(".figures dd")) == ["2"]
+}
+
+test "a flap that can be lifted with the layer on it still says to pinch there" {
+  tab = player.open_draft("square", "e.-1")
+  tab.click("Lift 1 layer")
+  fold(tab, (7.8, 1.0), (-3.8, 1.0))
+  expect line(tab) == "That would pass through the marked layer. Pinch there, and lift more."
+  tab.click("Lift 2 layers")
+  fold(tab, (3.5, 1.0), (0.5, 1.0))
+  expect tab.texts(css(".figures dd")) == ["2"]
+}
