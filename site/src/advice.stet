@@ -4,13 +4,20 @@ import ./folding { Move }
 import ./game
 import ./hand
 import ./paper { Refusal }
+import ./remedy
+
+live why_refused = if hand.attempt is some(attempt) and attempt.refusal is some(refusal) {
+  reason(refusal, remedy.more_layers_would_do(attempt.fold, refusal, game.folding.paper))
+} else {
+  none
+}
 
 pub view Advice() {
   <p class="advice" class.refusal={hand.attempt?.refusal is not none} role="status">{advice()}</p>
 }
 
 fn advice() -> Text {
-  if hand.attempt?.refusal is some(refusal) { return reason(refusal) }
+  if @why_refused is some(words) { return words }
   if hand.attempt is not none { return "Let go to fold, or go back to where you began." }
   if game.is_solved {
     return "That’s the picture, in {game.folding.fold_count().with_noun("fold", "folds")}."
@@ -40,8 +47,10 @@ fn hint_for(move: Move) -> Text {
   diagrams.describe(fold, game.folding.paper, game.card.stance)
 }
 
-table reason(refusal: Refusal) -> Str {
-  :misses            => "That crease misses the paper."
-  :tears(_)          => "That would tear the paper where it’s marked. Lift more layers."
-  :passes_through(_) => "That would pass through the marked layer. Pinch there, and lift more."
+table reason(refusal: Refusal, more_layers_would_do: Bool) -> Str {
+  :misses            | _     => "That crease misses the paper."
+  :tears(_)          | false => "That would tear the paper where it’s marked."
+  :tears(_)          | true  => "That would tear the paper where it’s marked. Lift more layers."
+  :passes_through(_) | false => "That would pass through the marked layer."
+  :passes_through(_) | true  => "That would pass through the marked layer. Pinch there, and lift more."
 }
