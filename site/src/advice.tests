@@ -39,3 +39,20 @@ test "a flap that can be lifted with the layer on it still says to pinch there" 
   fold(tab, (3.5, 1.0), (0.5, 1.0))
   expect tab.texts(css(".figures dd")) == ["2"]
 }
+
+test "a packet that opens at two layers, but not at one or with All, says to lift more" {
+  tab = player.open_draft("square", "e.0_s.0")
+  for (choice, outcome) in [
+    ("Lift 1 layer", "That would tear the paper where it’s marked. Lift more layers."),
+    ("Lift 3 layers", "That would tear the paper where it’s marked."),
+    ("Lift all layers", "That crease misses the paper."),
+  ] {
+    tab.click(choice)
+    fold(tab, (4.5, 1.0), (4.5, -1.0))
+    expect line(tab) == outcome
+  }
+
+  tab.click("Lift 2 layers")
+  fold(tab, (4.5, 1.0), (4.5, -1.0))
+  expect tab.texts(css(".figures dd")) == ["3"]
+}
