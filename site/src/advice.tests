@@ -56,3 +56,17 @@ test "a packet that opens at two layers, but not at one or with All, says to lif
   fold(tab, (4.5, 1.0), (4.5, -1.0))
   expect tab.texts(css(".figures dd")) == ["3"]
 }
+
+const words_for_keys = "Press Enter to fold, or Escape to put the flap back."
+const words_for_pointer = "Let go to fold, or go back to where you began."
+
+fn hold_by_keys(tab: BrowserTab) {
+  tab.focus(css("#table"))
+  for key in ["enter", "down", "down", "down", "down"] { tab.press(key) }
+}
+
+test "a flap that's held by the keyboard names the keys" {
+  tab = open_tab("/?card=square")
+  hold_by_keys(tab)
+  expect line(tab) == words_for_keys
+}
