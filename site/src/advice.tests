@@ -70,3 +70,25 @@ test "a flap that's held by the keyboard names the keys" {
   hold_by_keys(tab)
   expect line(tab) == words_for_keys
 }
+
+test "whatever took hold of the flap last, doing what the line says folds it or puts it back" {
+  set_time_limit(60s)
+  tab = open_tab("/?card=square")
+  (is_by_keys, has_tried_other, folds) = (each(false, true), each(false, true), each(false, true))
+  if is_by_keys {
+    hold_by_keys(tab)
+    if has_tried_other { tab.point_at(css("#table"), 5.0, 5.0) }
+    expect line(tab) == words_for_keys
+    tab.press(if folds { "enter" } else { "escape" })
+  } else {
+    if has_tried_other { hold_by_keys(tab) }
+    player.hold(tab, (-7.8, 1.0), (0.0, 1.0))
+    if has_tried_other { tab.press("right") }
+    expect line(tab) == words_for_pointer
+    if not folds { tab.point_at(css("#table"), -7.8, 1.0) }
+    tab.pointer_up()
+  }
+
+  expect tab.texts(css(".figures dd")) == [if folds { "1" } else { "0" }]
+  expect tab.count(css(".holding")) == 0
+}
