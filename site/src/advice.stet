@@ -5,6 +5,7 @@ import ./game
 import ./hand
 import ./paper { Refusal }
 import ./remedy
+import ./table_top
 
 live why_refused = if hand.attempt is some(attempt) and attempt.refusal is some(refusal) {
   reason(refusal, remedy.more_layers_would_do(attempt.fold, refusal, game.folding.paper))
@@ -18,7 +19,14 @@ pub view Advice() {
 
 fn advice() -> Text {
   if @why_refused is some(words) { return words }
-  if hand.attempt is not none { return "Let go to fold, or go back to where you began." }
+  if hand.attempt is not none {
+    if table_top.is_using_keys {
+      return "Press Enter to fold, or Escape to put the flap back."
+    }
+
+    return "Let go to fold, or go back to where you began."
+  }
+
   if game.is_solved {
     return "That’s the picture, in {game.folding.fold_count().with_noun("fold", "folds")}."
   }

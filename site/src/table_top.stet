@@ -22,7 +22,7 @@ live shapes = layers.shapes_of(game.folding.paper.scraps, game.card.stance)
 
 // Only the pointer that pinched the paper can move it, so a second finger does nothing.
 var pinching_pointer: Int? = none
-var is_using_keys = false
+pub var is_using_keys = false
 
 // The keys keep an empty hand in sight, but can carry a flap as far out as any fold would take it.
 live key_reach = Frame {
