@@ -16,12 +16,18 @@ pub fn Hint.move_now(self) -> Move? {
 // The hint for the paper on the table, or else for the latest one before it that has a hint. A
 // paper that shows the picture has none.
 pub fn nearest(goal: Goal, folding: Folding) -> Hint? {
-  var earlier = copy folding
+  var earlier = copy folding, is_ruled_out = false
   for undos in 0..=folding.steps.size {
-    if not shows_picture(earlier.paper, goal) and best_route(goal, earlier) is some(moves) {
-      return last_hint_along(moves, goal, earlier, undos)
+    if not is_ruled_out and not shows_picture(earlier.paper, goal) {
+      if best_route(goal, earlier) is some(moves) {
+        return last_hint_along(moves, goal, earlier, undos)
+      }
+
+      is_ruled_out = true
     }
 
+    // A paper with no route has none from its other side either.
+    is_ruled_out = is_ruled_out and earlier.steps.last()?.move == :turn_over
     earlier.undo()
   }
 
@@ -55,7 +61,11 @@ fn best_route(goal: Goal, folding: Folding) -> List<Move>? {
   own = shortest(routes_along(goal.solution, goal, folding), goal, folding)
   if own is some(moves) and is_in_par(moves, goal, folding) { return own }
 
-  others = [1, 2, 3].map(turns => turned(goal.solution, turns))
+  // Finding routes is slow, so it's only done for a way up that has the player's last crease.
+  last = creases_of(folding.moves()).last() else return own
+  others = [1, 2, 3]
+    .map(turns => turned(goal.solution, turns))
+    .filter(solution => creases_of(solution).has(last))
   for solution in others {
     if rest_of(solution, folding) is some(rest) { return route(rest, goal, folding) }
   }
@@ -95,6 +105,9 @@ fn routes_along(solution: [Move], goal: Goal, folding: Folding) -> List<List<Mov
     // The player can't have got further than this, and a friend's solution may be very long.
     if count_folds(solution[..start]) > folding.fold_count() { break }
 
+    // The tail that starts with that turn has already been tried from both sides.
+    if start > 0 and solution[start - 1] == :turn_over { continue }
+
     tail: List<Move> = solution[start..]
     for moves in [tail, [Move.turn_over] + tail] {
       if route(moves, goal, folding) is some(found) { routes.push(found) }
@@ -103,6 +116,8 @@ fn routes_along(solution: [Move], goal: Goal, folding: Folding) -> List<List<Mov
 
   routes
 }
+
+fn creases_of(moves: [Move]) -> List<Crease> { moves.filter_map(move => move.fold_made()?.crease) }
 
 fn count_folds(moves: [Move]) -> Int { moves.count(move => move is :fold(_)) }
 

@@ -35,6 +35,22 @@ test "a hint keeps to the card's own way up, unless a right start would then go 
   expect next_move(goal, folding).map(move => notation.write([move])) == hinted
 }
 
+test "a hint allows for folds that are both in another order and at a quarter turn" {
+  // This is the Gem with its last two folds swapped, up to the first of them, and upside down.
+  goal = cards.find("gem")?.goal else panic("there's no gem")
+  var folding = notation.replay(:diamond, "nw.-4_nw.0_turn_n.-1") else panic("it was refused")
+  follow_hints(goal, edit folding)
+  expect folding.fold_count() == goal.par
+}
+
+test "a mountain that's folded sideways, and then goes on from the back, still gets hints" {
+  goal = cards.find("mountain")?.goal else panic("there's no mountain")
+  var folding = notation.replay(:diamond, "ne.0_turn") else panic("it was refused")
+  folding.make(from_next_seat(from_next_seat(from_next_seat(goal.solution)))[1])
+  follow_hints(goal, edit folding)
+  expect folding.fold_count() == goal.par
+}
+
 test "there's no hint once the paper has left the solution" { expect hint_after("e.0") is none }
 
 test "a friend's card with a very long solution still gets a hint" {
