@@ -7,17 +7,20 @@ import ./game
 import ./guide { Guide }
 import ./layers
 import ./screen { Frame }
+import ./sizing { SizeField }
 
 pub view Booklet() {
   live written = diagrams.instructions(game.folding)
   live title = if game.is_solved { game.card.title } else { "Your own design" }
+  live article = if 80 <= sizing.size < 90 { "an" } else { "a" }
 
   <article class="booklet light">
     <header>
       <hgroup>
         <h2>"{@title}, in {@written.diagrams.size.with_noun("fold", "folds")}"</h2>
         <p>
-          "Begin with a square of paper, white side up. The faint grid divides it into eighths."
+          "Begin with {@article} {sizing.size} mm square of paper, white side up. "
+          "The faint grid divides it into eighths."
         </p>
       </hgroup>
       <div class="actions">
@@ -25,6 +28,7 @@ pub view Booklet() {
         <button on.click={Window.print()}><Icon name={icons.printer}/>"Print"</button>
       </div>
     </header>
+    <SizeField/>
     if @written.diagrams.is_empty() {
       <p>"There’s nothing to draw yet. Go back to the table, and make a fold."</p>
     }

@@ -87,3 +87,8 @@ pub fn open_draft(card: Str, moves: Str) -> BrowserTab {
   tab.visit("/?card={card}")
   tab
 }
+
+pub fn set_size(tab: BrowserTab, entry: Str) {
+  tab.type("Side of your paper", entry)
+  tab.press("enter")
+}
