@@ -52,7 +52,7 @@ view Panel(diagram: Diagram) {
       <Layers class="paper" shapes={layers.shapes_of(diagram.paper.scraps, @stance)}/>
       <GuideDrawing guide={@arrow} has_dot={diagram.fold.grip != :all}/>
     </svg>
-    <figcaption>{diagram.caption(@stance)}</figcaption>
+    <figcaption>{diagram.caption(@stance, sizing.size)}</figcaption>
   </figure>
 }
 
@@ -65,7 +65,7 @@ view LastPanel(turns_over: Bool) {
       <Layers class="paper" shapes={layers.shapes_of(game.folding.paper.scraps, game.card.stance)}/>
     </svg>
     <figcaption>
-      if turns_over { "Turn over. It’s done." } else { "It’s done." }
+      {diagrams.last_caption(game.folding.paper, turns_over, game.card.stance, sizing.size)}
     </figcaption>
   </figure>
 }

@@ -30,10 +30,10 @@ test "the diagrams have the folds that are left after undoing, in order" {
   expect tab.texts(css("h2")) == ["Your own design, in 3 folds"]
   expect tab.texts(css(".step-number")) == ["1", "2", "3"]
   expect captions(tab) == [
-    "Fold to the right.",
-    "Lift the top layer at the dot, and fold it to the left.",
-    "Turn over. Fold all the layers up.",
-    "It’s done.",
+    "Fold to the right. The flap is 75 mm deep.",
+    "Lift the top layer at the dot, and fold it to the left. The flap is 19 mm deep.",
+    "Turn over from side to side. Fold all the layers up. The flap is 38 mm deep.",
+    "It’s done, and measures 75 by 113 mm.",
   ]
 
   // Each diagram has the paper as it was before its fold, and the crease where it was made.
@@ -50,8 +50,10 @@ test "a folding that ends by turning over says so" {
   tab = open_draft("gem", "se.-4_se.0_turn_e.-1_s.-1_turn")
   tab.click("Open the sheet")
   expect tab.texts(css("h2")) == ["Gem, in 4 folds"]
-  expect captions(tab)[..2] == ["Fold down.", "Fold all the layers down."]
-  expect captions(tab)[4] == "Turn over. It’s done." and tab.is_visible(css(".finished .turn-sign"))
+  expect captions(tab)[..2]
+    == ["Fold down. The flap is 53 mm deep.", "Fold all the layers down. The flap is 53 mm deep."]
+  expect captions(tab)[4] == "Turn over from side to side. It’s done, and measures 133 by 106 mm."
+  expect tab.is_visible(css(".finished .turn-sign"))
 }
 
 fn expect_booklet_makes(card: Str, folding: Folding) {

@@ -2,6 +2,7 @@
 import math { pi }
 import ./fold { Fold }
 import ./folding { Folding, Move, Stance, paper_after }
+import ./measures { PaperSize }
 import ./paper { Paper, turning_twice_changes_nothing }
 import ./screen
 
@@ -107,8 +108,20 @@ pub fn Instructions.moves(self) -> List<Move> {
   moves
 }
 
-pub fn Diagram.caption(self, stance: Stance) -> Text {
-  "{if @turns_over_first { "Turn over. " } else { "" }}{describe(@fold, @paper, stance)}"
+pub fn Diagram.caption(self, stance: Stance, size: PaperSize) -> Text {
+  depth = measures.depth(@fold, @paper).millimeters(size)
+  "{turning(@turns_over_first)}{describe(@fold, @paper, stance)} The flap is {depth} mm deep."
+}
+
+pub fn last_caption(paper: Paper, turns_over: Bool, stance: Stance, size: PaperSize) -> Text {
+  (width, height) = measures.extent(paper, stance)
+  measure = "{width.millimeters(size)} by {height.millimeters(size)} mm"
+  "{turning(turns_over)}It’s done, and measures {measure}."
+}
+
+// Turning from top to bottom would leave the paper upside down.
+fn turning(turns_over: Bool) -> Str {
+  if turns_over { "Turn over from side to side. " } else { "" }
 }
 
 pub fn describe(fold: Fold, paper: Paper, stance: Stance) -> Text {

@@ -1,7 +1,9 @@
 // Helpers that make up games for the generated tests.
+import ./cards
 import ./fold { Fold }
 import ./folding { Folding, Stance }
 import ./grid { Crease, Direction }
+import ./hints
 import ./notation
 import ./paper { Paper }
 
@@ -44,4 +46,13 @@ pub fn Try.play(self, edit folding: Folding) {
     folding.make(:fold(fold)) catch _ { continue }
     return
   }
+}
+
+// A card as it's folded from a fresh sheet, by doing just what Hint says.
+pub fn by_hints(id: Str) -> Folding {
+  card = cards.find(id) else panic("there's no such card")
+  goal = card.goal else panic("it's blank")
+  var folding = Folding(card.stance)
+  while hints.nearest(goal, folding)?.move_now() is some(move) { folding.make(move) }
+  folding
 }

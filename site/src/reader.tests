@@ -5,10 +5,13 @@ import ./folding { Folding, Stance }
 import ./grid { Crease, Direction, Spot }
 import ./paper { Paper }
 import ./player { colors_at, frame_shown, is_inside, number, runs_in }
+import ./yardstick
 import ./screen { Vector }
 
 // A drawing's numbers are rounded to three places.
 const blur = 0.01
+
+const turning = "Turn over from side to side. "
 
 // Follows every panel on the page, and expects each to show the paper that's then in the hand.
 pub fn follow_booklet(tab: BrowserTab, stance: Stance) -> Folding {
@@ -17,20 +20,24 @@ pub fn follow_booklet(tab: BrowserTab, stance: Stance) -> Folding {
   for i, caption in captions {
     panel = "figure:nth-child({i + 1})"
     turns_over = tab.count(css("{panel} .turn-sign")) == 1
-    expect caption.starts_with("Turn over. ") == turns_over
+    expect caption.starts_with(turning) == turns_over
     if turns_over { folding.make(:turn_over) }
     expect_drawn(tab, "{panel} .paper", folding.paper, stance)
     frame = frame_shown(tab, "{panel} > svg[role='img']")
     expect screen.corners_of(folding.paper.scraps.map(it => it.tile), stance)
       .all(it => frame.has(it))
 
-    words = caption.strip_prefix("Turn over. ") else caption
+    words = caption.strip_prefix(turning) else caption
     if i == captions.size - 1 {
-      expect words == "It’s done."
+      (width, height) = yardstick.width_and_height(folding.paper, stance, 150)
+      expect words == "It’s done, and measures {width} by {height} mm."
     } else {
       expect tab.texts(css("{panel} .step-number")) == ["{i + 1}"]
       expect guide_points(tab, panel).all(point => frame.has(point))
-      folding.make(:fold(read_fold(tab, panel, words, folding.paper, stance)))
+      (order, measure) = words.cut_text(" The flap is ")
+      before = copy folding.paper
+      folding.make(:fold(read_fold(tab, panel, order, before, stance)))
+      expect measure == "{yardstick.depth(before, folding.paper, 150)} mm deep."
     }
   }
 
