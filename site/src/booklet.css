@@ -10,12 +10,20 @@
 .panels { display: grid; grid-template-columns: repeat(auto-fill, minmax(min(10.5rem, 44%), 1fr)); gap: 1rem }
 
 figure { position: relative; margin: 0; break-inside: avoid }
-figure > svg[role="img"] { display: block; width: 100%; padding: 1rem .25rem 0; border-radius: 10px; background: #d3deed }
+/* The padding keeps the whole drawing below the step's number. */
+figure > svg[role="img"] { display: block; width: 100%; padding: 1.4rem .25rem 0; border-radius: 10px; background: #d3deed }
 .finished > svg[role="img"] { background: var(--mat) }
 figcaption { margin-top: .4rem; color: var(--ink); font-size: .9rem; line-height: 1.3 }
 
 .step :global(.layer .edge) { stroke: var(--ink); stroke-width: 1.2px }
 figure :global(.layer .shade) { opacity: .6 }
+
+.lands, .ruler path { fill: none; stroke-linecap: round; vector-effect: non-scaling-stroke }
+.lands { stroke: var(--ink); stroke-width: 1.6px; stroke-dasharray: 0 3.2; opacity: .65 }
+.ruler { stroke: #08703f }
+.ruler .backing { stroke: rgb(255 255 255 / .8); stroke-width: 3.5px }
+.ruler .depth { stroke-width: 1.6px }
+.ruler .extension { stroke-width: .8px }
 
 .step-number {
   position: absolute;

@@ -6,6 +6,7 @@ import ./drawings { GuideDrawing, Layers }
 import ./game
 import ./guide { Guide }
 import ./layers
+import ./ruler { Ruler }
 import ./screen { Frame }
 import ./sizing { SizeField }
 
@@ -20,7 +21,7 @@ pub view Booklet() {
         <h2>"{@title}, in {@written.diagrams.size.with_noun("fold", "folds")}"</h2>
         <p>
           "Begin with {@article} {sizing.size} mm square of paper, white side up. "
-          "The faint grid divides it into eighths."
+          "The faint grid divides it into eighths, and a line with bars measures each flap."
         </p>
       </hgroup>
       <div class="actions">
@@ -42,7 +43,10 @@ pub view Booklet() {
 view Panel(diagram: Diagram) {
   live stance = game.card.stance
   live arrow = Guide.of(diagram.fold, diagram.paper, @stance)
-  live corners = screen.corners_of(diagram.paper.scraps.map(scrap => scrap.tile), @stance)
+  live flap = guide.flap_tiles(diagram.fold, diagram.paper)
+  live depth = Ruler.of(@flap, diagram.fold.crease, @stance, @arrow)
+  live landed = Set.of(@flap.map(tile => tile.mirrored(diagram.fold.crease).spot().tile())).keys()
+  live corners = screen.corners_of(diagram.paper.scraps.map(scrap => scrap.tile) + @landed, @stance)
   live frame = Frame.around_points(@corners + [@arrow.crest(), @arrow.end], 1.6)
 
   <figure class="step">
@@ -50,6 +54,12 @@ view Panel(diagram: Diagram) {
     if diagram.turns_over_first { <TurnSign/> }
     <svg viewBox={@frame.view_box()} role="img" aria-label="Diagram {diagram.number}">
       <Layers class="paper" shapes={layers.shapes_of(diagram.paper.scraps, @stance)}/>
+      <path class="lands" d={layers.flat_lines(layers.outline_of(@landed), @stance)}/>
+      <g class="ruler">
+        <path class="backing" d={@depth.line()}/>
+        <path class="extension" d={@depth.extension()}/>
+        <path class="depth" d={@depth.line()}/>
+      </g>
       <GuideDrawing guide={@arrow} has_dot={diagram.fold.grip != :all}/>
     </svg>
     <figcaption>{diagram.caption(@stance, sizing.size)}</figcaption>

@@ -119,3 +119,22 @@ test "a long arrow that runs down the paper's edge stays in its diagram" {
   crest = (arrow[0] + arrow[1] * 2.0 + arrow[2]) / 4.0
   expect frame_shown(tab, "figure:nth-child(2) > svg[role='img']").has(crest)
 }
+
+test "a measuring line whose foot is past the end of the dashes is joined to them" {
+  tab = open_draft("swan", "se.-4_turn_ne.0_sw.-4_ne.2_e.1_turn_n.-3")
+  tab.click("Open the sheet")
+  [from, to] = runs_in(tab, "figure:nth-child(6) .extension")[0] else panic("it isn't a line")
+  expect from == runs_in(tab, "figure:nth-child(6) .depth")[0][1] and from != to
+  expect runs_in(tab, "figure:nth-child(6) .dashes")[0].has(to)
+}
+
+test "no drawing reaches up to its step's number, even on a small phone" {
+  tab = open_draft("checkered-flag", notation.write(games.by_hints("checkered-flag").moves()))
+  tab.click("Open the sheet")
+  tab.resize(320, 600)
+  numbers = tab.bounding_boxes(css(".step-number"))
+  expect numbers.size == 7
+  for part in [".ruler", ".lands"] {
+    for i, box in tab.bounding_boxes(css(part)) { expect box.y > numbers[i].y + numbers[i].height }
+  }
+}

@@ -33,12 +33,11 @@ test "a design comes back by Redo after starting over, a reload and a visit to a
   tab.click("Redo")
   expect on_table(tab, [(-7.0, -6.5), (-3.0, 2.5), (3.0, 2.5)]) == "rr." and tab.is_disabled("Redo")
   tab.click("Open the sheet")
-  expect tab.texts(css("figcaption"))
-    == [
-      "Fold down and to the right. The flap is 53 mm deep.",
-      "Fold to the left. The flap is 75 mm deep.",
-      "It’s done, and measures 75 by 150 mm.",
-    ]
+  expect tab.texts(css("figcaption")) == [
+    "Fold down and to the right. The flap is 53 mm deep.",
+    "Fold to the left. The flap is 75 mm deep.",
+    "It’s done, and measures 75 by 150 mm.",
+  ]
 }
 
 test "Redo outlasts a reload, but not a new move" {

@@ -15,8 +15,7 @@ pub data Guide { crease: (Vector, Vector), start: Vector, end: Vector }
 // If there's a `frame`, the arrow ends inside it wherever that can be done.
 pub fn Guide.of(fold: Fold, paper: Paper, stance: Stance, frame: Frame? = none) -> Guide {
   hinge = Hinge.of(fold.crease, stance, Vector {})
-  flap = fold.flap(paper)
-  tiles = paper.scraps.filter(scrap => flap.has(scrap)).map(scrap => scrap.tile)
+  tiles = flap_tiles(fold, paper)
   start = match fold.grip {
     :top(layers, spot) => {
       pinch = best_pinch(
@@ -35,6 +34,11 @@ pub fn Guide.of(fold: Fold, paper: Paper, stance: Stance, frame: Frame? = none) 
   }
 
   Guide { crease: crease_ends(tiles, fold.crease, stance), start, end: hinge.across(start) }
+}
+
+pub fn flap_tiles(fold: Fold, paper: Paper) -> List<Tile> {
+  flap = fold.flap(paper)
+  paper.scraps.filter(scrap => flap.has(scrap)).map(scrap => scrap.tile)
 }
 
 fn lands_in(frame: Frame?, hinge: Hinge, start: Vector) -> Bool {

@@ -6,7 +6,7 @@ import ./grid { Crease, Direction, Spot }
 import ./paper { Paper }
 import ./player { colors_at, frame_shown, is_inside, number, runs_in }
 import ./yardstick
-import ./screen { Vector }
+import ./screen { Frame, Vector }
 
 // A drawing's numbers are rounded to three places.
 const blur = 0.01
@@ -38,6 +38,7 @@ pub fn follow_booklet(tab: BrowserTab, stance: Stance) -> Folding {
       before = copy folding.paper
       folding.make(:fold(read_fold(tab, panel, order, before, stance)))
       expect measure == "{yardstick.depth(before, folding.paper, 150)} mm deep."
+      expect_flap_shown(tab, panel, frame, before, folding.paper, stance)
     }
   }
 
@@ -57,6 +58,40 @@ pub fn expect_drawn(tab: BrowserTab, group: Str, paper: Paper, stance: Stance) {
       expect middles.any(it => (it - middle).length() < blur)
     }
   }
+}
+
+// The measuring line is half the journey of a point that travels farthest, and the outline goes
+// round the paper that moved. Both are in the frame, with room for their strokes.
+fn expect_flap_shown(
+  tab: BrowserTab,
+  panel: Str,
+  frame: Frame,
+  before: Paper,
+  after: Paper,
+  stance: Stance,
+) {
+  was = Map.of(before.scraps, scrap => (scrap.home, scrap.tile))
+  moved = after.scraps.filter(scrap => scrap.tile != was[scrap.home])
+  starts = screen.corners_of(moved.map(scrap => was[scrap.home]), stance)
+  ends = screen.corners_of(moved.map(scrap => scrap.tile), stance)
+  halves = List.filled_by(starts.size, i => (starts[i], (starts[i] + ends[i]) / 2.0))
+
+  strokes = runs_in(tab, "{panel} .depth")
+  [tip, foot] = strokes[0] else panic("a measuring line has two ends")
+  expect halves.any(((from, to)) => (from - tip).length() < blur and (to - foot).length() < blur)
+  expect halves.all(((from, to)) => (to - from).length() < (foot - tip).length() + blur)
+
+  sides = Set.of(moved.map(it => it.tile.spot())).keys().flat_map(spot => spot.tile().edges())
+  rim = sides.filter(side => sides.count(it => it == side) == 1)
+  outline = runs_in(tab, "{panel} .lands")
+  expect outline.size == rim.size
+  for (from, to) in rim {
+    middle = (screen.place(from, stance) + screen.place(to, stance)) / 2.0
+    expect outline.any(it => ((it[0] + it[1]) / 2.0 - middle).length() < blur)
+  }
+
+  inner = Frame { ..frame, size: frame.size - 1.0 }
+  expect (strokes + outline).all(run => run.all(point => inner.has(point)))
 }
 
 // The ends of the dashes and the arrowhead's barbs, and points all along the arrow's curve.
