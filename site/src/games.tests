@@ -1,8 +1,8 @@
 // Helpers that make up games for the generated tests.
-import ./cards
+import ./cards { Card }
 import ./fold { Fold }
-import ./folding { Folding, Stance }
-import ./grid { Crease, Direction }
+import ./folding { Folding, Move, Stance }
+import ./grid { Crease, Direction, Quarter, Spot }
 import ./hints
 import ./notation
 import ./paper { Paper }
@@ -55,4 +55,37 @@ pub fn by_hints(id: Str) -> Folding {
   var folding = Folding(card.stance)
   while hints.nearest(goal, folding)?.move_now() is some(move) { folding.make(move) }
   folding
+}
+
+// What the moves become for someone who sits a quarter of the way round the table.
+pub fn from_next_seat(moves: [Move]) -> List<Move> {
+  var is_back_up = false, seen = List<Move>()
+  for move in moves {
+    if move is :fold(fold) {
+      seen.push(
+        :fold(if is_back_up { clockwise(clockwise(clockwise(fold))) } else { clockwise(fold) })
+      )
+    } else {
+      is_back_up = not is_back_up
+      seen.push(move)
+    }
+  }
+
+  seen
+}
+
+fn clockwise(fold: Fold) -> Fold {
+  (dx, dy) = (fold.crease.toward.dx, fold.crease.toward.dy)
+  toward = Direction.all.first_where(it => (it.dx, it.dy) == (-dy, dx)) else panic("there's no way")
+  crease = Crease { ..fold.crease, toward }
+  :top(layers, spot) = fold.grip else return Fold { crease }
+  quarter = Quarter.all[(Int(spot.quarter) + 1) % 4]
+  Fold { crease, grip: :top(layers, Spot { column: -1 - spot.row, row: spot.column, quarter }) }
+}
+
+// The first moves of the card's solution, at some quarter turn.
+pub fn begun(card: Card, moves_made: Int, turns: Int) -> Folding {
+  var moves: List<Move> = (card.goal?.solution else [])[..moves_made]
+  for _ in 0..turns { moves = from_next_seat(moves) }
+  Folding.of(card.stance, moves)
 }

@@ -60,7 +60,7 @@ pub fn Tile.edges(self) -> [(Point, Point); 3] {
   [edge(@tip, @left), edge(@left, @right), edge(@right, @tip)]
 }
 
-fn edge(a: Point, b: Point) -> (Point, Point) {
+pub fn edge(a: Point, b: Point) -> (Point, Point) {
   if (a.x, a.y) < (b.x, b.y) { (a, b) } else { (b, a) }
 }
 

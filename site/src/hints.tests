@@ -1,6 +1,5 @@
 import ./cards { Card }
-import ./games { Opening, Try }
-import ./grid { Quarter, Spot }
+import ./games { Opening, Try, begun, from_next_seat }
 import ./notation
 
 fn next_move(goal: Goal, folding: Folding) -> Move? { nearest(goal, folding)?.move_now() }
@@ -76,39 +75,6 @@ fn follow_hints(goal: Goal, edit folding: Folding) {
     expect folding.steps.size < most_moves
     folding.make(next_move(goal, folding) else panic("there's no hint"))
   }
-}
-
-// What the moves become for someone who sits a quarter of the way round the table.
-fn from_next_seat(moves: [Move]) -> List<Move> {
-  var is_back_up = false, seen = List<Move>()
-  for move in moves {
-    if move is :fold(fold) {
-      seen.push(
-        :fold(if is_back_up { clockwise(clockwise(clockwise(fold))) } else { clockwise(fold) })
-      )
-    } else {
-      is_back_up = not is_back_up
-      seen.push(move)
-    }
-  }
-
-  seen
-}
-
-fn clockwise(fold: Fold) -> Fold {
-  (dx, dy) = (fold.crease.toward.dx, fold.crease.toward.dy)
-  toward = Direction.all.first_where(it => (it.dx, it.dy) == (-dy, dx)) else panic("there's no way")
-  crease = Crease { ..fold.crease, toward }
-  :top(layers, spot) = fold.grip else return Fold { crease }
-  quarter = Quarter.all[(Int(spot.quarter) + 1) % 4]
-  Fold { crease, grip: :top(layers, Spot { column: -1 - spot.row, row: spot.column, quarter }) }
-}
-
-// The first moves of the card's solution, at some quarter turn.
-fn begun(card: Card, moves_made: Int, turns: Int) -> Folding {
-  var moves: List<Move> = (card.goal?.solution else [])[..moves_made]
-  for _ in 0..turns { moves = from_next_seat(moves) }
-  Folding.of(card.stance, moves)
 }
 
 fn dealt(opening: Opening, tries: [Try]) -> Card {
