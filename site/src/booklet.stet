@@ -12,13 +12,12 @@ import ./sizing { SizeField }
 
 pub view Booklet() {
   live written = diagrams.instructions(game.folding)
-  live title = if game.is_solved { game.card.title } else { "Your own design" }
   live article = if 80 <= sizing.size < 90 { "an" } else { "a" }
 
   <article class="booklet light">
     <header>
       <hgroup>
-        <h2>"{@title}, in {@written.diagrams.size.with_noun("fold", "folds")}"</h2>
+        <h2>"{game.design_title}, in {@written.diagrams.size.with_noun("fold", "folds")}"</h2>
         <p>
           "Begin with {@article} {sizing.size} mm square of paper, white side up. "
           "The faint grid divides it into eighths, and a line with bars measures each flap."

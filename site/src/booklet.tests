@@ -27,7 +27,7 @@ test "the diagrams have the folds that are left after undoing, in order" {
   tab.click("Undo")
   tab.click("Open the sheet")
 
-  expect tab.texts(css("h2")) == ["Your own design, in 3 folds"]
+  expect tab.texts(css(".booklet h2")) == ["Your own design, in 3 folds"]
   expect tab.texts(css(".step-number")) == ["1", "2", "3"]
   expect captions(tab) == [
     "Fold to the right. The flap is 75 mm deep.",
@@ -49,7 +49,7 @@ test "the diagrams have the folds that are left after undoing, in order" {
 test "a folding that ends by turning over says so" {
   tab = open_draft("gem", "se.-4_se.0_turn_e.-1_s.-1_turn")
   tab.click("Open the sheet")
-  expect tab.texts(css("h2")) == ["Gem, in 4 folds"]
+  expect tab.texts(css(".booklet h2")) == ["Gem, in 4 folds"]
   expect captions(tab)[..2]
     == ["Fold down. The flap is 53 mm deep.", "Fold all the layers down. The flap is 53 mm deep."]
   expect captions(tab)[4] == "Turn over from side to side. It’s done, and measures 133 by 106 mm."

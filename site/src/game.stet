@@ -25,6 +25,7 @@ live shown = Picture { colors: @folding.paper.colors() }
 pub live comparison = @card.goal.map(goal => picture.compare(@shown, goal.picture))
 pub live is_solved = @comparison?.is_match() else false
 pub live has_work_left = @card.goal is not none and not @is_solved
+pub live design_title = if @is_solved { @card.title } else { "Your own design" }
 
 pub live nearest_hint = if @wants_hint and not @is_solved and @card.goal is some(goal) {
   hints.nearest(goal, @folding)

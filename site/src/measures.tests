@@ -1,7 +1,7 @@
 import test_tabs { BrowserTab, css, open_tab }
 import ./games { Opening, Try }
 import ./notation
-import ./player { fold, fold_house, open_draft, set_size }
+import ./player { fold, fold_house, open_sheet, set_size }
 import ./yardstick
 
 test "every length is rounded to the nearest millimeter at every size, halves up" {
@@ -38,12 +38,6 @@ fn captions(tab: BrowserTab) -> List<Text> { tab.texts(css("figcaption")) }
 fn depths(tab: BrowserTab) -> List<Int> {
   captions(tab)
     .filter_map(it => it.cut_text(" The flap is ").1?.strip_suffix(" mm deep.")?.to_int())
-}
-
-fn open_sheet(card: Str, moves: Str) -> BrowserTab {
-  tab = open_draft(card, moves)
-  tab.click("Open the sheet")
-  tab
 }
 
 test "the house's flaps are measured at the size that's in use" with test_tabs {

@@ -1,6 +1,7 @@
 .opened {
   display: grid;
   grid-template-columns: minmax(0, min(38vw, 100dvh - 15rem)) minmax(0, 1fr);
+  grid-template-rows: auto 1fr;
   align-items: start;
   gap: 1.5rem;
   max-width: 100rem;
@@ -8,7 +9,7 @@
   padding: 0 1.5rem 1.5rem;
 }
 
-.sheet { position: sticky; top: 1rem; display: grid; gap: .9rem }
+.sheet { position: sticky; top: 1rem; grid-row: span 2; display: grid; gap: .9rem }
 #sheet { width: 100%; border-radius: 18px; background: var(--mat) }
 
 .pattern { animation: appear .6s ease-out }
@@ -32,7 +33,7 @@
 
 @media (max-width: 60rem) {
   .opened { grid-template-columns: minmax(0, 1fr); padding-inline: .75rem }
-  .sheet { position: static; width: min(100%, 32rem); margin-inline: auto }
+  .sheet { position: static; grid-row: auto; width: min(100%, 32rem); margin-inline: auto }
 }
 
 /* On paper, the creases come last, at a size that can be cut out and folded. */

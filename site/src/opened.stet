@@ -8,6 +8,7 @@ import ./game
 import ./layers
 import ./motion
 import ./paper { Paper, Side }
+import ./sheet_to_fold { SheetToFold }
 
 pub view Opened() {
   <main class="opened">
@@ -17,6 +18,7 @@ pub view Opened() {
       <Onward/>
     </section>
     <Booklet/>
+    <SheetToFold/>
   </main>
 }
 

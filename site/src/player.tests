@@ -92,3 +92,9 @@ pub fn set_size(tab: BrowserTab, entry: Str) {
   tab.type("Side of your paper", entry)
   tab.press("enter")
 }
+
+pub fn open_sheet(card: Str, moves: Str) -> BrowserTab {
+  tab = open_draft(card, moves)
+  tab.click("Open the sheet")
+  tab
+}
