@@ -87,4 +87,10 @@ body { background: var(--night) }
 @media print {
   body, .page { min-height: 0; background: none; color: var(--ink) }
   .masthead { display: none }
+
+  /* The sheet to fold is printed alone, upright, and between equal margins. */
+  :root:has(.to-fold.chosen) { page: sheet-to-fold }
+  .opened:has(> .to-fold.chosen) > :not(.to-fold) { display: none }
 }
+
+@page sheet-to-fold { size: portrait; margin: 12mm }

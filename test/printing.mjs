@@ -1,6 +1,7 @@
 #!/usr/bin/env node
 // Prints the opened sheet to PDF in Chromium. A page test can apply the print styles, but it can't
-// see what reaches the paper, where an animation is caught at whatever point it has got to.
+// see what reaches the paper, where an animation is caught at whatever point it has got to,
+// and where the sheet to fold has to come out at its true size.
 import assert from "node:assert/strict"
 import { spawn } from "node:child_process"
 import { once } from "node:events"
@@ -9,6 +10,10 @@ import { createServer } from "node:http"
 import { tmpdir } from "node:os"
 import { extname, join } from "node:path"
 import { inflateSync } from "node:zlib"
+
+const millimetersPerPoint = 25.4 / 72
+const a4 = { paperWidth: 210 / 25.4, paperHeight: 297 / 25.4 }
+const letter = { paperWidth: 8.5, paperHeight: 11 }
 
 const types = { ".html": "text/html", ".css": "text/css", ".js": "text/javascript" }
 const site = createServer((request, response) => {
@@ -62,17 +67,89 @@ async function until(expression) {
   while (!await isTrue()) await new Promise(resolve => setTimeout(resolve, 10))
 }
 
+async function print(paper) {
+  const { data } = await call("Page.printToPDF", { generateTaggedPDF: false, ...paper })
+  return Buffer.from(data, "base64").toString("latin1")
+}
+
+const unpack = packed => inflateSync(Buffer.from(packed, "latin1")).toString("latin1")
+
+function allCommandsOf(pdf) {
+  return [...pdf.matchAll(/FlateDecode[^>]*>> stream\n(.*?)\nendstream/gs)]
+    .map(([, packed]) => unpack(packed))
+    .join("")
+}
+
+// Each page's own drawing commands, and its size in millimeters.
+function pagesOf(pdf) {
+  const pages = pdf.matchAll(/MediaBox \[0 0 (\S+) (\S+)\].*?Contents (\d+) 0 R/gs)
+  return [...pages].map(([, width, height, id]) => {
+    const [, packed] = pdf.match(new RegExp(`\n${id} 0 obj[^>]*>> stream\n(.*?)\nendstream`, "s"))
+    const commands = unpack(packed)
+    return { width: width * millimetersPerPoint, height: height * millimetersPerPoint, commands }
+  })
+}
+
 // Opens the sheet of a folded Gem, and gives the printout's drawing commands once `moment` is true.
 async function printWhen(moment) {
   await call("Page.navigate", { url: `${origin}/?card=gem` })
   await until(`document.querySelector("a.open")`)
   await call("Runtime.evaluate", { expression: `document.querySelector("a.open").click()` })
   await until(moment)
-  const { data } = await call("Page.printToPDF", { generateTaggedPDF: false })
-  const pdf = Buffer.from(data, "base64").toString("latin1")
-  return [...pdf.matchAll(/FlateDecode[^>]*>> stream\n(.*?)\nendstream/gs)]
-    .map(([, packed]) => inflateSync(Buffer.from(packed, "latin1")).toString("latin1"))
-    .join("")
+  return allCommandsOf(await print())
+}
+
+// Where the square's outline falls, in millimeters from the page's top left corner.
+function squareOn({ commands }) {
+  const outline = commands.match(/(\S+) (\S+) (\S+) (\S+) re\nS\n/)
+  const transforms = [...commands.slice(0, outline.index).matchAll(/(\S+) 0 0 \S+ (\S+) (\S+) cm/g)]
+  const dot = transforms[0][1] * millimetersPerPoint
+  const [scale, left, top] = transforms.at(-1).slice(1).map(it => it * dot)
+  const [x, y, width, height] = outline.slice(1).map(it => it * scale)
+  return { left: left + x, top: top + y, width, height, scale }
+}
+
+function assertNear(found, wanted, within, what) {
+  assert.ok(Math.abs(found - wanted) <= within, `${what} is ${found} mm, and not ${wanted}`)
+}
+
+// Enters the size and presses the button. The browser's dialog would never be answered.
+async function chooseSheet(size) {
+  await call("Runtime.evaluate", {
+    expression: `{
+      window.asked = false
+      window.print = () => window.asked = !!document.querySelector(".to-fold.chosen")
+      const field = document.querySelector("#paper-size")
+      field.value = ${size}
+      field.dispatchEvent(new Event("change", { bubbles: true }))
+      document.querySelector(".to-fold button").focus()
+    }`,
+  })
+
+  await call("Input.dispatchKeyEvent", { type: "keyDown", key: "Enter", text: "\r" })
+  await call("Input.dispatchKeyEvent", { type: "keyUp", key: "Enter" })
+  await until("window.asked")
+}
+
+async function checkSheet(size, paper) {
+  await chooseSheet(size)
+  const pages = pagesOf(await print(paper))
+  assert.equal(pages.length, 2)
+  const isRed = page => /\.878\d* \.254\d* \.184\d* rg/.test(page.commands)
+  assert.deepEqual(pages.map(isRed), [false, true])
+
+  const [front, back] = pages.map(squareOn)
+  for (const square of [front, back]) {
+    assertNear(square.width, size, 0.05, "the square's width")
+    assertNear(square.height, size, 0.05, "the square's height")
+    assert.ok(square.left > 10 && square.top + size < pages[0].height - 10, "it's in the margin")
+  }
+
+  // Chromium rounds the margins and the drawing's place to a pixel, which is about 0.26 mm.
+  assertNear(back.top, front.top, 0.05, "the red face's top")
+  assertNear(pages[1].width - back.left - size, front.left, 0.53, "the flipped red face's left")
+  const [, from, to] = pages[0].commands.match(/(\S+) \S+ m\n(\S+) \S+ l\n/)
+  assertNear((to - from) * front.scale, 100, 0.05, "the bar")
 }
 
 // The legend has one stroke in the mountain folds' red, and the sheet has the other.
@@ -104,6 +181,13 @@ try {
   }
 
   assert.deepEqual(unlike, [], `the printout differs ${unlike.join(", and ")}`)
+
+  for (const paper of [a4, letter]) {
+    for (const size of [75, 180, 150]) await checkSheet(size, paper)
+  }
+
+  const afterward = allCommandsOf(await print())
+  assert.ok(afterward === atRest, "the next printout isn't the diagrams and the creases again")
 } finally {
   site.close()
   chromium.kill()

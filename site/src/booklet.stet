@@ -6,6 +6,7 @@ import ./drawings { GuideDrawing, Layers }
 import ./game
 import ./guide { Guide }
 import ./layers
+import ./printer
 import ./ruler { Ruler }
 import ./screen { Frame }
 import ./sizing { SizeField }
@@ -25,7 +26,7 @@ pub view Booklet() {
       </hgroup>
       <div class="actions">
         if not @written.diagrams.is_empty() { <ChallengeButton/> }
-        <button on.click={Window.print()}><Icon name={icons.printer}/>"Print"</button>
+        <button on.click={printer.print(:diagrams)}><Icon name={icons.printer}/>"Print"</button>
       </div>
     </header>
     <SizeField/>

@@ -14,3 +14,8 @@
 @media screen {
   .printed { width: 100%; height: auto; border-radius: 4px; background: white; box-shadow: 0 1px 5px rgb(29 39 64 / .3) }
 }
+
+@media print {
+  .printed { max-width: none; margin-inline: auto; break-inside: avoid; print-color-adjust: exact }
+  .red-face { break-before: page }
+}

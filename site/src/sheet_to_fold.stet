@@ -1,7 +1,9 @@
 // The part of the opened screen that shows the sheet to fold, and prints it.
+import icons { Icon }
 import ./diagrams
 import ./game
 import ./paper { Side }
+import ./printer
 import ./printout { PrintedPage, largest_printed_size }
 import ./sizing
 import ./traces
@@ -14,8 +16,10 @@ live obstacle: Text? = if game.folding.fold_count() == 0 {
   none
 }
 
+live is_chosen = printer.job == :sheet_to_fold and @obstacle is none
+
 pub view SheetToFold() {
-  <section class="to-fold light" aria-label="A sheet to fold">
+  <section class="to-fold light" class.chosen={@is_chosen} aria-label="A sheet to fold">
     <header>
       <hgroup>
         <h2>"A sheet to fold"</h2>
@@ -23,6 +27,13 @@ pub view SheetToFold() {
           {@obstacle else "It needs no ruler. Print both sides at 100%, flipped on the long edge."}
         </p>
       </hgroup>
+      <button
+        disabled={@obstacle is not none}
+        aria-describedby="about-sheet"
+        on.click={printer.print(:sheet_to_fold)}
+      >
+        <Icon name={icons.printer}/>"Print a sheet to fold"
+      </button>
     </header>
     if @obstacle is none { <Pages/> }
   </section>
