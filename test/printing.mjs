@@ -158,7 +158,12 @@ const hasCreases = printout => printout.match(/\.702\d* \.133\d* \.058\d* RG/g)?
 try {
   const { targetId } = await call("Target.createTarget", { url: "about:blank" })
   sessionId = (await call("Target.attachToTarget", { targetId, flatten: true })).sessionId
-  const saved = JSON.stringify({ drafts: { gem: "se.-4_se.0_turn_e.-1_s.-1_turn" } })
+  const saved = JSON.stringify({
+    drafts: {
+      gem: "se.-4_se.0_turn_e.-1_s.-1_turn",
+      "checkered-flag": "se.1_s.3_turn_e.-2_turn_n.-7_turn_nw.-5.4.-1.5.right_turn_e.1_turn_e.-4_turn",
+    },
+  })
   await call("Page.enable")
   await call("Page.addScriptToEvaluateOnNewDocument", {
     source: `localStorage.setItem("both-sides", ${JSON.stringify(saved)})`,
@@ -188,6 +193,11 @@ try {
 
   const afterward = allCommandsOf(await print())
   assert.ok(afterward === atRest, "the next printout isn't the diagrams and the creases again")
+
+  // The card that has the most to say still takes a page for its diagrams and one for its creases.
+  await call("Page.navigate", { url: `${origin}/?card=checkered-flag&view=opened` })
+  await until(`document.querySelectorAll(".step").length === 7`)
+  for (const paper of [a4, letter]) assert.equal(pagesOf(await print(paper)).length, 2)
 } finally {
   site.close()
   chromium.kill()

@@ -60,7 +60,13 @@ figure :global(.layer .shade) { opacity: .6 }
 @media print {
   .booklet { padding: .5rem; background: none; print-color-adjust: exact }
   .actions { display: none }
-  .panels { grid-template-columns: repeat(3, 1fr) }
+
+  /* Three rows fit on a page. A number that stuck out of its figure would be cut by a page break. */
+  .panels { grid-template-columns: repeat(3, 1fr); row-gap: .4rem }
+  figure { padding-top: .35rem }
+  figure > svg[role="img"] { height: 54mm }
+  figcaption { font-size: .8rem }
+  .step-number, .turn-sign { top: 0 }
   figure > svg[role="img"], .finished > svg[role="img"] { background: #e8eef6 }
   .finished :global(.layer .edge) { stroke: var(--ink) }
 }

@@ -12,7 +12,7 @@
 .underlined { text-decoration: underline }
 
 @media screen {
-  .printed { width: 100%; height: auto; border-radius: 4px; background: white; box-shadow: 0 1px 5px rgb(29 39 64 / .3) }
+  .printed { width: 100%; height: auto; padding: .5rem; border-radius: 4px; background: white; box-shadow: 0 1px 5px rgb(29 39 64 / .3) }
 }
 
 @media print {
