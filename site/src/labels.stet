@@ -75,7 +75,8 @@ pub fn Label.text(self) -> Text {
   if @wording is :step(number) { "{number}" } else { "Top" }
 }
 
-// A bold digit is about 0.6 of this wide. The height allows for an underline, and a gap to the line.
+// A bold digit is about 0.6 of this wide. The height allows for an underline, and a gap to the
+// line.
 pub fn Label.font_size(self) -> F64 { 2.0 * @radius / (0.6 * F64(@text().size)).hypot(1.4) }
 
 // The paper may be any way up by the time that a step is reached.

@@ -83,7 +83,11 @@ fn span(paper: Paper, toward: Direction) -> Length {
 
   origin = Crease { toward, offset: 0 }
   var low = least_reach(paper.scraps[0], origin), high = most_reach(paper.scraps[0], origin)
-  for scrap in paper.scraps {
+  for at, scrap in paper.scraps {
+    invariant paper.scraps.any(it => reaches(it, line).has(low))
+    invariant paper.scraps.any(it => reaches(it, line).has(high))
+    invariant every done in paper.scraps[..at] { reaches(done, line).all(it => low <= it <= high) }
+
     low = min(low, least_reach(scrap, origin))
     high = max(high, most_reach(scrap, origin))
   }

@@ -96,8 +96,11 @@ pub fn stretches_of(diagram: Diagram) -> List<Stretch> {
   claim result.flat_map(it => it.traces) == traces_of(diagram.fold, diagram.paper)
   claim every stretch in result { stretch.step == diagram.number }
 
+  traces = traces_of(diagram.fold, diagram.paper)
   var stretches = List<Stretch>(), run = List<Trace>()
-  for trace in traces_of(diagram.fold, diagram.paper) {
+  for at, trace in traces {
+    invariant stretches.flat_map(it => it.traces) + run == traces[..at]
+
     if not run.is_empty() and not trace.continues(run[run.size - 1]) {
       stretches.push(Stretch { step: diagram.number, traces: replace(edit run, []) })
     }
