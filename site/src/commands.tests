@@ -63,7 +63,7 @@ test "the keys leave the paper alone while the sheet is open, or the help is" {
   expect not tab.is_visible(role(:dialog, "How to play"))
   tab.click("Open the sheet")
   tab.press("ctrl+z")
-  expect tab.texts(css("h2")) == ["House, in 2 folds"]
+  expect tab.texts(css("h2")) == ["House, in 2 folds", "A sheet to fold"]
 }
 
 test "a blank sheet has no hint to give, and no card to compare" {
