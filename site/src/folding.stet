@@ -125,3 +125,23 @@ pub fn Folding.start_over(edit self) {
 
   while not @steps.is_empty() { @undo() }
 }
+
+// The first fold that can't be made without the one that was to go. It has the number that it had.
+pub data Hindrance { number: Int, refusal: Refusal }
+
+// Makes every move again but one fold. Folds are numbered from 1, as their diagrams are.
+pub fn Folding.without_fold(self, number: Int) -> Folding fails Hindrance {
+  require 1 <= number <= @fold_count()
+
+  var shorter = Folding(@stance), folds_seen = 0
+  for step in @steps {
+    if step.move is :fold(_) {
+      folds_seen += 1
+      if folds_seen == number { continue }
+    }
+
+    shorter.make(step.move) catch refusal { fail Hindrance { number: folds_seen, refusal } }
+  }
+
+  shorter
+}
