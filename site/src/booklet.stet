@@ -42,7 +42,7 @@ pub view Booklet() {
 
 view Panel(diagram: Diagram) {
   live stance = game.card.stance
-  live arrow = Guide.of(diagram.fold, diagram.paper, @stance)
+  live arrow = Guide.of(diagram.fold_shown(), diagram.paper, @stance)
   live flap = guide.flap_tiles(diagram.fold, diagram.paper)
   live depth = Ruler.of(@flap, diagram.fold.crease, @stance, @arrow)
   live landed = Set.of(@flap.map(tile => tile.mirrored(diagram.fold.crease).spot().tile())).keys()

@@ -81,6 +81,16 @@ test "following what's printed for any game makes the same paper, layer for laye
   if folding.fold_count() > 0 { expect_booklet_makes(folding.stance.name, folding) }
 }
 
+// There's one layer at the pinch. In the first game, the flap has two elsewhere.
+test "a fold whose Lift is more than is left at its pinch is drawn with the layers that it takes" {
+  moves = each("e.-3_s.-2.2.1.-4.top", "s.-2.2.1.-4.top")
+  expect_booklet_makes("square", notation.replay(:square, moves) else panic("it was refused"))
+  tab = open_draft("square", moves)
+  tab.click("Open the sheet")
+  expect captions(tab)
+    .has("Lift the top layer at the dot, and fold it down. The flap is 38 mm deep.")
+}
+
 // These have the longest arrows, and generated games seldom make them.
 test "following what's printed for any two folds through the center makes the same paper" {
   set_time_limit(60s)

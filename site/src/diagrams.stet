@@ -108,9 +108,14 @@ pub fn Instructions.moves(self) -> List<Move> {
   moves
 }
 
+// Removing an earlier step can leave fewer layers at the pinch than the fold's Lift. The caption
+// and the dot are for those that are there.
+pub fn Diagram.fold_shown(self) -> Fold { @fold.trimmed(@paper) }
+
 pub fn Diagram.caption(self, stance: Stance, size: PaperSize) -> Text {
   depth = measures.depth(@fold, @paper).millimeters(size)
-  "{turning(@turns_over_first)}{describe(@fold, @paper, stance)} The flap is {depth} mm deep."
+  words = describe(@fold_shown(), @paper, stance)
+  "{turning(@turns_over_first)}{words} The flap is {depth} mm deep."
 }
 
 pub fn last_caption(paper: Paper, turns_over: Bool, stance: Stance, size: PaperSize) -> Text {

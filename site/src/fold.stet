@@ -145,6 +145,14 @@ pub fn Fold.made_on(self, paper: Paper) -> Paper fails Refusal {
   paper.folded(@crease, lifted)
 }
 
+// The same fold, asking for no more layers than there are at its pinch.
+pub fn Fold.trimmed(self, paper: Paper) -> Fold {
+  :top(layers, spot) = @grip else return self
+  there =
+    LayerCount.of(paper.stack_at(spot).size) else panic("a fold that was made had paper to pinch")
+  Fold { ..self, grip: :top(min(layers, there), spot) }
+}
+
 // The flap is the chosen layers and the paper that has to come with them, and no more.
 spec fn Fold.pulls(self, paper: Paper, flap: Flap) -> Bool {
   @is_obeyed_by(paper, flap) and not would_tear(paper.scraps, @crease, flap) and every other: Flap {

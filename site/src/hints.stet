@@ -1,6 +1,6 @@
 // Suggests a next move, from the card's own solution.
 import ./cards { Goal }
-import ./fold { Fold, LayerCount }
+import ./fold { Fold }
 import ./folding { Folding, Move }
 import ./grid { Crease, Direction }
 import ./paper { Paper }
@@ -147,11 +147,7 @@ fn turned_by(fold: Fold, quarter_turns: Int) -> Fold {
 
 // A link may ask for more layers than there are, and a hint has to name the number that's lifted.
 fn trimmed(move: Move, paper: Paper) -> Move {
-  :fold(fold) = move else return move
-  :top(layers, spot) = fold.grip else return move
-  there =
-    LayerCount.of(paper.stack_at(spot).size) else panic("a fold that was made had paper to pinch")
-  :fold(Fold { ..fold, grip: :top(min(layers, there), spot) })
+  if move is :fold(fold) { :fold(fold.trimmed(paper)) } else { move }
 }
 
 // The moves that can be made, if they end at the picture. A fold that's already there misses the
