@@ -5,7 +5,7 @@
 .booklet h2 { margin: 0; font: 700 1.6rem var(--font-heading) }
 .booklet header p { margin: .2rem 0 0; color: #525c75 }
 .actions { display: flex; flex-wrap: wrap; gap: .5rem }
-.actions :global(button) { background: #e9e2d2 }
+.actions :global(button), .controls :global(button) { background: #e9e2d2 }
 
 .panels { display: grid; grid-template-columns: repeat(auto-fill, minmax(min(10.5rem, 44%), 1fr)); gap: 1rem }
 
@@ -57,9 +57,15 @@ figure :global(.layer .shade) { opacity: .6 }
 
 .finished .turn-sign { left: -.35rem }
 
+/* A caption has to be last in its figure, but the buttons line up below the captions. */
+@media screen {
+  .step { display: flex; flex-direction: column }
+  .controls { order: 1; margin-top: auto; padding-top: .4rem }
+}
+
 @media print {
   .booklet { padding: .5rem; background: none; print-color-adjust: exact }
-  .actions { display: none }
+  .actions, .controls { display: none }
 
   /* Three rows fit on a page. A number that stuck out of its figure would be cut by a page break. */
   .panels { grid-template-columns: repeat(3, 1fr); row-gap: .4rem }

@@ -7,6 +7,7 @@ import ./game
 import ./guide { Guide }
 import ./layers
 import ./printer
+import ./removal { RemoveButton }
 import ./ruler { Ruler }
 import ./screen { Frame }
 import ./sizing { SizeField }
@@ -62,6 +63,7 @@ view Panel(diagram: Diagram) {
       </g>
       <GuideDrawing guide={@arrow} has_dot={diagram.fold.grip != :all}/>
     </svg>
+    <div class="controls"><RemoveButton number={diagram.number}/></div>
     <figcaption>{diagram.caption(@stance, sizing.size)}</figcaption>
   </figure>
 }

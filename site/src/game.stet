@@ -117,6 +117,14 @@ pub fn redo() {
   save()
 }
 
+// Counts as a new move, but isn't played out. A sheet that's still opening would show the old folds.
+pub fn refold(take changed: Folding) {
+  motion.stop()
+  @folding = changed
+  @wants_hint = false
+  save()
+}
+
 // A design of one's own has no card to be folded again from, and the next move would forget it.
 pub action start_over() {
   skip if running

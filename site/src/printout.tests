@@ -42,7 +42,7 @@ fn Line.text(self) -> Text {
   "{@step}: {[@from, @to].map(it => "{it.x.round_to(2)},{it.y.round_to(2)}").sorted().join(" ")}"
 }
 
-fn lines(tab: BrowserTab, face: Side) -> List<Text> {
+pub fn lines(tab: BrowserTab, face: Side) -> List<Text> {
   read_page(tab, face).lines.map(it => it.text()).sorted()
 }
 

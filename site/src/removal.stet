@@ -1,0 +1,34 @@
+// The button that takes one step out of the diagrams.
+import widgets/dialog
+import widgets/toasts
+import ./game
+import ./paper { Refusal }
+
+pub view RemoveButton(number: Int) {
+  <button class="small" on.click={ask_to_remove(number)}>"Remove step {number}"</button>
+}
+
+action ask_to_remove(number: Int) {
+  skip if running
+
+  shorter = game.folding.without_fold(number) catch hindrance {
+    why = "Without it, step {hindrance.number} would {harm(hindrance.refusal)}."
+    toasts.show("Step {number} can’t be removed. {why}", kind: :warning, duration: 10s)
+    return
+  }
+
+  is_sure = await dialog.confirm(
+    "Remove step {number}?",
+    detail: "Your other folds stay. Undo won’t bring this one back.",
+    accept: "Yes, remove it",
+    decline: "Keep it",
+    is_destructive: true,
+  )
+  if is_sure { game.refold(shorter) }
+}
+
+table harm(refusal: Refusal) -> Str {
+  :misses            => "miss the paper"
+  :tears(_)          => "tear the paper"
+  :passes_through(_) => "pass through a layer"
+}

@@ -1,0 +1,185 @@
+import test_tabs { BrowserTab, css, open_tab, role, wait }
+import ./player { advice, colors_at, fold, fold_house, on_table, open_sheet, runs_in }
+import ./printout { lines }
+
+with test_tabs
+
+fn captions(tab: BrowserTab) -> List<Text> { tab.texts(css("figcaption")) }
+
+fn heading(tab: BrowserTab) -> Text { tab.texts(css(".booklet h2"))[0] }
+
+fn saved(tab: BrowserTab) -> Text? { tab.stored(:local, "both-sides") }
+
+fn remove(tab: BrowserTab, number: Int) {
+  tab.click("Remove step {number}")
+  tab.click("Yes, remove it")
+}
+
+// The left edge goes in, the top edge down and the bottom edge up, with a turn between each.
+const three_hems = "e.-2_turn_s.-3_turn_n.-1"
+
+test "removing a stray fold from the House solves it, with a best of 2" {
+  tab = open_tab("/")
+  fold(tab, (7.8, 7.8), (4.0, 4.0))
+  fold_house(tab)
+  tab.click("Open the sheet")
+  expect heading(tab) == "Your own design, in 3 folds"
+  remove(tab, 1)
+  expect heading(tab) == "House, in 2 folds" and tab.texts(css(".step-number")) == ["1", "2"]
+  expect captions(tab)[..2] == [
+    "Fold down and to the right. The flap is 53 mm deep.",
+    "Fold down and to the left. The flap is 53 mm deep.",
+  ]
+
+  valleys = runs_in(tab, ".pattern .valley")
+  expect valleys.size == 16 and valleys.all(ends => ends.all(it => it.x.abs() == it.y + 8.0))
+  expect tab.texts(css(".legend li")) == ["Valley fold", "Shows red", "Shows white"]
+
+  tab.click("Back to the table")
+  for _ in 0..2 {
+    expect advice(tab) == "That’s the picture, in 2 folds." and tab.is_visible("1 of 12 folded")
+    expect (saved(tab) else "").contains(`"fewest_folds":{"house":2}`)
+    tab.reload()
+  }
+}
+
+test "two turns that come together are left out of the diagrams, but Undo still has both" {
+  tab = open_sheet("square", three_hems)
+  remove(tab, 2)
+  expect captions(tab) == [
+    "Fold to the right. The flap is 38 mm deep.",
+    "Fold all the layers up. The flap is 56 mm deep.",
+    "It’s done, and measures 113 by 94 mm.",
+  ]
+  expect tab.count(css(".turn-sign")) == 0
+  expect (saved(tab) else "").contains(`"e.-2_turn_turn_n.-1"`)
+}
+
+test "the folds after a removed one stay on their own faces" {
+  tab = open_sheet("square", three_hems)
+  remove(tab, 1)
+  expect captions(tab) == [
+    "Turn over from side to side. Fold down. The flap is 19 mm deep.",
+    "Turn over from side to side. Fold up. The flap is 56 mm deep.",
+    "It’s done, and measures 150 by 75 mm.",
+  ]
+  expect lines(tab, :red) == ["1: 0,1 8,1"] and lines(tab, :white) == ["2: 0,5 8,5"]
+}
+
+test "a turn that was marked on the last step passes to the finished picture" {
+  tab = open_sheet("square", "e.-2_turn_s.-3")
+  remove(tab, 2)
+  expect captions(tab)[1] == "Turn over from side to side. It’s done, and measures 113 by 150 mm."
+}
+
+test "a crease keeps its place on the table, and a new challenge deals what's left" {
+  tab = open_sheet("square", "e.-2_e.0")
+  expect captions(tab)[..2].all(it => it.ends_with("The flap is 38 mm deep."))
+  remove(tab, 1)
+  expect captions(tab)
+    == ["Fold to the right. The flap is 75 mm deep.", "It’s done, and measures 75 by 150 mm."]
+  expect lines(tab, :white) == ["1: 4,0 4,8"] and lines(tab, :red).is_empty()
+
+  tab.click("Challenge a friend")
+  (_, some(query)) = (tab.copied() else "").cut('?') else panic("no link was copied")
+  friend = open_tab("/?{query}", browser: "friend")
+  expect query == "card=square_e.0" and friend.is_visible("Par 1")
+  expect colors_at(friend, ".goal-card svg > g", [(-1.0, 0.5), (1.0, 0.5), (7.0, 0.5)]) == ".rr"
+}
+
+test "a fold of the top layer keeps its Lift and its pinch" {
+  tab = open_tab("/?card=square")
+  fold(tab, (1.0, 7.8), (1.0, 4.2))
+  fold(tab, (-7.8, 1.0), (4.0, 1.0))
+  tab.click("Lift 1 layer")
+  fold(tab, (3.8, -1.0), (0.2, -1.0))
+  tab.click("Open the sheet")
+  expect captions(tab)[3] == "It’s done, and measures 94 by 131 mm."
+  remove(tab, 1)
+  expect captions(tab) == [
+    "Fold to the right. The flap is 56 mm deep.",
+    "Lift the top layer at the dot, and fold it to the left. The flap is 19 mm deep.",
+    "It’s done, and measures 94 by 150 mm.",
+  ]
+}
+
+test "a fold that's left fewer layers than its Lift takes those, and keeps its Lift" {
+  tab = open_sheet("square", "e.0_w.-3.2.3.0.top")
+  remove(tab, 1)
+  expect captions(tab)[0]
+    == "Lift the top layer at the dot, and fold it to the left. The flap is 19 mm deep."
+  expect (saved(tab) else "").contains(`"w.-3.2.3.0.top"`)
+}
+
+test "declining changes nothing, and accepting reaches another tab and forgets Redo" {
+  tab = player.open_draft("square", "e.-2_s.-3_n.-1")
+  other = open_tab("/?card=square&view=opened")
+  tab.click("Undo")
+  tab.click("Open the sheet")
+  before = saved(tab)
+  tab.click("Remove step 1")
+  if each(false, true) { tab.click("Keep it") } else { tab.press("escape") }
+  expect tab.count(css(".step")) == 2 and saved(tab) == before
+  tab.click("Back to the table")
+  expect tab.is_enabled("Redo")
+
+  tab.click("Open the sheet")
+  remove(tab, 1)
+  for it in [tab, other] {
+    expect captions(it)
+      == ["Fold down. The flap is 19 mm deep.", "It’s done, and measures 150 by 131 mm."]
+    it.click("Back to the table")
+    expect it.is_disabled("Redo")
+  }
+
+  tab.click("Undo")
+  expect tab.is_disabled("Undo") and on_table(tab, [(-7.0, -7.5), (7.0, 7.5)]) == "ww"
+}
+
+test "a step that a later fold needs stays, and a notice says which and why" {
+  (moves, number, why) = each(
+    ("e.2_turn_s.0_e.-5", 1, "miss the paper"),
+    ("e.0_w.0.1.1.0.top_s.0.1.1.-1.top", 2, "tear the paper"),
+    ("e.-1_w.1.1.1.0.top_w.-1.1.3.0.top", 2, "pass through a layer"),
+  )
+  tab = player.open_draft("square", "{moves}_turn")
+  tab.click("Undo")
+  tab.click("Open the sheet")
+  before = (captions(tab), saved(tab))
+  tab.click("Remove step {number}")
+  expect tab.is_visible("Step {number} can’t be removed. Without it, step 3 would {why}.")
+  expect not tab.is_visible("Yes, remove it") and (captions(tab), saved(tab)) == before
+
+  remove(tab, 3)
+  remove(tab, number)
+  expect tab.count(css(".step")) == 1
+}
+
+test "a sheet that's still opening shows the new creases at once, and doesn't open again" {
+  tab = open_sheet("square", three_hems)
+  wait(200ms)
+  tab.click("Remove step 1")
+  expect tab.count(css("#sheet .flap")) == 1
+  tab.click("Yes, remove it")
+  for _ in 0..3 {
+    expect tab.count(css("#sheet .flap")) == 0 and tab.count(css(".pattern")) == 1
+    wait(200ms)
+  }
+}
+
+test "a friend's card keeps its picture, its par and its hints" {
+  id = "square_e.-2_s.-3"
+  tab = open_sheet(id, "e.-2_s.-3")
+  remove(tab, 2)
+  expect heading(tab) == "Your own design, in 1 fold"
+  tab.click("Back to the table")
+  expect tab.address().ends_with("card={id}") and tab.is_visible("Par 2")
+  expect colors_at(tab, ".goal-card svg > g", [(5.0, -7.5), (5.0, -5.5), (5.0, 0.5)]) == ".rw"
+  tab.click("Hint")
+  expect advice(tab) == "Fold all the layers down."
+
+  tab.click("Open the sheet")
+  remove(tab, 1)
+  tab.click("Back to the table")
+  expect tab.attribute(role(:button, "Hint"), "aria-pressed") == "false"
+}
