@@ -61,6 +61,7 @@ figure :global(.layer .shade) { opacity: .6 }
 @media screen {
   .step { display: flex; flex-direction: column }
   .controls { order: 1; margin-top: auto; padding-top: .4rem }
+  .controls :global(button) { max-width: 100%; padding-inline: .5rem; font-size: .8rem }
 }
 
 @media print {

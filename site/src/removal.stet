@@ -4,8 +4,14 @@ import widgets/toasts
 import ./game
 import ./paper { Refusal }
 
+pub const heading_id = "diagrams-heading"
+
+fn button_id(number: Int) -> HtmlName { "remove-step-{number}" }
+
 pub view RemoveButton(number: Int) {
-  <button class="small" on.click={ask_to_remove(number)}>"Remove step {number}"</button>
+  <button id={button_id(number)} class="small" on.click={ask_to_remove(number)}>
+    "Remove step {number}"
+  </button>
 }
 
 action ask_to_remove(number: Int) {
@@ -25,6 +31,10 @@ action ask_to_remove(number: Int) {
     is_destructive: true,
   )
   if is_sure { game.refold(shorter) }
+
+  // The button that was pressed may have gone with the last diagram.
+  nearest = min(number, game.folding.fold_count())
+  Window.focus(if nearest == 0 { heading_id } else { button_id(nearest) })
 }
 
 table harm(refusal: Refusal) -> Str {

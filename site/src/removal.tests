@@ -1,4 +1,6 @@
-import test_tabs { BrowserTab, css, open_tab, role, wait }
+import test_tabs { BrowserTab, css, open_blank_tab, open_tab, role, wait }
+import ./games
+import ./notation
 import ./player { advice, colors_at, fold, fold_house, on_table, open_sheet, runs_in }
 import ./printout { lines }
 
@@ -182,4 +184,82 @@ test "a friend's card keeps its picture, its par and its hints" {
   remove(tab, 1)
   tab.click("Back to the table")
   expect tab.attribute(role(:button, "Hint"), "aria-pressed") == "false"
+}
+
+fn tab_to(tab: BrowserTab, target: Str) {
+  for _ in 0..20 {
+    if tab.is_focused(target) { return }
+    tab.press("tab")
+  }
+
+  panic("Tab doesn't reach it")
+}
+
+fn remove_by_keys(tab: BrowserTab, number: Int) {
+  tab_to(tab, "Remove step {number}")
+  tab.press("enter")
+  tab_to(tab, "Yes, remove it")
+  tab.press("enter")
+}
+
+test "removing the Mountain's last step by keys keeps its best, and Hint gives that fold" {
+  tab = player.open_draft("mountain", notation.write(games.by_hints("mountain").moves()))
+  for button in ["Undo", "Redo", "Open the sheet"] { tab.click(button) }
+  third = captions(tab)[2]
+  expect tab.is_visible("Remove step 3")
+  tab.set_printing(true)
+  expect [1, 2, 3].all(number => not tab.is_visible("Remove step {number}"))
+  tab.set_printing(false)
+
+  remove_by_keys(tab, 3)
+  expect heading(tab) == "Your own design, in 2 folds" and tab.is_focused("Remove step 2")
+  tab.click("Back to the table")
+  expect tab.attribute(css("#award-mountain"), "aria-label") == "Folded in 3, and par is 3"
+  tab.click("Hint")
+  expect third.starts_with("{advice(tab)} The flap is")
+}
+
+test "the focus goes to the step that has the number now, the last step or the heading" {
+  tab = open_sheet("square", three_hems)
+  tab.click("Remove step 2")
+  tab.press("escape")
+  expect tab.is_focused("Remove step 2")
+  remove_by_keys(tab, 2)
+  expect tab.is_focused("Remove step 2")
+  remove_by_keys(tab, 2)
+  expect tab.is_focused("Remove step 1")
+  remove_by_keys(tab, 1)
+  expect tab.is_focused(css(".booklet h2")) and tab.bounding_box(css(".booklet h2")).y >= 0.0
+}
+
+fn open_on_phone(moves: Str) -> BrowserTab {
+  tab = open_blank_tab()
+  tab.add_touch_screen()
+  tab.resize(320, 600)
+  tab.store(:local, "both-sides", `{"drafts": {"square": "` + moves + `"}}`)
+  tab.visit("/?card=square&view=opened")
+  tab
+}
+
+test "on a phone, removing the only fold leaves nothing to draw, and the sheet red side up" {
+  tab = open_on_phone("turn_e.0")
+  tab.tap("Remove step 1")
+  tab.tap("Yes, remove it")
+  expect tab.is_visible("There’s nothing to draw yet. Go back to the table, and make a fold.")
+  expect tab.is_disabled("Print a sheet to fold") and captions(tab).is_empty()
+  tab.tap("Back to the table")
+  expect on_table(tab, [(-7.0, -7.5), (7.0, 7.5)]) == "rr"
+}
+
+test "each button is below its drawing and caption, and fits its column on a small phone" {
+  tab = open_on_phone(three_hems)
+  if each(false, true) { tab.resize(1280, 800) }
+  expect not tab.overflows_horizontally(css("html"))
+  buttons = tab.bounding_boxes(css(".step button"))
+  expect buttons.size == 3 and buttons.all(it => it.height >= 24.0)
+  for part in [".step > svg[role='img']", ".step figcaption"] {
+    for i, box in tab.bounding_boxes(css(part)) {
+      expect buttons[i].y >= box.y + box.height and buttons[i].width <= box.width
+    }
+  }
 }
