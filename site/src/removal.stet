@@ -23,6 +23,7 @@ action ask_to_remove(number: Int) {
     return
   }
 
+  asked_about = game.folding.moves()
   is_sure = await dialog.confirm(
     "Remove step {number}?",
     detail: "Your other folds stay. Undo won’t bring this one back.",
@@ -30,7 +31,11 @@ action ask_to_remove(number: Int) {
     decline: "Keep it",
     is_destructive: true,
   )
-  if is_sure { game.refold(shorter) }
+  if is_sure and game.folding.moves() == asked_about {
+    game.refold(shorter)
+  } else if is_sure {
+    toasts.show("The paper has changed in another tab, so nothing was removed.", kind: :warning)
+  }
 
   // The button that was pressed may have gone with the last diagram.
   nearest = min(number, game.folding.fold_count())

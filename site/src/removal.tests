@@ -263,3 +263,47 @@ test "each button is below its drawing and caption, and fits its column on a sma
     }
   }
 }
+
+test "if another tab changes the paper while the question is open, nothing is removed" {
+  tab = open_sheet("square", "e.-2_s.-3_n.-1")
+  other = open_tab("/?card=square&view=opened")
+  tab.click("Remove step {each(2, 3)}")
+  if each(false, true) {
+    remove(other, 1)
+  } else {
+    other.click("Back to the table")
+    other.click(each("Turn over", "Undo"))
+  }
+
+  before = saved(other)
+  tab.click("Yes, remove it")
+  expect saved(tab) == before
+  expect tab.is_visible("The paper has changed in another tab, so nothing was removed.")
+  expect tab.count(css(".step button:focus")) == 1
+}
+
+test "a move on another card doesn't stop a removal, and isn't lost to it" {
+  tab = open_sheet("square", "e.-2_s.-3")
+  tab.click("Remove step 1")
+  open_tab("/?card=fox").click("Turn over")
+  tab.click("Yes, remove it")
+  expect (saved(tab) else "").contains(`"drafts":{"square":"s.-3","fox":"turn"}`)
+}
+
+test "keys change nothing while the question is open, and going back declines it" {
+  tab = open_sheet("square", three_hems)
+  before = saved(tab)
+  tab.click("Remove step 1")
+  for key in ["t", "ctrl+z"] { tab.press(key) }
+  tab.back()
+  expect not tab.is_visible("Yes, remove it") and saved(tab) == before
+}
+
+test "a notice isn't printed" {
+  tab = open_sheet("square", "e.2_turn_s.0_e.-5")
+  notice = "Step 1 can’t be removed. Without it, step 3 would miss the paper."
+  tab.click("Remove step 1")
+  expect tab.is_visible(notice)
+  tab.set_printing(true)
+  expect not tab.is_visible(notice)
+}
