@@ -143,7 +143,7 @@ fn hinges(before: Paper, after: Paper) -> List<(Scrap, List<Point>)> {
 
 // Folds the printed square, and expects each step's lines and numbers to be just those that it
 // needs.
-fn expect_sheet_guides(tab: BrowserTab, folding: Folding) {
+pub fn expect_sheet_guides(tab: BrowserTab, folding: Folding) {
   for face in Side.all {
     page = read_page(tab, face)
     expect page.words.size == page.lines.size + 1

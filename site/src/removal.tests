@@ -1,8 +1,12 @@
 import test_tabs { BrowserTab, css, open_blank_tab, open_tab, role, wait }
-import ./games
+import ./cards
+import ./creases { Bend }
+import ./games { Opening, Try }
+import ./layers
 import ./notation
 import ./player { advice, colors_at, fold, fold_house, on_table, open_sheet, runs_in }
-import ./printout { lines }
+import ./printout { expect_sheet_guides, lines }
+import ./reader { expect_drawn, follow_booklet }
 
 with test_tabs
 
@@ -21,6 +25,7 @@ fn remove(tab: BrowserTab, number: Int) {
 const three_hems = "e.-2_turn_s.-3_turn_n.-1"
 
 test "removing a stray fold from the House solves it, with a best of 2" {
+  set_time_limit(60s)
   tab = open_tab("/")
   fold(tab, (7.8, 7.8), (4.0, 4.0))
   fold_house(tab)
@@ -90,6 +95,7 @@ test "a crease keeps its place on the table, and a new challenge deals what's le
 }
 
 test "a fold of the top layer keeps its Lift and its pinch" {
+  set_time_limit(60s)
   tab = open_tab("/?card=square")
   fold(tab, (1.0, 7.8), (1.0, 4.2))
   fold(tab, (-7.8, 1.0), (4.0, 1.0))
@@ -203,6 +209,7 @@ fn remove_by_keys(tab: BrowserTab, number: Int) {
 }
 
 test "removing the Mountain's last step by keys keeps its best, and Hint gives that fold" {
+  set_time_limit(60s)
   tab = player.open_draft("mountain", notation.write(games.by_hints("mountain").moves()))
   for button in ["Undo", "Redo", "Open the sheet"] { tab.click(button) }
   third = captions(tab)[2]
@@ -220,6 +227,7 @@ test "removing the Mountain's last step by keys keeps its best, and Hint gives t
 }
 
 test "the focus goes to the step that has the number now, the last step or the heading" {
+  set_time_limit(60s)
   tab = open_sheet("square", three_hems)
   tab.click("Remove step 2")
   tab.press("escape")
@@ -242,6 +250,7 @@ fn open_on_phone(moves: Str) -> BrowserTab {
 }
 
 test "on a phone, removing the only fold leaves nothing to draw, and the sheet red side up" {
+  set_time_limit(60s)
   tab = open_on_phone("turn_e.0")
   tab.tap("Remove step 1")
   tab.tap("Yes, remove it")
@@ -252,6 +261,7 @@ test "on a phone, removing the only fold leaves nothing to draw, and the sheet r
 }
 
 test "each button is below its drawing and caption, and fits its column on a small phone" {
+  set_time_limit(60s)
   tab = open_on_phone(three_hems)
   if each(false, true) { tab.resize(1280, 800) }
   expect not tab.overflows_horizontally(css("html"))
@@ -300,10 +310,45 @@ test "keys change nothing while the question is open, and going back declines it
 }
 
 test "a notice isn't printed" {
+  set_time_limit(60s)
   tab = open_sheet("square", "e.2_turn_s.0_e.-5")
   notice = "Step 1 can’t be removed. Without it, step 3 would miss the paper."
   tab.click("Remove step 1")
   expect tab.is_visible(notice)
   tab.set_printing(true)
   expect not tab.is_visible(notice)
+}
+
+test "after any removal, every part of the page shows the game that skipped that fold" (
+  opening: Opening,
+  tries: [Try; 2],
+  choice: u8,
+) {
+  set_time_limit(120s)
+  var folding = opening.made()
+  for attempt in tries { attempt.play(edit folding) }
+  if folding.fold_count() < 2 { return }
+  (stance, number) = (folding.stance, 1 + Int(choice) % folding.fold_count())
+  tab = open_sheet(stance.name, notation.write(folding.moves()))
+  before = saved(tab)
+  tab.click("Remove step {number}")
+  shorter = folding.without_fold(number) catch _ {
+    expect not tab.is_visible("Yes, remove it") and saved(tab) == before
+    return
+  }
+
+  tab.click("Yes, remove it")
+  by_hand = follow_booklet(tab, stance)
+  expect by_hand.paper == shorter.paper and by_hand.fold_count() == folding.fold_count() - 1
+  expect_sheet_guides(tab, shorter)
+  for bend in Bend.all {
+    edges = creases.pattern(by_hand).filter((_, it) => it == bend).keys()
+    expect tab.attribute(css(".pattern .{bend.name}"), "d") == layers.flat_lines(edges, stance)
+  }
+
+  tab.click("Challenge a friend")
+  (_, some(id)) = (tab.copied() else "").cut('=') else panic("no link was copied")
+  expect cards.find(id)?.goal?.picture.colors == shorter.paper.colors()
+  tab.click("Back to the table")
+  expect_drawn(tab, "#table .resting", shorter.paper, stance)
 }
