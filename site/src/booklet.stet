@@ -19,7 +19,9 @@ pub view Booklet() {
   <article class="booklet light">
     <header>
       <hgroup>
-        <h2 id={removal.heading_id} tabindex="-1">"{game.design_title}, in {@written.diagrams.size.with_noun("fold", "folds")}"</h2>
+        <h2 id={removal.heading_id} tabindex="-1">
+          "{game.design_title}, in {@written.diagrams.size.with_noun("fold", "folds")}"
+        </h2>
         <p>
           "Begin with {@article} {sizing.size} mm square of paper, white side up. "
           "The faint grid divides it into eighths, and a line with bars measures each flap."

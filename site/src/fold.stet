@@ -147,6 +147,15 @@ pub fn Fold.made_on(self, paper: Paper) -> Paper fails Refusal {
 
 // The same fold, asking for no more layers than there are at its pinch.
 pub fn Fold.trimmed(self, paper: Paper) -> Fold {
+  claim result.crease == @crease and match @grip {
+    :all => result.grip == :all
+    :top(chosen, pinch) => result.grip is :top(layers, spot)
+      and spot == pinch
+      and layers == min(chosen, paper.scraps.count(scrap => scrap.tile.spot() == spot))
+  }
+
+  claim if @flap(paper) returns flap and result.flap(paper) returns same { same == flap }
+
   :top(layers, spot) = @grip else return self
   there =
     LayerCount.of(paper.stack_at(spot).size) else panic("a fold that was made had paper to pinch")

@@ -74,7 +74,9 @@ pub fn Folding.of(stance: Stance, moves: [Move]) -> Folding fails Refusal {
 
 pub fn Folding.moves(self) -> List<Move> { @steps.map(step => step.move) }
 
-pub fn Folding.fold_count(self) -> Int { @steps.count(step => step.move is :fold(_)) }
+pub fn Folding.fold_count(self) -> Int { count_folds(@steps) }
+
+fn count_folds(steps: [Step]) -> Int { steps.count(step => step.move is :fold(_)) }
 
 pub fn Folding.make(edit self, move: Move) fails Refusal {
   claim succeeds == (move.made_on(old @paper, @stance) succeeds)
@@ -129,19 +131,73 @@ pub fn Folding.start_over(edit self) {
 // The first fold that can't be made without the one that was to go. It has the number that it had.
 pub data Hindrance { number: Int, refusal: Refusal }
 
-// Makes every move again but one fold. Folds are numbered from 1, as their diagrams are.
+// Leaves out one fold, and makes the moves after it again. Folds are numbered from 1, as their
+// diagrams are.
 pub fn Folding.without_fold(self, number: Int) -> Folding fails Hindrance {
   require 1 <= number <= @fold_count()
 
-  var shorter = Folding(@stance), folds_seen = 0
-  for step in @steps {
-    if step.move is :fold(_) {
-      folds_seen += 1
-      if folds_seen == number { continue }
-    }
+  // Just that fold goes, and Redo is forgotten.
+  spec at = @place_of_fold(number)
+  claim if succeeds {
+    result.moves() == @moves()[..at] + @moves()[at + 1..]
+      and result.stance == @stance
+      and result.undone.is_empty()
+  }
 
-    shorter.make(step.move) catch refusal { fail Hindrance { number: folds_seen, refusal } }
+  // No other fold is lost, and no turn.
+  claim if succeeds {
+    result.fold_count() == @fold_count() - 1
+      and result.moves().count(it => it == :turn_over) == @moves().count(it => it == :turn_over)
+  }
+
+  // It's refused only if a later fold is, for the reason given, once those before it are made.
+  claim if fails Hindrance { number: stuck, refusal } {
+    any later in at + 1..@steps.size {
+      is_fold_number(@steps, later, stuck) and any so_far: Folding {
+        so_far.stance == @stance
+          and so_far.moves() == @moves()[..at] + @moves()[at + 1..later]
+          and @steps[later].move.made_on(so_far.paper, @stance) fails reason
+          and reason == refusal
+      }
+    }
+  }
+
+  gap = @place_of_fold(number)
+  var shorter = Folding {
+    stance: @stance,
+    steps: @steps[..gap],
+    paper: @steps[gap].before,
+    undone: [],
+  }
+
+  for later in gap + 1..@steps.size {
+    invariant shorter.moves() == @moves()[..gap] + @moves()[gap + 1..later]
+    invariant shorter.stance == @stance and shorter.undone.is_empty()
+
+    shorter.make(@steps[later].move) catch refusal {
+      fail Hindrance { number: count_folds(@steps[..later]) + 1, refusal }
+    }
   }
 
   shorter
+}
+
+// Where that fold is among the steps, which include turns.
+fn Folding.place_of_fold(self, number: Int) -> Int {
+  require 1 <= number <= @fold_count()
+  claim 0 <= result < @steps.size and is_fold_number(@steps, result, number)
+
+  var folds_seen = 0
+  for at, step in @steps {
+    invariant folds_seen == count_folds(@steps[..at]) and folds_seen < number
+
+    if step.move is :fold(_) { folds_seen += 1 }
+    if folds_seen == number { return at }
+  }
+
+  panic("there are at least that many folds")
+}
+
+spec fn is_fold_number(steps: [Step], at: Int, number: Int) -> Bool {
+  steps[at].move is :fold(_) and count_folds(steps[..at]) == number - 1
 }

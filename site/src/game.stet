@@ -117,7 +117,7 @@ pub fn redo() {
   save()
 }
 
-// Counts as a new move, but isn't played out. A sheet that's still opening would show the old folds.
+// It's like a new move, but isn't played out. A sheet that's still opening has the old folds.
 pub fn refold(take changed: Folding) {
   motion.stop()
   @folding = changed
