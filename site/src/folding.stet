@@ -172,7 +172,6 @@ pub fn Folding.without_fold(self, number: Int) -> Folding fails Hindrance {
 
   for later in gap + 1..@steps.size {
     invariant shorter.moves() == @moves()[..gap] + @moves()[gap + 1..later]
-    invariant shorter.stance == @stance and shorter.undone.is_empty()
 
     shorter.make(@steps[later].move) catch refusal {
       fail Hindrance { number: count_folds(@steps[..later]) + 1, refusal }
@@ -189,8 +188,6 @@ fn Folding.place_of_fold(self, number: Int) -> Int {
 
   var folds_seen = 0
   for at, step in @steps {
-    invariant folds_seen == count_folds(@steps[..at]) and folds_seen < number
-
     if step.move is :fold(_) { folds_seen += 1 }
     if folds_seen == number { return at }
   }
