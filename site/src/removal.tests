@@ -119,6 +119,55 @@ test "a fold that's left fewer layers than its Lift takes those, and keeps its L
   expect (saved(tab) else "").contains(`"w.-3.2.3.0.top"`)
 }
 
+// The left edge goes in, the paper is folded where that edge landed, and the right edge goes in.
+// There's one layer at the last pinch, and there would be two without the first fold.
+fn fold_thrice(first_lift: Str, last_lift: Str) -> BrowserTab {
+  tab = open_tab("/?card=square")
+  tab.click(first_lift)
+  fold(tab, (-7.8, 1.0), (0.0, 1.0))
+  fold(tab, (-3.8, 1.0), (4.0, 1.0))
+  tab.click(last_lift)
+  fold(tab, (7.8, 1.0), (4.2, 1.0))
+  tab
+}
+
+const one_layer_left =
+  "Lift the top layer at the dot, and fold it to the left. The flap is 19 mm deep."
+
+const two_layers_left =
+  "Lift the top 2 layers at the dot, and fold them to the left. The flap is 19 mm deep."
+
+test "a fold keeps the Lift that was chosen, through Undo, a reload, Redo and a removal" {
+  set_time_limit(60s)
+  tab = fold_thrice("Lift 2 layers", "Lift 2 layers")
+  if each(false, true) {
+    tab.click("Undo")
+    tab.reload()
+    tab.click("Redo")
+  }
+
+  tab.click("Open the sheet")
+  expect captions(tab)[2] == one_layer_left
+  remove(tab, 1)
+  expect captions(tab)[1..] == [two_layers_left, "It’s done, and measures 56 by 150 mm."]
+}
+
+test "after a removal, a fold takes as many layers as were chosen, or all that are there" {
+  set_time_limit(60s)
+  (lift, caption, width) =
+    each(("Lift 3 layers", two_layers_left, 56), ("Lift 1 layer", one_layer_left, 75))
+  tab = fold_thrice("Lift all layers", lift)
+  tab.click("Open the sheet")
+  remove(tab, 1)
+  expect captions(tab)[1..] == [caption, "It’s done, and measures {width} by 150 mm."]
+}
+
+test "a paper that was saved with fewer layers than were chosen keeps that number" {
+  tab = open_sheet("square", "e.-2.1.-4.0.left_e.0.2.-2.0.left_w.-3.1.3.0.right")
+  remove(tab, 1)
+  expect captions(tab)[1..] == [one_layer_left, "It’s done, and measures 75 by 150 mm."]
+}
+
 test "declining changes nothing, and accepting reaches another tab and forgets Redo" {
   tab = player.open_draft("square", "e.-2_s.-3_n.-1")
   other = open_tab("/?card=square&view=opened")
