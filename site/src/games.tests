@@ -1,4 +1,5 @@
 // Helpers that make up games for the generated tests.
+import random
 import ./cards { Card }
 import ./fold { Fold }
 import ./folding { Folding, Move, Stance }
@@ -24,6 +25,22 @@ pub fn Opening.made(self) -> Folding {
 
 // A fold that's described in terms of the paper, so that most generated ones land on it.
 pub data Try { scrap: u8, toward: Direction, beyond: u8, layers: u8, turns_over: Bool }
+
+// Generated values lean toward one corner of the paper, and these are spread evenly over it.
+pub fn even_tries(seed: u32, count: Int) -> List<Try> {
+  var rng = random.new(seed), tries = List<Try>()
+  for _ in 0..count {
+    tries.push(Try {
+      scrap: u8(rng.below(256)),
+      toward: Direction.all[rng.below(8)],
+      beyond: u8(rng.below(3)),
+      layers: u8(rng.below(4)),
+      turns_over: rng.below(4) == 0,
+    })
+  }
+
+  tries
+}
 
 // The fold with each number of layers that's there to pinch, and with all of them. `layers` says
 // which comes first.

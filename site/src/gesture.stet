@@ -25,13 +25,12 @@ pub fn spot_near(pointer: Vector, paper: Paper, stance: Stance) -> Spot? {
 
 // It's none while the pointer is near where it began, so a click folds nothing.
 pub fn Drag.fold(self, paper: Paper, stance: Stance, lift: Lift) -> Fold? {
-  // It pinches as many layers as were chosen, or all that are there, on the side that's lifted.
+  // The fold has the pinch and the Lift that were chosen, and the pinch is on the side that's
+  // lifted.
   claim if result is some(fold) {
     @pinch.tile().is_behind(fold.crease) and match lift {
       :all => fold.grip == :all
-      :top(chosen) => fold.grip is :top(layers, spot)
-        and spot == @pinch
-        and layers == min(chosen, paper.scraps.count(scrap => scrap.tile.spot() == spot))
+      :top(chosen) => fold.grip == :top(chosen, @pinch)
     }
   }
 
