@@ -108,8 +108,8 @@ pub fn Instructions.moves(self) -> List<Move> {
   moves
 }
 
-// Removing an earlier step can leave fewer layers at the pinch than the fold's Lift. The caption
-// and the dot are for those that are there.
+// There may be fewer layers at the pinch than the fold's Lift. The caption and the dot are for
+// those that are there.
 pub fn Diagram.fold_shown(self) -> Fold { @fold.trimmed(@paper) }
 
 pub fn Diagram.caption(self, stance: Stance, size: PaperSize) -> Text {

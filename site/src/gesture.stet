@@ -23,8 +23,9 @@ pub fn spot_near(pointer: Vector, paper: Paper, stance: Stance) -> Spot? {
   paper.scraps[try distances.find(nearest)].tile.spot()
 }
 
-// It's none while the pointer is near where it began, so a click folds nothing.
-pub fn Drag.fold(self, paper: Paper, stance: Stance, lift: Lift) -> Fold? {
+// It's none while the pointer is near where it began, so a click folds nothing. The Lift is kept
+// even where there are fewer layers, since removing an earlier step may leave more there.
+pub fn Drag.fold(self, stance: Stance, lift: Lift) -> Fold? {
   // The fold has the pinch and the Lift that were chosen, and the pinch is on the side that's
   // lifted.
   claim if result is some(fold) {
@@ -37,7 +38,7 @@ pub fn Drag.fold(self, paper: Paper, stance: Stance, lift: Lift) -> Fold? {
   if (@to - @from).length() < shortest_drag { return none }
   grip: Grip = match lift {
     :all => :all
-    :top(layers) => :top(try LayerCount.of(min(layers, paper.stack_at(@pinch).size)), @pinch)
+    :top(layers) => :top(layers, @pinch)
   }
 
   Fold { crease: @crease(stance), grip }

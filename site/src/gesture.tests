@@ -7,7 +7,7 @@ import ./progress { Draft, Progress }
 fn dragged(stance: Stance, from: (F64, F64), to: (F64, F64), lift: Lift = :all) -> Fold? {
   start = Vector { x: from.0, y: from.1 }
   pinch = try spot_near(start, Paper(), stance)
-  Drag { pinch, from: start, to: Vector { x: to.0, y: to.1 } }.fold(Paper(), stance, lift)
+  Drag { pinch, from: start, to: Vector { x: to.0, y: to.1 } }.fold(stance, lift)
 }
 
 test "a corner that's dragged roughly to the center is folded exactly there" {
@@ -29,9 +29,9 @@ test "a short drag from an edge folds the first row of squares" {
   expect dragged(:square, (-8.0, 1.0), (-7.0, 1.0))?.crease == Crease { toward: :e, offset: -3 }
 }
 
-test "a fold records the layers that were there to lift" {
+test "a fold records the Lift that was chosen, even where there are fewer layers" {
   fold = dragged(:square, (-7.8, 1.0), (0.0, 1.0), lift: :top(3))
-  expect fold?.grip == :top(1, Spot { column: -4, row: 0, quarter: :left })
+  expect fold?.grip == :top(3, Spot { column: -4, row: 0, quarter: :left })
 }
 
 // What the player's hand does, whatever paper is under it.
@@ -51,7 +51,7 @@ fn Deed.of(attempt: Try, folding: Folding) -> Deed {
 fn Deed.play(self, edit folding: Folding) -> Bool {
   move: Move = match self {
     :turn_over => :turn_over
-    :drag(drag, lift) => :fold(drag.fold(folding.paper, folding.stance, lift) else return false)
+    :drag(drag, lift) => :fold(drag.fold(folding.stance, lift) else return false)
   }
 
   folding.make(move) catch _ { return false }

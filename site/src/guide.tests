@@ -12,7 +12,7 @@ fn expect_arrow_folds(fold: Fold, paper: Paper, stance: Stance) {
   arrow = Guide.of(fold, paper, stance, frame: frame)
   pinch = gesture.spot_near(arrow.start, paper, stance) else panic("it's off the paper")
   lift: Lift = if fold.grip is :top(layers, _) { :top(layers) } else { :all }
-  made = Drag { pinch, from: arrow.start, to: arrow.end }.fold(paper, stance, lift)
+  made = Drag { pinch, from: arrow.start, to: arrow.end }.fold(stance, lift)
   expect made?.crease == fold.crease and made?.flap(paper) == fold.flap(paper)
 }
 
@@ -67,5 +67,5 @@ test "the arrow for a tip that's one tile wide is long enough to drag along" {
   pinch = Spot { column: 1, row: 4, quarter: :top }
   fold = Fold { crease: Crease { toward: :n, offset: -4 }, grip: :top(4, pinch) }
   arrow = Guide.of(fold, paper, :square)
-  expect Drag { pinch, from: arrow.start, to: arrow.end }.fold(paper, :square, :top(4)) == fold
+  expect Drag { pinch, from: arrow.start, to: arrow.end }.fold(:square, :top(4)) == fold
 }

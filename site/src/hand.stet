@@ -25,7 +25,7 @@ pub live stack = if @spot is some(it) {
   []
 }
 
-live proposed = @drag?.fold(game.folding.paper, game.card.stance, @lift)
+live proposed = @drag?.fold(game.card.stance, @lift)
 
 pub live attempt = if @proposed is some(fold) {
   Attempt { fold, refusal: refusal_of(fold) }

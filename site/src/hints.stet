@@ -145,7 +145,7 @@ fn turned_by(fold: Fold, quarter_turns: Int) -> Fold {
   Fold { crease, grip: :top(layers, spot) }
 }
 
-// A link may ask for more layers than there are, and a hint has to name the number that's lifted.
+// A fold's Lift may be more layers than there are, and a hint has to name the number that's lifted.
 fn trimmed(move: Move, paper: Paper) -> Move {
   if move is :fold(fold) { :fold(fold.trimmed(paper)) } else { move }
 }

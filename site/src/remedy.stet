@@ -18,7 +18,7 @@ pub fn more_layers_would_do(refused: Fold, refusal: Refusal, paper: Paper) -> Bo
   false
 }
 
-// The ways to follow the advice. A drag never pinches more layers than are there.
+// The ways to follow the advice. Choosing more layers than are there lifts no more.
 spec fn is_advised(grip: Grip, refused: Fold, refusal: Refusal, paper: Paper) -> Bool {
   :top(layers, spot) = grip else return refusal != :misses
   layers <= paper.stack_at(spot).size and match refusal {
