@@ -1,5 +1,5 @@
-import test_tabs { css, open_tab, role }
-import ./player { colors_at, fold }
+import test_tabs { BrowserTab, css, open_tab, role }
+import ./player { advice, colors_at, fold, open_sheet }
 
 with test_tabs
 
@@ -42,4 +42,55 @@ test "a card that came from a link with a plus sign in it can be passed on" {
   tab.click("Challenge a friend")
   (_, some(query)) = (tab.copied() else "").cut('?') else panic("no link was copied")
   expect open_tab("/?{query}", browser: "friend").is_visible("A friend’s card")
+}
+
+// Presses the button, and gives the id of the card in the link that's then on the clipboard.
+fn challenge(tab: BrowserTab) -> Text? {
+  tab.click("Challenge a friend")
+  (_, id) = (try tab.copied()).cut_text("/?card=")
+  "{try id}"
+}
+
+// The left half goes onto the right and is opened again, and then the top half goes down.
+fn fold_with_a_detour(tab: BrowserTab) {
+  fold(tab, (-7.8, 1.0), (7.8, 1.0))
+  tab.click("Lift 1 layer")
+  fold(tab, (7.8, 1.0), (-7.8, 1.0))
+  tab.click("Lift all layers")
+  fold(tab, (1.0, -7.8), (1.0, 7.8))
+}
+
+const par_three = "square_e.0_w.0.1.2.0.left_s.0"
+
+test "once a friend's spare steps are removed, the link deals the shorter way" {
+  set_time_limit(60s)
+  tab = open_tab("/?card={par_three}")
+  fold_with_a_detour(tab)
+  tab.click("Open the sheet")
+  expect challenge(tab) == par_three
+  for number in [2, 1] {
+    tab.click("Remove step {number}")
+    tab.click("Yes, remove it")
+  }
+
+  expect challenge(tab) == "square_s.0"
+  tab.click("Back to the table")
+  expect tab.address().ends_with("card={par_three}") and tab.is_visible("Par 3")
+
+  friend = open_tab("/?card=square_s.0", browser: "friend")
+  expect colors_at(friend, ".goal-card svg > g", [(1.0, -0.5), (-7.0, 0.5), (7.0, 7.5)]) == ".rr"
+  friend.click("Hint")
+  expect friend.is_visible("Par 1") and advice(friend) == "Fold down."
+}
+
+test "a friend's card that's matched under par without a removal is shared as that folding" {
+  expect challenge(open_sheet(par_three, "s.0")) == "square_s.0"
+}
+
+test "a friend's card that's matched over par is shared as that card" {
+  set_time_limit(60s)
+  tab = open_tab("/?card=square_s.0")
+  fold_with_a_detour(tab)
+  tab.click("Open the sheet")
+  expect challenge(tab) == "square_s.0"
 }
