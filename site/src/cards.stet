@@ -91,6 +91,11 @@ pub fn id_for(folding: Folding) -> Text {
   "{folding.stance.name}_{notation.write(diagrams.instructions(folding).moves())}"
 }
 
+// The id that's sent to a friend by someone who has made `folding` while playing `card`.
+pub fn id_to_share(card: Card, folding: Folding, is_solved: Bool) -> Text {
+  if is_solved { card.id } else { id_for(folding) }
+}
+
 pub fn find(id: Str) -> Card? {
   if deck.first_where(card => card.id == id) is some(card) { return card }
   (stance_name, solution) = id.cut('_')

@@ -55,6 +55,49 @@ test "the link for any game deals a card with its picture, and with its folds as
   expect goal.picture.colors == folding.paper.colors()
 }
 
+fn shows(folding: Folding, goal: Goal) -> Bool {
+  compare(Picture { colors: folding.paper.colors() }, goal.picture).is_match()
+}
+
+// The design's moves, after so many folds that are each opened again.
+fn with_detours(count: Int, design: Folding) -> Folding {
+  detours = notation.read_moves("e.0_w.0.1.1.0.top") else panic("it can't be read")
+  Folding.of(design.stance, List.filled(count, detours).flat_map(it => it) + design.moves())
+}
+
+test "a shared link deals the picture on the table, by the friend's way or mine if that's shorter" (
+  opening: Opening,
+  tries: [Try; 2],
+  their_detours: u8,
+  my_detours: u8,
+  stray: Try?,
+) {
+  set_time_limit(60s)
+  var design = opening.made()
+  for attempt in tries { attempt.play(edit design) }
+  theirs = card(id_for(with_detours(their_detours % 3, design)))
+  goal = theirs.goal else panic("the card is blank")
+  var mine = with_detours(my_detours % 3, design)
+  if stray is some(attempt) { attempt.play(edit mine) }
+
+  sent = card(id_to_share(theirs, mine, shows(mine, goal)))
+  dealt = sent.goal else panic("the card is blank")
+  expect shows(mine, dealt) and dealt.par <= mine.fold_count()
+  if shows(mine, goal) and mine.fold_count() >= goal.par {
+    expect sent == theirs
+  } else {
+    expect dealt.solution.filter(it => it != :turn_over)
+      == mine.moves().filter(it => it != :turn_over)
+  }
+}
+
+test "each of the twelve cards is shared as itself, even by someone who has beaten its par" {
+  own = deck[each(0..deck.size)]
+  goal = own.goal else panic("the card is blank")
+  easier = Card { ..own, goal: Goal { ..goal, par: goal.par + each(0, 1) } }
+  expect id_to_share(easier, Folding.of(own.stance, goal.solution), true) == own.id
+}
+
 test "the candle's par is the four folds that it can be made in" {
   folding = notation.replay(:diamond, "turn_n.-2_sw.-2_ne.-2_nw.-2") else panic("it was refused")
   goal = card("candle").goal else panic("the card is blank")

@@ -9,7 +9,7 @@ pub view ChallengeButton() {
   // If the browser won't copy the link, it's shown for the player to copy.
   var is_link_shown = false
 
-  live id = if game.is_solved { game.card.id } else { cards.id_for(game.folding) }
+  live id = cards.id_to_share(game.card, game.folding, game.is_solved)
   live link = "{window.origin}/?card={@id}"
 
   action copy_link() {
