@@ -91,9 +91,12 @@ pub fn id_for(folding: Folding) -> Text {
   "{folding.stance.name}_{notation.write(diagrams.instructions(folding).moves())}"
 }
 
-// The id that's sent to a friend by someone who has made `folding` while playing `card`.
+// The id that's sent to a friend by someone who has made `folding` while playing `card`. A
+// paper that matches is shared as that card, unless it's a shorter way to a friend's picture.
 pub fn id_to_share(card: Card, folding: Folding, is_solved: Bool) -> Text {
-  if is_solved { card.id } else { id_for(folding) }
+  beats_par = card.goal is some(goal) and folding.fold_count() < goal.par
+  is_in_deck = deck.any(it => it.id == card.id)
+  if is_solved and (is_in_deck or not beats_par) { card.id } else { id_for(folding) }
 }
 
 pub fn find(id: Str) -> Card? {
