@@ -186,6 +186,26 @@ test "hints finish the mountain at par whichever way it's folded in half, and fr
   expect figures(tab) == ["3", "100%"]
 }
 
+test "dragging along the hints finishes a friend's card in par from a start at another turn" {
+  set_time_limit(120s)
+  (card, from, to) = each(
+    (
+      "square_se.-2_nw.2.1.1.1.right_s.0_ne.-4_sw.4.2.-3.0.bottom_turn_nw.0",
+      (7.8, 7.8),
+      (-4.0, -4.0),
+    ),
+    (
+      "square_n.2_se.0.2.0.-4.left_nw.0.1.7.1.bottom_turn_e.3_w.-3.2.3.-3.bottom_s.-5",
+      (3.0, 1.0),
+      (-11.0, 1.0),
+    ),
+  )
+  tab = open_tab("/?card={card}")
+  fold(tab, from, to)
+  follow_hints(tab)
+  expect tab.is_visible("Par 6") and figures(tab)[0].to_int() is some(folds) and folds <= 6
+}
+
 test "on any friend's card, both ends of a hint's arrow are in view" (
   opening: Opening,
   tries: [Try; 2],

@@ -110,6 +110,18 @@ test "any start on a friend's card, at any quarter turn and with either side up,
   expect folding.fold_count() <= goal.par
 }
 
+test "hints finish in par on friends' cards that open a fold again partway through" {
+  (id, start) = each(
+    ("square_se.-2_nw.2.1.1.1.right_s.0_ne.-4_sw.4.2.-3.0.bottom_turn_nw.0", "nw.-2"),
+    ("square_n.2_se.0.2.0.-4.left_nw.0.1.7.1.bottom_turn_e.3_w.-3.2.3.-3.bottom_s.-5", "w.2"),
+  )
+  goal = cards.find(id)?.goal else panic("it wasn't dealt")
+  var folding = notation.replay(:square, start) else panic("it was refused")
+  if each(false, true) { folding.make(:turn_over) }
+  follow_hints(goal, edit folding)
+  expect goal.par == 6 and folding.fold_count() <= 6
+}
+
 // A friend who tried a fold, opened it again, and then made these moves.
 fn card_with_a_detour(moves: Str) -> Card {
   cards.find("square_e.-3_w.3.1.-3.0.top_{moves}") else panic("it wasn't dealt")
