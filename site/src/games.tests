@@ -65,6 +65,24 @@ pub fn Try.play(self, edit folding: Folding) {
   }
 }
 
+// Makes the first of the folds that the next can open again, and opens it.
+pub fn Try.make_detour(self, edit folding: Folding) {
+  before = copy folding.paper
+  for fold in @folds(before) {
+    folded = fold.made_on(before) catch _ { continue }
+    toward = Direction.all[(Int(fold.crease.toward) + 4) % 8]
+    crease = Crease { toward, offset: -fold.crease.offset }
+    flap = fold.flap(before)
+    landed = folded.scraps.filter(scrap => flap.has(scrap)).map(scrap => scrap.tile.spot())
+    back = Fold { crease, grip: :top(landed.count(spot => spot == landed[0]), landed[0]) }
+    opened = back.made_on(folded) catch _ { continue }
+    if opened.scraps.all(scrap => before.scraps.has(scrap)) {
+      for it in [fold, back] { folding.make(:fold(it)) }
+      return
+    }
+  }
+}
+
 // A card as it's folded from a fresh sheet, by doing just what Hint says.
 pub fn by_hints(id: Str) -> Folding {
   card = cards.find(id) else panic("there's no such card")

@@ -1,4 +1,5 @@
 import ./cards { Card }
+import ./folding { Stance }
 import ./games { Opening, Try, begun, from_next_seat }
 import ./notation
 
@@ -134,6 +135,59 @@ test "hints lead someone who has skipped a friend's detour all the way to the pi
   expect next_move(goal, folding) is not none
   follow_hints(goal, edit folding)
   expect folding.fold_count() == goal.par - 2
+}
+
+test "any start on a friend's card that has detours anywhere is finished in par" (
+  stance: Stance,
+  seed: u32,
+  are_detours: [Bool; 4],
+  moves_made: u8,
+  turns: u8,
+  turns_over: Bool,
+) {
+  set_time_limit(120s)
+  var design = Folding(stance)
+  for i, attempt in games.even_tries(seed, 6) {
+    if are_detours.get(i) == true {
+      attempt.make_detour(edit design)
+    } else {
+      attempt.play(edit design)
+    }
+  }
+
+  card = cards.find(cards.id_for(design)) else panic("it wasn't dealt")
+  goal = card.goal else panic("the card is blank")
+  var folding = begun(card, Int(moves_made) % (goal.solution.size + 1), turns % 4)
+  if turns_over { folding.make(:turn_over) }
+  follow_hints(goal, edit folding)
+  expect folding.fold_count() <= goal.par
+}
+
+test "hints never send someone back over a part of the solution that they've got past" (
+  stance: Stance,
+  seed: u32,
+  has_detours: [Bool; 4],
+  folds_made: u8,
+) {
+  set_time_limit(120s)
+
+  // The friend may make a detour before each fold. The player makes the first folds without them.
+  tries = games.even_tries(seed, 8)
+  var design = Folding(stance), folding = Folding(stance), moves_passed = 0
+  for i, has_detour in has_detours {
+    if has_detour { tries[4 + i].make_detour(edit design) }
+    (at, folds_before) = (design.steps.size, design.fold_count())
+    tries[i].play(edit design)
+    if i < folds_made % 4 {
+      for step in design.steps[at..] { folding.make(step.move) }
+      if design.fold_count() > folds_before { moves_passed = design.steps.size }
+    }
+  }
+
+  goal = cards.find(cards.id_for(design))?.goal else panic("it wasn't dealt")
+  (moves_before, moves_left) = (folding.steps.size, design.steps.size - moves_passed)
+  follow_hints(goal, edit folding)
+  expect folding.steps.size - moves_before <= moves_left
 }
 
 test "from any paper that has a hint, hints alone reach the picture, and Undo finds the nearest" (
