@@ -1,7 +1,7 @@
 // Suggests a next move, from the card's own solution.
 import ./cards { Goal }
 import ./fold { Fold }
-import ./folding { Folding, Move }
+import ./folding { Folding, Move, Step }
 import ./grid { Crease, Direction }
 import ./paper { Paper }
 import ./picture { Picture }
@@ -20,7 +20,7 @@ pub fn nearest(goal: Goal, folding: Folding) -> Hint? {
   for undos in 0..=folding.steps.size {
     if not is_ruled_out and not shows_picture(earlier.paper, goal) {
       if best_route(goal, earlier) is some(moves) {
-        return last_hint_along(moves, goal, earlier, undos)
+        return Hint { undos, move: trimmed(moves[0], earlier.paper) }
       }
 
       is_ruled_out = true
@@ -32,27 +32,6 @@ pub fn nearest(goal: Goal, folding: Folding) -> Hint? {
   }
 
   none
-}
-
-// A route that passes over folds can get further than `routes_along` will look. So a player who has
-// kept to one since `earlier`, which is so many undos back, goes on along it.
-fn last_hint_along(moves: [Move], goal: Goal, take earlier: Folding, undos: Int) -> Hint {
-  var followed = 0
-  while followed < undos {
-    hinted = moves[followed].made_on(earlier.paper, earlier.stance) catch _ {
-      panic("a route has only moves that can be made")
-    }
-
-    earlier.redo()
-    if earlier.paper != hinted or shows_picture(hinted, goal) {
-      earlier.undo()
-      break
-    }
-
-    followed += 1
-  }
-
-  Hint { undos: undos - followed, move: trimmed(moves[followed], earlier.paper) }
 }
 
 // A picture counts at any quarter turn, and so does its solution. The card's own way up comes
@@ -101,13 +80,7 @@ fn rest_of(solution: [Move], folding: Folding) -> List<Move>? {
 // this tries each tail of the solution from both sides.
 fn routes_along(solution: [Move], goal: Goal, folding: Folding) -> List<List<Move>> {
   var routes = List<List<Move>>()
-  for start in 0..=solution.size {
-    // The player can't have got further than this, and a friend's solution may be very long.
-    if count_folds(solution[..start]) > folding.fold_count() { break }
-
-    // The tail that starts with that turn has already been tried from both sides.
-    if start > 0 and solution[start - 1] == :turn_over { continue }
-
+  for start in places_reached(solution, folding) {
     tail: List<Move> = solution[start..]
     for moves in [tail, [Move.turn_over] + tail] {
       if route(moves, goal, folding) is some(found) { routes.push(found) }
@@ -115,6 +88,42 @@ fn routes_along(solution: [Move], goal: Goal, folding: Folding) -> List<List<Mov
   }
 
   routes
+}
+
+// Where in the solution the player may be, since a friend's may be too long to try every tail. It's
+// after no more folds than they've made, unless a route has passed over some. Then it's just after
+// one on their last crease. So whoever follows a hint still has the rest of its route.
+fn places_reached(solution: [Move], folding: Folding) -> List<Int> {
+  var furthest = 0
+  for step in folding.steps { furthest += most_moves_taken(step, solution[furthest..]) }
+
+  (folds_made, last) = (folding.fold_count(), creases_of(folding.moves()).last())
+  var places: List<Int> = [0], folds = 0
+  for at, move in solution[..furthest] {
+    fold = move.fold_made() else continue
+    folds += 1
+    if folds <= folds_made or fold.crease == last { places.push(at + 1) }
+  }
+
+  places
+}
+
+// How many of the moves one step can have got the player through. A route only passes over folds
+// that are refused, so it stops at the first like theirs on one face or the other.
+fn most_moves_taken(step: Step, moves: [Move]) -> Int {
+  made = step.move.fold_made() else return 0
+  var stops = Map<Bool, Int>(), is_turned = false
+  for at, move in moves {
+    if move == :turn_over { is_turned = not is_turned }
+    fold = move.fold_made() else continue
+    if fold.crease != made.crease or stops.has(is_turned) { continue }
+    _ = fold.made_on(step.before) catch _ { continue }
+    stops[is_turned] = at
+  }
+
+  // A fold of the player's own may stand for the next one, whatever that is.
+  stop = stops.values().max() else moves.find_where(move => move is :fold(_)) else return 0
+  stop + 1
 }
 
 fn creases_of(moves: [Move]) -> List<Crease> { moves.filter_map(move => move.fold_made()?.crease) }

@@ -1,3 +1,4 @@
+import random
 import ./cards { Card }
 import ./folding { Stance }
 import ./games { Opening, Try, begun, from_next_seat }
@@ -56,6 +57,18 @@ test "there's no hint once the paper has left the solution" { expect hint_after(
 test "a friend's card with a very long solution still gets a hint" {
   card = cards.find("square_{"e.0_w.0.1.1.0.top_".repeat(150)}se.-4") else panic("it wasn't dealt")
   expect next_move(card.goal else panic("it's blank"), Folding(:square)) is not none
+}
+
+test "a crease that a very long solution repeats doesn't make every tail of it worth trying" {
+  moves =
+    notation.read_moves("{"e.0_w.0.1.1.0.top_".repeat(150)}se.-4") else panic("it can't be read")
+  expect places_reached(moves, Folding.of(:square, moves[..2])) == [0, 1, 2]
+}
+
+test "a fold that the solution has on both faces may have been the first on either" {
+  moves =
+    notation.read_moves("{"e.0_w.0.1.1.0.top_turn_".repeat(3)}se.-4") else panic("it can't be read")
+  expect places_reached(moves, Folding.of(:square, moves[..1])) == [0, 1, 4]
 }
 
 test "a hint never asks for more layers than are there, even if a friend's link does" {
@@ -123,6 +136,23 @@ test "hints finish in par on friends' cards that open a fold again partway throu
   expect goal.par == 6 and folding.fold_count() <= 6
 }
 
+// A long search found these. Hints once took the first over par even at its own way up.
+const cards_with_many_detours: List<Text> = [
+  "diamond_w.-2.1.2.-1.left_e.2.1.0.3.right_turn_e.0_w.0.1.3.-4.right_se.-2.1.-4.0.left_nw.2.1.1.1.bottom_turn_s.0_n.0.1.3.0.left_turn_ne.0",
+  "square_nw.-3_se.3.1.-1.-1.bottom_nw.0_se.0.1.-4.-4.bottom_nw.0.1.3.-4.right_w.0_e.0.2.-4.-4.top_turn_se.0",
+  "square_se.-3_nw.3.1.-4.0.bottom_sw.2_ne.-2.1.-3.-1.left_turn_nw.0_ne.-1.2.-3.-1.top_s.0.4.-2.-1.right",
+  "diamond_sw.-1_ne.1.1.3.2.bottom_n.-3_s.3.1.3.2.left_s.3.1.-2.2.right_n.-3.1.3.3.right_turn_w.2",
+]
+
+test "hints finish in par on cards where a route passes over folds and then meets a detour" {
+  set_time_limit(120s)
+  card = cards.find(cards_with_many_detours[each(0..4)]) else panic("it wasn't dealt")
+  goal = card.goal else panic("the card is blank")
+  var folding = begun(card, each(1..=3), each(0..4))
+  follow_hints(goal, edit folding)
+  expect folding.fold_count() <= goal.par
+}
+
 // A friend who tried a fold, opened it again, and then made these moves.
 fn card_with_a_detour(moves: Str) -> Card {
   cards.find("square_e.-3_w.3.1.-3.0.top_{moves}") else panic("it wasn't dealt")
@@ -184,10 +214,54 @@ test "hints never send someone back over a part of the solution that they've got
     }
   }
 
+  // Where a detour has one of the player's own creases, they may have begun it and not passed it.
+  creases = creases_of(design.moves())
+  if creases_of(folding.moves()).any(own => creases.count(it => it == own) > 1) { return }
+
+  // A try that was refused may have left a turn, which would be ahead of `moves_passed`.
+  while folding.steps.last()?.move == :turn_over { folding.undo() }
+
   goal = cards.find(cards.id_for(design))?.goal else panic("it wasn't dealt")
   (moves_before, moves_left) = (folding.steps.size, design.steps.size - moves_passed)
   follow_hints(goal, edit folding)
   expect folding.steps.size - moves_before <= moves_left
+}
+
+// Parallel creases come up again and again, on both faces, and are often passed over.
+test "whoever makes the first move of any route still has the rest of it" (
+  seed: u32,
+  are_detours: [Bool; 6],
+  are_made: [Bool; 6],
+) {
+  set_time_limit(120s)
+  var design = Folding(:square)
+  for i, drawn in games.even_tries(seed, 8) {
+    attempt = Try {
+      ..drawn,
+      toward: if drawn.layers < 2 { :e } else { :w },
+      layers: drawn.layers % 2,
+    }
+
+    if are_detours.get(i) == true {
+      attempt.make_detour(edit design)
+    } else {
+      attempt.play(edit design)
+    }
+  }
+
+  goal = cards.find(cards.id_for(design))?.goal else panic("it wasn't dealt")
+  var folding = Folding(:square), rng = random.new(seed)
+  for i, move in goal.solution {
+    if are_made.get(i) == true {
+      folding.make(move) catch _ { continue }
+    }
+  }
+
+  var moves = rng.choice(routes_along(goal.solution, goal, folding)) else return
+  while not moves.is_empty() {
+    folding.make(moves.remove(0))
+    expect routes_along(goal.solution, goal, folding).has(moves)
+  }
 }
 
 test "from any paper that has a hint, hints alone reach the picture, and Undo finds the nearest" (
