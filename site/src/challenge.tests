@@ -94,3 +94,36 @@ test "a friend's card that's matched over par is shared as that card" {
   tab.click("Open the sheet")
   expect challenge(tab) == "square_s.0"
 }
+
+const no_fold_needed = "This picture needs no fold, so there’s no link to copy."
+
+test "a sheet that's folded and opened again is no challenge, until it has another fold" {
+  set_time_limit(60s)
+  tab = open_tab("/?card=square")
+  tab.set_clipboard("a shopping list")
+  fold(tab, (-7.8, 1.0), (7.8, 1.0))
+  tab.click("Lift 1 layer")
+  fold(tab, (7.8, 1.0), (-7.8, 1.0))
+  if each(false, true) { tab.click("Turn over") }
+  tab.click("Open the sheet")
+  tab.click("Challenge a friend")
+  expect tab.copied() == "a shopping list" and not tab.is_visible("The link to send")
+  expect tab.is_visible(no_fold_needed)
+  expect tab.count(css(".step")) == 2 and tab.is_enabled("Print a sheet to fold")
+
+  tab.click("Back to the table")
+  tab.click("Lift all layers")
+  fold(tab, (1.0, -7.8), (1.0, 7.8))
+  tab.click("Open the sheet")
+  id = challenge(tab) else panic("no link was copied")
+  friend = open_tab("/?card={id}", browser: "friend")
+  expect friend.is_visible("Par 3") and not friend.is_visible("Folded")
+}
+
+test "a link to the open square isn't to any card, but the blank sheet's is" {
+  not_a_card = "That link isn’t to any card, so here’s the first one."
+  tab = open_tab("/?card={each("square_", "square_turn", "square_e.0_w.0.1.3.0.top", "diamond_")}")
+  expect tab.texts(css(".goal-card h2")) == ["House"] and tab.is_visible(not_a_card)
+  blank = open_tab("/?card=square")
+  expect blank.texts(css(".goal-card h2")) == ["Blank square"] and not blank.is_visible(not_a_card)
+}
