@@ -59,6 +59,27 @@ fn shows(folding: Folding, goal: Goal) -> Bool {
   compare(Picture { colors: folding.paper.colors() }, goal.picture).is_match()
 }
 
+test "a game's link is a card just when a fresh sheet doesn't show its picture, on either side" (
+  stance: Stance,
+  seed: u32,
+  are_detours: [Bool; 3],
+  count: u8,
+  turns_over: Bool,
+) {
+  set_time_limit(60s)
+  var folding = Folding(stance)
+  for i, attempt in games.even_tries(seed, count % 4) {
+    if are_detours[i] { attempt.make_detour(edit folding) } else { attempt.play(edit folding) }
+  }
+
+  if turns_over { folding.make(:turn_over) }
+  goal = goal_of(folding)
+  needs_a_fold =
+    not shows(Folding(stance), goal) and not shows(Folding.of(stance, [:turn_over]), goal)
+  expect (find(id_for(folding)) is not none) == needs_a_fold
+  expect (id_to_share(blank(stance), folding, false) == id_for(folding)) == needs_a_fold
+}
+
 // The design's moves, after so many folds that are each opened again.
 fn with_detours(count: Int, design: Folding) -> Folding {
   detours = notation.read_moves("e.0_w.0.1.1.0.top") else panic("it can't be read")
