@@ -36,7 +36,6 @@ fn advice() -> Text {
     return "There’s no hint from here. Undo {hint.undos.with_noun("move", "moves")} to get one."
   }
 
-  if game.wants_hint { return "There’s no hint from here." }
   if game.is_mirror_image { return "So close: that’s the picture’s mirror image." }
   if game.is_comparing {
     return "The card is outlined where it fits best. The stripes show what differs."

@@ -127,13 +127,6 @@ test "a hint comes on the very press of Undo that was promised, counting turns t
   expect tab.count(css(".hint")) + tab.count(css(".hinted")) == 1
 }
 
-test "no Undo is promised where none would lead to a hint" {
-  // This friend's picture is the open sheet, which is solved before any move.
-  tab = open_draft("square_", "e.0")
-  tab.click("Hint")
-  expect advice(tab) == "There’s no hint from here."
-}
-
 // The two ends of the hint's arrow, whose path is "Mx,y Qx,y x,y".
 fn arrow_ends(tab: BrowserTab) -> ((F64, F64), (F64, F64)) {
   points = runs_in(tab, ".hint .arrow")[0]

@@ -91,9 +91,13 @@ pub fn id_for(folding: Folding) -> Text {
   "{folding.stance.name}_{notation.write(diagrams.instructions(folding).moves())}"
 }
 
+// Paper with one layer everywhere is the whole open square, and that's no card.
+fn needs_a_fold(folding: Folding) -> Bool { folding.paper.thickness() > 1 }
+
 // The id that's sent to a friend by someone who has made `folding` while playing `card`. A
 // paper that matches is shared as that card, unless it's a shorter way to a friend's picture.
-pub fn id_to_share(card: Card, folding: Folding, is_solved: Bool) -> Text {
+pub fn id_to_share(card: Card, folding: Folding, is_solved: Bool) -> Text? {
+  if not needs_a_fold(folding) { return none }
   beats_par = card.goal is some(goal) and folding.fold_count() < goal.par
   is_in_deck = deck.any(it => it.id == card.id)
   if is_solved and (is_in_deck or not beats_par) { card.id } else { id_for(folding) }
@@ -105,6 +109,7 @@ pub fn find(id: Str) -> Card? {
   stance = try Stance.from_name(stance_name)
   moves = solution else return blank(stance)
   folding = try notation.replay(stance, moves)
+  if not needs_a_fold(folding) { return none }
 
   // The id is written afresh, since a link can spell the same moves in many ways.
   Card { id: id_for(folding), title: "A friend’s card", stance, goal: goal_of(folding) }

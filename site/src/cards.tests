@@ -1,4 +1,4 @@
-import ./games { Opening, Try }
+import ./games { Opening, Try, is_open_square }
 import ./paper { Side }
 import ./picture { compare }
 
@@ -49,6 +49,7 @@ test "the link for any game deals a card with its picture, and with its folds as
 ) {
   var folding = opening.made()
   for attempt in tries { attempt.play(edit folding) }
+  if is_open_square(folding) { return }
   dealt = card(id_for(folding))
   goal = dealt.goal else panic("the card is blank")
   expect dealt.stance == folding.stance and goal.par == folding.fold_count()
@@ -74,10 +75,9 @@ test "a game's link is a card just when a fresh sheet doesn't show its picture, 
 
   if turns_over { folding.make(:turn_over) }
   goal = goal_of(folding)
-  needs_a_fold =
-    not shows(Folding(stance), goal) and not shows(Folding.of(stance, [:turn_over]), goal)
-  expect (find(id_for(folding)) is not none) == needs_a_fold
-  expect (id_to_share(blank(stance), folding, false) == id_for(folding)) == needs_a_fold
+  is_card = not shows(Folding(stance), goal) and not shows(Folding.of(stance, [:turn_over]), goal)
+  expect (find(id_for(folding)) is not none) == is_card
+  expect id_to_share(blank(stance), folding, false) == if is_card { id_for(folding) } else { none }
 }
 
 // The design's moves, after so many folds that are each opened again.
@@ -96,12 +96,15 @@ test "a shared link deals the picture on the table, by the friend's way or mine 
   set_time_limit(60s)
   var design = opening.made()
   for attempt in tries { attempt.play(edit design) }
+  if is_open_square(design) { return }
   theirs = card(id_for(with_detours(their_detours % 3, design)))
   goal = theirs.goal else panic("the card is blank")
   var mine = with_detours(my_detours % 3, design)
   if stray is some(attempt) { attempt.play(edit mine) }
 
-  sent = card(id_to_share(theirs, mine, shows(mine, goal)))
+  id = id_to_share(theirs, mine, shows(mine, goal))
+  expect (id is none) == is_open_square(mine)
+  sent = card(id else return)
   dealt = sent.goal else panic("the card is blank")
   expect shows(mine, dealt) and dealt.par <= mine.fold_count()
   if shows(mine, goal) and mine.fold_count() >= goal.par {
@@ -165,7 +168,8 @@ test "however a game's link is spelled, it deals the very card that the page's o
   var moves = notation.write(folding.moves())
   if has_zeros { moves = moves.replace(".-", ".-0") }
   if has_signs { moves = moves.replace(".0", ".+0") }
-  expect card("{folding.stance.name}_{moves}") == card(id_for(folding))
+  expect find("{folding.stance.name}_{moves}") == find(id_for(folding))
+  expect (find(id_for(folding)) is none) == is_open_square(folding)
 }
 
 test "each color covers at least a twentieth of every card in the deck" {

@@ -10,19 +10,24 @@ pub view ChallengeButton() {
   var is_link_shown = false
 
   live id = cards.id_to_share(game.card, game.folding, game.is_solved)
-  live link = "{window.origin}/?card={@id}"
+  live link = @id.map(it => "{window.origin}/?card={it}")
 
   action copy_link() {
     skip if running
 
-    @is_link_shown = not await Clipboard.write(@link)
+    text = @link else {
+      toasts.show("This picture needs no fold, so there’s no link to copy.", kind: :warning)
+      return
+    }
+
+    @is_link_shown = not await Clipboard.write(text)
     if not @is_link_shown {
       toasts.show("Copied a link that deals this picture as a card.", kind: :success)
     }
   }
 
   <button on.click={copy_link()}><Icon name={icons.link}/>"Challenge a friend"</button>
-  if @is_link_shown {
-    <input readonly aria-label="The link to send" value={@link}/>
+  if @is_link_shown and @link is some(link) {
+    <input readonly aria-label="The link to send" value={link}/>
   }
 }

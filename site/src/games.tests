@@ -83,12 +83,15 @@ pub fn Try.make_detour(self, edit folding: Folding) {
   }
 }
 
+// Such a paper is no card.
+pub fn is_open_square(folding: Folding) -> Bool { folding.paper.colors().size == 256 }
+
 // A card as it's folded from a fresh sheet, by doing just what Hint says.
 pub fn by_hints(id: Str) -> Folding {
   card = cards.find(id) else panic("there's no such card")
   goal = card.goal else panic("it's blank")
   var folding = Folding(card.stance)
-  while hints.nearest(goal, folding)?.move_now() is some(move) { folding.make(move) }
+  while hints.nearest(goal, folding).move_now() is some(move) { folding.make(move) }
   folding
 }
 

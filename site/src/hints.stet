@@ -15,7 +15,7 @@ pub fn Hint.move_now(self) -> Move? {
 
 // The hint for the paper on the table, or else for the latest one before it that has a hint. A
 // paper that shows the picture has none.
-pub fn nearest(goal: Goal, folding: Folding) -> Hint? {
+pub fn nearest(goal: Goal, folding: Folding) -> Hint {
   var earlier = copy folding, is_ruled_out = false
   for undos in 0..=folding.steps.size {
     if not is_ruled_out and not shows_picture(earlier.paper, goal) {
@@ -31,7 +31,7 @@ pub fn nearest(goal: Goal, folding: Folding) -> Hint? {
     earlier.undo()
   }
 
-  none
+  panic("a fresh sheet has a hint, since every card needs a fold")
 }
 
 // A picture counts at any quarter turn, and so does its solution. The card's own way up comes

@@ -4,7 +4,7 @@ import ./folding { Stance }
 import ./games { Opening, Try, begun, from_next_seat }
 import ./notation
 
-fn next_move(goal: Goal, folding: Folding) -> Move? { nearest(goal, folding)?.move_now() }
+fn next_move(goal: Goal, folding: Folding) -> Move? { nearest(goal, folding).move_now() }
 
 fn hint_after(moves: Str) -> Text? {
   goal = try cards.deck[0].goal
@@ -91,10 +91,16 @@ fn follow_hints(goal: Goal, edit folding: Folding) {
   }
 }
 
-fn dealt(opening: Opening, tries: [Try]) -> Card {
+// It's none for the open square, which is no card.
+fn card_of(design: Folding) -> Card? {
+  if games.is_open_square(design) { return none }
+  cards.find(cards.id_for(design)) else panic("it wasn't dealt")
+}
+
+fn dealt(opening: Opening, tries: [Try]) -> Card? {
   var design = opening.made()
   for attempt in tries { attempt.play(edit design) }
-  cards.find(cards.id_for(design)) else panic("it wasn't dealt")
+  card_of(design)
 }
 
 test "any start on any card, at any quarter turn and with either side up, is finished at par" {
@@ -116,7 +122,7 @@ test "any start on a friend's card, at any quarter turn and with either side up,
   turns_over: Bool,
 ) {
   set_time_limit(120s)
-  card = dealt(opening, tries)
+  card = dealt(opening, tries) else return
   goal = card.goal else panic("the card is blank")
   var folding = begun(card, Int(moves_made) % (goal.solution.size + 1), turns % 4)
   if turns_over { folding.make(:turn_over) }
@@ -185,7 +191,7 @@ test "any start on a friend's card that has detours anywhere is finished in par"
     }
   }
 
-  card = cards.find(cards.id_for(design)) else panic("it wasn't dealt")
+  card = card_of(design) else return
   goal = card.goal else panic("the card is blank")
   var folding = begun(card, Int(moves_made) % (goal.solution.size + 1), turns % 4)
   if turns_over { folding.make(:turn_over) }
@@ -221,7 +227,7 @@ test "hints never send someone back over a part of the solution that they've got
   // A try that was refused may have left a turn, which would be ahead of `moves_passed`.
   while folding.steps.last()?.move == :turn_over { folding.undo() }
 
-  goal = cards.find(cards.id_for(design))?.goal else panic("it wasn't dealt")
+  goal = card_of(design)?.goal else return
   (moves_before, moves_left) = (folding.steps.size, design.steps.size - moves_passed)
   follow_hints(goal, edit folding)
   expect folding.steps.size - moves_before <= moves_left
@@ -249,7 +255,7 @@ test "whoever makes the first move of any route still has the rest of it" (
     }
   }
 
-  goal = cards.find(cards.id_for(design))?.goal else panic("it wasn't dealt")
+  goal = card_of(design)?.goal else return
   var folding = Folding(:square), rng = random.new(seed)
   for i, move in goal.solution {
     if are_made.get(i) == true {
@@ -274,7 +280,7 @@ test "from any paper that has a hint, hints alone reach the picture, and Undo fi
   stray: Try?,
 ) {
   set_time_limit(120s)
-  plain = dealt(opening, tries)
+  plain = dealt(opening, tries) else return
   var moves: List<Move> = plain.goal?.solution else []
   detour = "e.-3_w.3.1.-3.0.top_".repeat(detours % 3)
   card = cards.find("{plain.stance.name}_{detour}{notation.write(moves + [Move.turn_over])}")
@@ -292,11 +298,11 @@ test "from any paper that has a hint, hints alone reach the picture, and Undo fi
 
   if stray is some(attempt) { attempt.play(edit folding) }
   hint = nearest(goal, folding)
-  for _ in 0..(hint?.undos else folding.steps.size + 1) {
+  for _ in 0..hint.undos {
     expect next_move(goal, folding) is none
     folding.undo()
   }
 
-  expect next_move(goal, folding) == hint?.move
-  if hint is not none { follow_hints(goal, edit folding) }
+  expect next_move(goal, folding) == hint.move
+  follow_hints(goal, edit folding)
 }

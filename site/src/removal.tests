@@ -396,8 +396,13 @@ test "after any removal, every part of the page shows the game that skipped that
   }
 
   tab.click("Challenge a friend")
-  (_, some(id)) = (tab.copied() else "").cut('=') else panic("no link was copied")
-  expect cards.find(id)?.goal?.picture.colors == shorter.paper.colors()
+  if games.is_open_square(shorter) {
+    expect tab.copied() is none
+  } else {
+    (_, some(id)) = (tab.copied() else "").cut('=') else panic("no link was copied")
+    expect cards.find(id)?.goal?.picture.colors == shorter.paper.colors()
+  }
+
   tab.click("Back to the table")
   expect_drawn(tab, "#table .resting", shorter.paper, stance)
 }
