@@ -80,14 +80,59 @@ function allCommandsOf(pdf) {
     .join("")
 }
 
+function streamOf(pdf, id) {
+  return unpack(pdf.match(new RegExp(`\n${id} 0 obj.*?>> stream\n(.*?)\nendstream`, "s"))[1])
+}
+
 // Each page's own drawing commands, and its size in millimeters.
 function pagesOf(pdf) {
   const pages = pdf.matchAll(/MediaBox \[0 0 (\S+) (\S+)\].*?Contents (\d+) 0 R/gs)
   return [...pages].map(([, width, height, id]) => {
-    const [, packed] = pdf.match(new RegExp(`\n${id} 0 obj[^>]*>> stream\n(.*?)\nendstream`, "s"))
-    const commands = unpack(packed)
+    const commands = streamOf(pdf, id)
     return { width: width * millimetersPerPoint, height: height * millimetersPerPoint, commands }
   })
+}
+
+// Every shape and line of text in the commands, with its color or its font's size, and its box in
+// millimeters from the page's bottom left corner. What a page break cuts is there in full.
+function marksIn(pdf, commands, outer = [millimetersPerPoint, 0, 0, millimetersPerPoint, 0, 0]) {
+  const marks = [], earlier = []
+  let state = { matrix: outer }, points = []
+  const place = (x, y) => {
+    const [a, b, c, d, e, f] = state.matrix
+    return [a * x + c * y + e, b * x + d * y + f]
+  }
+
+  const mark = (kind, corners) => {
+    const [xs, ys] = [0, 1].map(axis => corners.map(it => it[axis]))
+    const [left, right] = [Math.min(...xs), Math.max(...xs)]
+    marks.push({ kind, left, right, bottom: Math.min(...ys), top: Math.max(...ys) })
+  }
+
+  const hex = part => Math.round(part * 255).toString(16).padStart(2, "0")
+  for (const line of commands.split("\n")) {
+    const words = line.split(" "), n = words.map(Number)
+    switch (words.at(-1)) {
+      case "q": earlier.push({ ...state }); break
+      case "Q": state = earlier.pop(); break
+      case "cm": {
+        const [a, b, c, d] = state.matrix
+        const turn = (x, y) => [a * x + c * y, b * x + d * y]
+        state.matrix = [...turn(n[0], n[1]), ...turn(n[2], n[3]), ...place(n[4], n[5])]
+        break
+      }
+      case "rg": state.color = `#${n.slice(-4, -1).map(hex).join("")}`; break
+      case "Tf": state.font = `${n[1].toFixed(1)}px`; break
+      case "Tm": mark(state.font, [place(n[4], n[5])]); break
+      case "m": case "l": case "c": points.push(place(n.at(-3), n.at(-2))); break
+      case "re": points.push(place(n[0], n[1]), place(n[0] + n[2], n[1] + n[3])); break
+      case "f": case "f*": case "S": mark(state.color, points.splice(0)); break
+      case "n": points = []; break
+      case "Do": marks.push(...marksIn(pdf, streamOf(pdf, words[0].slice(2)), state.matrix))
+    }
+  }
+
+  return marks
 }
 
 // Opens the sheet of a folded Gem, and gives the printout's drawing commands once `moment` is true.
@@ -152,6 +197,46 @@ async function checkSheet(size, paper) {
   assertNear((to - from) * front.scale, 100, 0.05, "the bar")
 }
 
+async function openSheet(card, moves) {
+  const saved = JSON.stringify({ drafts: { [card]: moves } })
+  await call("Page.addScriptToEvaluateOnNewDocument", {
+    source: `localStorage.setItem("both-sides", ${JSON.stringify(saved)})`,
+  })
+
+  const folds = moves.split("_").filter(it => it !== "turn").length
+  await call("Page.navigate", { url: `${origin}/?card=${card}&view=opened` })
+  await until(`document.querySelectorAll(".step").length === ${folds}`)
+}
+
+// Nothing but the crease pattern and its legend has these colors, or text of this size.
+const tints = ["#f6c0b4", "#d6e2f2"]
+const creaseColors = ["#1f6fd0", "#b3220f", "#8a8478"]
+const legendFont = "13.6px"
+
+// Chromium's own margins are 10 mm, less some rounding.
+const fitsOn = page => mark =>
+  Math.min(mark.left, mark.bottom, page.width - mark.right, page.height - mark.top) > 9
+
+async function printMarks(paper) {
+  const pdf = await print(paper)
+  return pagesOf(pdf).map(page => ({ ...page, marks: marksIn(pdf, page.commands) }))
+}
+
+function checkPattern(pages, what) {
+  const kinds = [...tints, ...creaseColors, legendFont]
+  const found = pages.map(page => page.marks.filter(it => kinds.includes(it.kind)))
+  const last = found.pop()
+  assert.equal(found.flat().length, 0, `${what}: some of the pattern is before the last page`)
+  assert.ok(pages.at(-1).marks.every(fitsOn(pages.at(-1))), `${what}: the last page is cut`)
+  for (const kind of [...tints, legendFont]) {
+    assert.ok(last.some(it => it.kind === kind), `${what}: the legend isn't all there`)
+  }
+}
+
+// The open sheet is the widest white paper on its page.
+const patternWidth = page =>
+  Math.max(...page.marks.filter(it => it.kind === "#fbf7ee").map(it => it.right - it.left))
+
 // The legend has one stroke in the mountain folds' red, and the sheet has the other.
 const hasCreases = printout => printout.match(/\.702\d* \.133\d* \.058\d* RG/g)?.length === 2
 
@@ -198,6 +283,22 @@ try {
   await call("Page.navigate", { url: `${origin}/?card=checkered-flag&view=opened` })
   await until(`document.querySelectorAll(".step").length === 7`)
   for (const paper of [a4, letter]) assert.equal(pagesOf(await print(paper)).length, 2)
+
+  // Each has its pattern's width in portrait, on A4 and on US Letter.
+  const solutions = [
+    ["fox", "se.-2_turn_nw.-3.1.1.1.right_turn_w.-2_n.-2_turn_sw.-4_ne.-4_turn", [159.7, 164.4]],
+    ["house", "se.-4_sw.-4", [149.6, 154]],
+  ]
+  for (const [card, moves, widths] of solutions) {
+    await openSheet(card, moves)
+    for (const [i, paper] of [a4, letter].entries()) {
+      const upright = await printMarks(paper)
+      assert.equal(upright.length, 2)
+      checkPattern(upright, `the ${card} in portrait`)
+      assertNear(patternWidth(upright[1]), widths[i], 0.1, `the ${card}'s pattern`)
+      checkPattern(await printMarks({ ...paper, landscape: true }), `the ${card} in landscape`)
+    }
+  }
 } finally {
   site.close()
   chromium.kill()
