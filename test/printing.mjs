@@ -213,6 +213,9 @@ const tints = ["#f6c0b4", "#d6e2f2"]
 const creaseColors = ["#1f6fd0", "#b3220f", "#8a8478"]
 const legendFont = "13.6px"
 
+const panelColor = "#e8eef6"
+const captionFont = "12.8px"
+
 // Chromium's own margins are 10 mm, less some rounding.
 const fitsOn = page => mark =>
   Math.min(mark.left, mark.bottom, page.width - mark.right, page.height - mark.top) > 9
@@ -231,6 +234,25 @@ function checkPattern(pages, what) {
   for (const kind of [...tints, legendFont]) {
     assert.ok(last.some(it => it.kind === kind), `${what}: the legend isn't all there`)
   }
+}
+
+// Each diagram is whole on one page, and has all of its caption below it there.
+function checkDiagrams(pages, count, what) {
+  const isUnder = (line, panel) =>
+    line.top < panel.bottom && line.left > panel.left - 1 && line.left < panel.right
+  let found = 0
+  for (const page of pages) {
+    const panels = page.marks.filter(it => it.kind === panelColor)
+    const lines = page.marks.filter(it => it.kind === captionFont)
+    assert.ok([...panels, ...lines].every(fitsOn(page)), `${what}: a diagram is cut`)
+    const hasCaption = panel => lines.some(line => isUnder(line, panel) && panel.bottom - line.top < 8)
+    assert.ok(panels.every(hasCaption), `${what}: a diagram has no caption`)
+    const hasPanel = line => panels.some(panel => isUnder(line, panel))
+    assert.ok(lines.every(hasPanel), `${what}: a caption has no diagram`)
+    found += panels.length
+  }
+
+  assert.equal(found, count, `${what}: there are ${found} diagrams, and not ${count}`)
 }
 
 // The open sheet is the widest white paper on its page.
@@ -297,6 +319,22 @@ try {
       checkPattern(upright, `the ${card} in portrait`)
       assertNear(patternWidth(upright[1]), widths[i], 0.1, `the ${card}'s pattern`)
       checkPattern(await printMarks({ ...paper, landscape: true }), `the ${card} in landscape`)
+    }
+  }
+
+  // Rows of diagrams end at every height as a design grows. Each of this one's folds is on the
+  // other face, so the captions are long, and its legend soon has every kind of crease.
+  const design = ["e.0_w.0.1.3.0.top", "se.-7", "sw.-7", "nw.-7", "ne.-7", "s.-3", "n.-3", "e.-3",
+    "w.-3", "s.-2", "n.-2", "e.-2", "w.-2"]
+  for (const size of [1, 2, 4, 5, 7, 8, 10, 13]) {
+    await openSheet(size % 2 ? "square" : "diamond", design.slice(0, size).join("_turn_"))
+    for (const [name, paper] of Object.entries({ a4, letter })) {
+      for (const landscape of [false, true]) {
+        const pages = await printMarks({ ...paper, landscape })
+        const what = `${size + 1} folds on ${name}, in ${landscape ? "landscape" : "portrait"}`
+        checkDiagrams(pages, size + 2, what)
+        checkPattern(pages, what)
+      }
     }
   }
 } finally {
