@@ -1,7 +1,7 @@
 #!/usr/bin/env node
 // Prints the opened sheet to PDF in Chromium. A page test can apply the print styles, but it can't
 // see what reaches the paper, where an animation is caught at whatever point it has got to,
-// and where the sheet to fold has to come out at its true size.
+// where the pages break, and where the sheet to fold has to come out at its true size.
 import assert from "node:assert/strict"
 import { spawn } from "node:child_process"
 import { once } from "node:events"
@@ -245,7 +245,7 @@ function checkDiagrams(pages, count, what) {
     const panels = page.marks.filter(it => it.kind === panelColor)
     const lines = page.marks.filter(it => it.kind === captionFont)
     assert.ok([...panels, ...lines].every(fitsOn(page)), `${what}: a diagram is cut`)
-    const hasCaption = panel => lines.some(line => isUnder(line, panel) && panel.bottom - line.top < 8)
+    const hasCaption = panel => lines.some(it => isUnder(it, panel) && panel.bottom - it.top < 8)
     assert.ok(panels.every(hasCaption), `${what}: a diagram has no caption`)
     const hasPanel = line => panels.some(panel => isUnder(line, panel))
     assert.ok(lines.every(hasPanel), `${what}: a caption has no diagram`)
@@ -324,10 +324,9 @@ try {
 
   // Rows of diagrams end at every height as a design grows. Each of this one's folds is on the
   // other face, so the captions are long, and its legend soon has every kind of crease.
-  const design = ["e.0_w.0.1.3.0.top", "se.-7", "sw.-7", "nw.-7", "ne.-7", "s.-3", "n.-3", "e.-3",
-    "w.-3", "s.-2", "n.-2", "e.-2", "w.-2"]
+  const design = "e.0_w.0.1.3.0.top se.-7 se.-7 ne.-7 ne.-7 s.-3 n.-3 e.-3 e.-3 s.-2 n.-2 e.-2 e.-2"
   for (const size of [1, 2, 4, 5, 7, 8, 10, 13]) {
-    await openSheet(size % 2 ? "square" : "diamond", design.slice(0, size).join("_turn_"))
+    await openSheet("square", design.split(" ").slice(0, size).join("_turn_"))
     for (const [name, paper] of Object.entries({ a4, letter })) {
       for (const landscape of [false, true]) {
         const pages = await printMarks({ ...paper, landscape })

@@ -44,3 +44,8 @@
   .legend li { color: var(--ink) }
   .onward { display: none }
 }
+
+/* A sheet as wide as this page would be taller than it. The rest of the height is the legend's. */
+@media print and (orientation: landscape) {
+  #sheet { max-height: calc(100vh - 4rem) }
+}
