@@ -41,6 +41,13 @@ test "two tabs on one card share its paper" {
   expect on_table(first, [(1.0, 0.5)]) == "w"
 }
 
+test "a save that's damaged as a whole starts every card afresh" {
+  tab = test_tabs.open_blank_tab()
+  tab.store(:local, "both-sides", `{"drafts": {"house": "se.-4"}, "fewest_folds": {"house": 2`)
+  tab.visit("/")
+  expect tab.is_disabled("Undo") and tab.is_visible("0 of 12 folded")
+}
+
 test "a damaged draft gives a fresh sheet" {
   tab = open_draft("house", each("e.0_e.1.1.0.0.top", "nonsense"))
   expect tab.is_disabled("Undo") and on_table(tab, [(-7.0, 0.5)]) == "w"
