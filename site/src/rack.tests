@@ -42,7 +42,7 @@ test "two tabs on one card share its paper" {
 }
 
 test "a save that's damaged as a whole starts every card afresh" {
-  tab = test_tabs.open_blank_tab()
+  tab = open_blank_tab()
   tab.store(:local, "both-sides", `{"drafts": {"house": "se.-4"}, "fewest_folds": {"house": 2`)
   tab.visit("/")
   expect tab.is_disabled("Undo") and tab.is_visible("0 of 12 folded")

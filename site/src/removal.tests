@@ -396,10 +396,8 @@ test "after any removal, every part of the page shows the game that skipped that
   }
 
   tab.click("Challenge a friend")
-  if games.is_open_square(shorter) {
-    expect tab.copied() is none
-  } else {
-    (_, some(id)) = (tab.copied() else "").cut('=') else panic("no link was copied")
+  expect (tab.copied() is none) == games.is_open_square(shorter)
+  if (tab.copied() else "").cut('=') is (_, some(id)) {
     expect cards.find(id)?.goal?.picture.colors == shorter.paper.colors()
   }
 
