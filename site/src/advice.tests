@@ -1,4 +1,4 @@
-import test_tabs { BrowserTab, css, open_tab }
+import test_tabs { BrowserTab, css, open_tab, role }
 import ./player { fold }
 
 with test_tabs
@@ -91,4 +91,16 @@ test "whatever took hold of the flap last, doing what the line says folds it or 
 
   expect tab.texts(css(".figures dd")) == [if folds { "1" } else { "0" }]
   expect tab.count(css(".holding")) == 0
+}
+
+test "a hint comes before Compare, and that before the tip, and another card starts with neither" {
+  tab = open_tab("/?card=mountain")
+  expect line(tab) == "The snow is the sheet’s inside. Set Lift to 1 to fold just the top layer."
+  tab.click("Compare")
+  expect line(tab) == "The card is outlined where it fits best. The stripes show what differs."
+  tab.click("Hint")
+  expect line(tab) == "Fold up."
+  tab.click(role(:link, "Heart"))
+  expect ["Compare", "Hint"].all(button => tab.attribute(button, "aria-pressed") == "false")
+  expect line(tab) == "Some folds belong on the back. Turn over to make them."
 }

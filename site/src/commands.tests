@@ -3,7 +3,7 @@ import ./folding { Stance }
 import ./games { Opening, Try }
 import ./grid { Quarter, Spot }
 import ./notation
-import ./player { frame_shown, hold, is_inside, number, on_table, open_draft }
+import ./player { fold, frame_shown, hold, is_inside, number, on_table, open_draft }
 import ./screen { Vector }
 
 with test_tabs
@@ -79,6 +79,28 @@ test "one more layer can be asked for until there are no more" {
   expect tab.value("Lift more layers") == "5"
   press_times(tab, "m", 9)
   expect tab.value("Lift more layers") == "8"
+}
+
+test "one more than All is All, and a Lift stays chosen when the paper gets thinner than it" {
+  set_time_limit(60s)
+  tab = open_tab("/?card=square")
+  fold(tab, (-7.8, 1.0), (7.8, 1.0))
+  fold(tab, (4.5, -7.8), (4.5, 7.8))
+  tab.press("m")
+  expect tab.attribute("Lift all layers", "aria-pressed") == "true"
+  tab.press("2")
+  press_times(tab, "m", 3)
+  expect tab.value("Lift more layers") == "4"
+  press_times(tab, "ctrl+z", 2)
+  expect tab.is_disabled("Undo") and tab.value("Lift more layers") == "4"
+
+  fold(tab, (-7.8, 1.0), (0.0, 1.0))
+  tab.press("a")
+  expect tab.attribute("Lift all layers", "aria-pressed") == "true"
+  expect tab.is_disabled("Lift more layers")
+  tab.click("Open the sheet")
+  expect tab.texts(css("figcaption"))[0]
+    == "Lift the top layer at the dot, and fold it to the right. The flap is 38 mm deep."
 }
 
 test "the keyboard can still fold a packet that's been turned over far from where the sheet began" {

@@ -1,5 +1,5 @@
 import test_tabs { css, open_tab, role, wait }
-import ./player { fold_house, open_draft, runs_in }
+import ./player { fold, fold_house, open_draft, open_sheet, runs_in }
 
 with test_tabs
 
@@ -40,4 +40,32 @@ test "a diamond's creases are drawn on a diamond" {
   wait(1s)
   valleys = runs_in(tab, ".pattern .valley")
   expect valleys.size == 16 and valleys.all(ends => ends.all(it => it.y == 0.0))
+}
+
+test "the legend has just the kinds of crease that the sheet has, and then the tints" {
+  tab = open_tab("/?card=square")
+  fold(tab, (-7.8, 1.0), (7.8, 1.0))
+  tab.click("Lift 1 layer")
+  fold(tab, (7.8, 1.0), (-7.8, 1.0))
+  tab.click("Turn over")
+  tab.click("Lift all layers")
+  fold(tab, (1.0, -7.8), (1.0, 7.8))
+  tab.click("Open the sheet")
+  expect tab.texts(css(".legend li"))
+    == ["Mountain fold", "Folded and opened again", "Shows red", "Shows white"]
+}
+
+test "an unfinished card opens as one's own design, is shared as that, and still offers the next" {
+  tab = open_tab("/?card=fox")
+  fold(tab, (0.0, -11.0), (0.0, 11.0))
+  tab.click("Open the sheet")
+  expect tab.texts(css(".booklet h2")) == ["Your own design, in 1 fold"]
+  expect tab.texts(css(".onward a")) == ["Back to the table", "Next: Puppy"]
+  tab.click("Challenge a friend")
+  expect (tab.copied() else "").ends_with("/?card=diamond_se.0")
+}
+
+test "no card follows the last one, a blank sheet or a friend's card" {
+  tab = open_sheet(each("checkered-flag", "square", "diamond", "square_s.0"), "e.0")
+  expect tab.texts(css(".onward a")) == ["Back to the table"]
 }

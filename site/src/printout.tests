@@ -200,3 +200,19 @@ test "as a browser draws a card's sheet, numbers are 4 mm high or more, and no l
     expect not boxes[..i].any(it => it.overlaps(boxes[i]))
   }
 }
+
+test "a number is underlined just if it has a 6 or a 9" {
+  set_time_limit(60s)
+  tab = open_tab("/?card=square")
+  tab.click("Lift 1 layer")
+  for _ in 0..4 {
+    fold(tab, (-7.8, 1.0), (7.8, 1.0))
+    fold(tab, (7.8, 1.0), (-7.8, 1.0))
+  }
+
+  fold(tab, (-7.8, 1.0), (7.8, 1.0))
+  tab.click("Open the sheet")
+  expect tab.texts(css(".white-face .label")).sorted() == ["1", "3", "5", "7", "9", "Top"]
+  expect tab.texts(css(".red-face .label")).sorted() == ["2", "4", "6", "8", "Top"]
+  expect tab.texts(css(".underlined")).sorted() == ["6", "9"]
+}
