@@ -1,10 +1,10 @@
 // Suggests a next move, from the card's own solution.
 import ./cards { Goal }
-import ./fold { Fold }
 import ./folding { Folding, Move, Step }
-import ./grid { Crease, Direction }
+import ./grid { Crease }
 import ./paper { Paper }
 import ./picture { Picture }
+import ./rotation
 
 // The move to make, after so many presses of Undo.
 pub data Hint { undos: Int, move: Move }
@@ -43,7 +43,7 @@ fn best_route(goal: Goal, folding: Folding) -> List<Move>? {
   // Finding routes is slow, so it's only done for a way up that has the player's last crease.
   last = creases_of(folding.moves()).last() else return own
   others = [1, 2, 3]
-    .map(turns => turned(goal.solution, turns))
+    .map(turns => rotation.turned_moves(goal.solution, turns))
     .filter(solution => creases_of(solution).has(last))
   for solution in others {
     if rest_of(solution, folding) is some(rest) { return route(rest, goal, folding) }
@@ -129,30 +129,6 @@ fn most_moves_taken(step: Step, moves: [Move]) -> Int {
 fn creases_of(moves: [Move]) -> List<Crease> { moves.filter_map(move => move.fold_made()?.crease) }
 
 fn count_folds(moves: [Move]) -> Int { moves.count(move => move is :fold(_)) }
-
-// The same moves, so many quarter turns clockwise. Seen from the back, that's the other way round.
-fn turned(moves: [Move], quarter_turns: Int) -> List<Move> {
-  var made = List<Move>(), turns = quarter_turns
-  for move in moves {
-    if move is :fold(fold) {
-      made.push(:fold(turned_by(fold, turns)))
-    } else {
-      made.push(move)
-      turns = 4 - turns
-    }
-  }
-
-  made
-}
-
-fn turned_by(fold: Fold, quarter_turns: Int) -> Fold {
-  toward = Direction.all[(Int(fold.crease.toward) + 2 * quarter_turns) % 8]
-  crease = Crease { ..fold.crease, toward }
-  :top(layers, pinch) = fold.grip else return Fold { crease }
-  var spot = pinch
-  for _ in 0..quarter_turns { spot = picture.quarter_turn(spot) }
-  Fold { crease, grip: :top(layers, spot) }
-}
 
 // A fold's Lift may be more layers than there are, and a hint has to name the number that's lifted.
 fn trimmed(move: Move, paper: Paper) -> Move {

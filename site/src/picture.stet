@@ -1,6 +1,7 @@
 // Compares what the paper shows with what a card asks for.
 import ./grid { Crease, Direction, Spot }
 import ./paper { Side }
+import ./rotation
 
 part proofs/picture
 
@@ -290,17 +291,7 @@ fn half_slide(spot: Spot) -> Spot {
 fn Picture.quarter_turned(self) -> Picture {
   claim Placing { turns: 1 }.lays(self, result)
 
-  @moved(spot => quarter_turn(spot))
-}
-
-// Two mirrors that meet at an eighth of a turn make a quarter turn.
-pub fn quarter_turn(spot: Spot) -> Spot {
-  claim Placing { turns: 1 }.carries(spot, result)
-
-  spot.tile()
-    .mirrored(Crease { toward: :e, offset: 0 })
-    .mirrored(Crease { toward: :se, offset: 0 })
-    .spot()
+  @moved(spot => rotation.quarter_turn(spot))
 }
 
 pub fn Picture.mirrored(self, toward: Direction) -> Picture {
