@@ -1,4 +1,6 @@
-// Suggests a next move, from the card's own solution.
+// Suggests a next move, from the card's own solution. It lists the places in that solution where
+// the player may be, and tries the rest of it from each. Those that end at the picture are routes,
+// and the hint is the first move of the best one.
 import ./cards { Goal }
 import ./folding { Folding, Move, Step }
 import ./grid { Crease }
@@ -13,99 +15,106 @@ pub fn Hint.move_now(self) -> Move? {
   if @undos == 0 { @move } else { none }
 }
 
+// A solution, cut in two where the player may be.
+data Place { done: List<Move>, ahead: List<Move> }
+
+// Moves that lead from the paper on the table to the picture.
+data Route { moves: List<Move>, is_in_par: Bool }
+
 // The hint for the paper on the table, or else for the latest one before it that has a hint. A
 // paper that shows the picture has none.
 pub fn nearest(goal: Goal, folding: Folding) -> Hint {
-  var earlier = copy folding, is_ruled_out = false
-  for undos in 0..=folding.steps.size {
-    if not is_ruled_out and not shows_picture(earlier.paper, goal) {
-      if best_route(goal, earlier) is some(moves) {
-        return Hint { undos, move: trimmed(moves[0], earlier.paper) }
+  var earlier = copy folding
+  loop {
+    if not shows_picture(earlier.paper, goal) {
+      if best_route(goal, earlier) is some(route) {
+        undos = folding.steps.size - earlier.steps.size
+        return Hint { undos, move: trimmed(route.moves[0], earlier.paper) }
       }
 
-      is_ruled_out = true
+      // A paper with no route has none from its other side either.
+      while earlier.steps.last()?.move == :turn_over { earlier.undo() }
     }
 
-    // A paper with no route has none from its other side either.
-    is_ruled_out = is_ruled_out and earlier.steps.last()?.move == :turn_over
+    if earlier.steps.is_empty() {
+      panic("a fresh sheet has a hint, since every card needs a fold")
+    }
+
     earlier.undo()
   }
-
-  panic("a fresh sheet has a hint, since every card needs a fold")
 }
 
-// A picture counts at any quarter turn, and so does its solution. The card's own way up comes
-// first, unless that would take a right start over par.
-fn best_route(goal: Goal, folding: Folding) -> List<Move>? {
-  own = shortest(routes_along(goal.solution, goal, folding), goal, folding)
-  if own is some(moves) and is_in_par(moves, goal, folding) { return own }
+// A picture counts at any quarter turn, and so does its solution. The first of these wins:
+//
+// 1. The card's own way up, if it ends in par.
+// 2. Another way up that the player has followed exactly so far, and so ends at par.
+// 3. The card's own way up, over par.
+// 4. Any other way up.
+//
+// Finding routes is slow, so each is only looked for once those before it have failed.
+fn best_route(goal: Goal, folding: Folding) -> Route? {
+  own = shortest_route(places_in(goal.solution, folding), goal, folding)
+  if own?.is_in_par == true { return own }
 
-  // Finding routes is slow, so it's only done for a way up that has the player's last crease.
-  last = creases_of(folding.moves()).last() else return own
-  others = [1, 2, 3]
+  others = other_ways_up(goal, folding).flat_map(solution => places_in(solution, folding))
+  if others.first_where(place => place.is_exact(folding)) is some(place) {
+    return Route { moves: place.ahead, is_in_par: true }
+  }
+
+  own else shortest_route(others, goal, folding)
+}
+
+// One that ends in par counts as shorter than any that doesn't.
+fn shortest_route(places: [Place], goal: Goal, folding: Folding) -> Route? {
+  places
+    .filter_map(place => place.route(goal, folding))
+    .min_by(route => (not route.is_in_par, route.moves.size))
+}
+
+// The solution at each other quarter turn that has the player's last crease.
+fn other_ways_up(goal: Goal, folding: Folding) -> List<List<Move>> {
+  last = creases_of(folding.moves()).last() else return []
+  [1, 2, 3]
     .map(turns => rotation.turned_moves(goal.solution, turns))
     .filter(solution => creases_of(solution).has(last))
-  for solution in others {
-    if rest_of(solution, folding) is some(rest) { return route(rest, goal, folding) }
-  }
-
-  if own is not none { return own }
-  shortest(others.flat_map(solution => routes_along(solution, goal, folding)), goal, folding)
-}
-
-fn shortest(routes: [List<Move>], goal: Goal, folding: Folding) -> List<Move>? {
-  routes.min_by(moves => (not is_in_par(moves, goal, folding), moves.size))
-}
-
-fn is_in_par(moves: [Move], goal: Goal, folding: Folding) -> Bool {
-  folding.fold_count() + count_folds(moves) <= goal.par
-}
-
-// What's left to do, if the player has made just the solution's first folds.
-fn rest_of(solution: [Move], folding: Folding) -> List<Move>? {
-  var start = Folding(folding.stance)
-  while start.fold_count() < folding.fold_count() {
-    start.make(try solution.get(start.steps.size)) catch _ {
-      panic("a solution can be made at any quarter turn")
-    }
-  }
-
-  rest: List<Move> = solution[start.steps.size..]
-  if start.paper == folding.paper { return rest }
-  back = start.paper.turned_over(folding.stance.turning_axis())
-  if back == folding.paper { [Move.turn_over] + rest } else { none }
 }
 
 // The player may have made the solution's folds in another order, or be looking at the back. So
-// this tries each tail of the solution from both sides.
-fn routes_along(solution: [Move], goal: Goal, folding: Folding) -> List<List<Move>> {
-  var routes = List<List<Move>>()
-  for start in places_reached(solution, folding) {
-    tail: List<Move> = solution[start..]
-    for moves in [tail, [Move.turn_over] + tail] {
-      if route(moves, goal, folding) is some(found) { routes.push(found) }
-    }
-  }
-
-  routes
+// each cut gives two places, one for either side.
+fn places_in(solution: [Move], folding: Folding) -> List<Place> {
+  cuts_in(solution, folding).flat_map(cut => {
+    place = Place { done: copy solution[..cut], ahead: copy solution[cut..] }
+    [place, place.turned_over()]
+  })
 }
 
-// Where in the solution the player may be, since a friend's may be too long to try every tail. It's
-// after no more folds than they've made, unless a route has passed over some. Then it's just after
-// one on their last crease. So whoever follows a hint still has the rest of its route.
-fn places_reached(solution: [Move], folding: Folding) -> List<Int> {
+// The turn is taken from the moves ahead if they begin with one. Otherwise they turn back first.
+fn Place.turned_over(self) -> Place {
+  ahead: List<Move> = if @ahead.first() == :turn_over {
+    @ahead[1..]
+  } else {
+    [Move.turn_over] + @ahead
+  }
+
+  Place { done: @done + [Move.turn_over], ahead }
+}
+
+// A friend's solution may be too long to cut everywhere. The player is after no more folds than
+// they've made, unless a route has passed over some. Then they're just after one on their last
+// crease. So whoever follows a hint still has the rest of its route.
+fn cuts_in(solution: [Move], folding: Folding) -> List<Int> {
   var furthest = 0
   for step in folding.steps { furthest += most_moves_taken(step, solution[furthest..]) }
 
   (folds_made, last) = (folding.fold_count(), creases_of(folding.moves()).last())
-  var places: List<Int> = [0], folds = 0
+  var cuts: List<Int> = [0], folds = 0
   for at, move in solution[..furthest] {
     fold = move.fold_made() else continue
     folds += 1
-    if folds <= folds_made or fold.crease == last { places.push(at + 1) }
+    if folds <= folds_made or fold.crease == last { cuts.push(at + 1) }
   }
 
-  places
+  cuts
 }
 
 // How many of the moves one step can have got the player through. A route only passes over folds
@@ -126,28 +135,43 @@ fn most_moves_taken(step: Step, moves: [Move]) -> Int {
   stop + 1
 }
 
-fn creases_of(moves: [Move]) -> List<Crease> { moves.filter_map(move => move.fold_made()?.crease) }
+// Whether the player has the very paper that the solution has here, after as many folds.
+fn Place.is_exact(self, folding: Folding) -> Bool {
+  if creases_of(@done).size != folding.fold_count() { return false }
+  start = Folding.of(folding.stance, @done) catch _ {
+    panic("a solution can be made at any quarter turn")
+  }
 
-fn count_folds(moves: [Move]) -> Int { moves.count(move => move is :fold(_)) }
+  start.paper == folding.paper
+}
+
+// The moves ahead that can be made, if they end at the picture. A fold that's already there misses
+// the paper, and so is passed over. The turns on either side of it then cancel out.
+fn Place.route(self, goal: Goal, folding: Folding) -> Route? {
+  var paper = copy folding.paper, moves = List<Move>()
+  for move in @ahead {
+    paper = move.made_on(paper, folding.stance) catch _ { continue }
+    if move == :turn_over and moves.last() == move { _ = moves.pop() } else { moves.push(move) }
+  }
+
+  if not shows_picture(paper, goal) { return none }
+  Route { moves, is_in_par: folding.fold_count() + creases_of(moves).size <= goal.par }
+}
+
+fn creases_of(moves: [Move]) -> List<Crease> { moves.filter_map(move => move.fold_made()?.crease) }
 
 // A fold's Lift may be more layers than there are, and a hint has to name the number that's lifted.
 fn trimmed(move: Move, paper: Paper) -> Move {
   if move is :fold(fold) { :fold(fold.trimmed(paper)) } else { move }
 }
 
-// The moves that can be made, if they end at the picture. A fold that's already there misses the
-// paper, and so is passed over. The turns on either side of it then cancel out.
-fn route(moves: [Move], goal: Goal, folding: Folding) -> List<Move>? {
-  var paper = copy folding.paper, made = List<Move>()
-  for move in moves {
-    paper = move.made_on(paper, folding.stance) catch _ { continue }
-    if move == :turn_over and made.last() == move { _ = made.pop() } else { made.push(move) }
-  }
-
-  if shows_picture(paper, goal) { made } else { none }
-}
-
+// Comparing is slow, and counting the tiles rules out most papers.
 fn shows_picture(paper: Paper, goal: Goal) -> Bool {
   shown = Picture { colors: paper.colors() }
-  shown.colors.size == goal.picture.colors.size and picture.compare(shown, goal.picture).is_match()
+  tally(shown) == tally(goal.picture) and picture.compare(shown, goal.picture).is_match()
+}
+
+// How many tiles there are, and how many of them are red.
+fn tally(shown: Picture) -> (Int, Int) {
+  (shown.colors.size, shown.colors.count((_, side) => side == :red))
 }

@@ -62,13 +62,13 @@ test "a friend's card with a very long solution still gets a hint" {
 test "a crease that a very long solution repeats doesn't make every tail of it worth trying" {
   moves =
     notation.read_moves("{"e.0_w.0.1.1.0.top_".repeat(150)}se.-4") else panic("it can't be read")
-  expect places_reached(moves, Folding.of(:square, moves[..2])) == [0, 1, 2]
+  expect cuts_in(moves, Folding.of(:square, moves[..2])) == [0, 1, 2]
 }
 
 test "a fold that the solution has on both faces may have been the first on either" {
   moves =
     notation.read_moves("{"e.0_w.0.1.1.0.top_turn_".repeat(3)}se.-4") else panic("it can't be read")
-  expect places_reached(moves, Folding.of(:square, moves[..1])) == [0, 1, 4]
+  expect cuts_in(moves, Folding.of(:square, moves[..1])) == [0, 1, 4]
 }
 
 test "a hint never asks for more layers than are there, even if a friend's link does" {
@@ -233,6 +233,10 @@ test "hints never send someone back over a part of the solution that they've got
   expect folding.steps.size - moves_before <= moves_left
 }
 
+fn own_routes(goal: Goal, folding: Folding) -> List<List<Move>> {
+  places_in(goal.solution, folding).filter_map(place => place.route(goal, folding)?.moves)
+}
+
 // Parallel creases come up again and again, on both faces, and are often passed over.
 test "whoever makes the first move of any route still has the rest of it" (
   seed: u32,
@@ -263,10 +267,10 @@ test "whoever makes the first move of any route still has the rest of it" (
     }
   }
 
-  var moves = rng.choice(routes_along(goal.solution, goal, folding)) else return
+  var moves = rng.choice(own_routes(goal, folding)) else return
   while not moves.is_empty() {
     folding.make(moves.remove(0))
-    expect routes_along(goal.solution, goal, folding).has(moves)
+    expect own_routes(goal, folding).has(moves)
   }
 }
 
