@@ -2,23 +2,15 @@
 import widgets/shortcuts { Command }
 import ./game
 import ./hand
+import ./lift { Lift }
 
-pub type Action =
-  | lift_all
-  | lift(Int)
-  | lift_more
-  | turn_over
-  | undo
-  | redo
-  | hint
-  | compare
-  | cancel
+pub type Action = lift(Lift) | lift_more | turn_over | undo | redo | hint | compare | cancel
 
 pub const all: List<Command<Action>> = [
-  Command { id: :lift_all, label: "Lift all layers", keys: "a" },
-  Command { id: :lift(1), label: "Lift 1 layer", keys: "1" },
-  Command { id: :lift(2), label: "Lift 2 layers", keys: "2" },
-  Command { id: :lift(3), label: "Lift 3 layers", keys: "3" },
+  Command { id: :lift(:all), label: "Lift all layers", keys: "a" },
+  Command { id: :lift(:top(1)), label: "Lift 1 layer", keys: "1" },
+  Command { id: :lift(:top(2)), label: "Lift 2 layers", keys: "2" },
+  Command { id: :lift(:top(3)), label: "Lift 3 layers", keys: "3" },
   Command { id: :lift_more, label: "Lift one more", keys: "m" },
   Command { id: :turn_over, label: "Turn over", keys: "t" },
   Command { id: :undo, label: "Undo", keys: "mod+z" },
@@ -34,8 +26,7 @@ pub fn press(key: KeyEvent) {
   if game.is_opened { return }
   chosen = @listener.press(key, all) else return
   match chosen {
-    :lift_all => hand.choose(:all)
-    :lift(layers) => hand.choose(:top(layers))
+    :lift(choice) => hand.choose(choice)
     :lift_more => if hand.lift is :top(layers) and layers < game.folding.paper.thickness() {
       hand.choose(:top(layers + 1))
     }

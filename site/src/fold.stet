@@ -1,15 +1,11 @@
 // Works out which paper a player's fold lifts. `Paper.folded` then decides whether that flap can be
 // folded.
-import ./grid { Crease, Spot }
+import ./grid { Crease }
+import ./lift { Grip, LayerCount }
 import ./paper {
   Flap, Paper, Refusal, Scrap, fits, meet_only_on, stay_joined, would_pass_through, would_tear,
 }
 import ./pull { is_one_sheet, lifts_cleanly, pulled_along }
-
-pub type LayerCount = Int where it >= 1
-
-// A fold takes either everything on one side of its crease, or the top few layers at one spot.
-pub type Grip = all | top(layers: LayerCount, spot: Spot)
 
 pub data Fold { crease: Crease, grip: Grip = :all }
 

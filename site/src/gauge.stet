@@ -5,13 +5,11 @@ import ./hand
 const most_drawn = 10
 
 pub view Gauge() {
-  live lifted = if hand.lift is :top(layers) { Int(layers) } else { hand.stack.size }
-
   if not hand.stack.is_empty() {
     <div class="gauge">
       <div class="strips" aria-hidden="true">
         for i, side in hand.stack[..min(hand.stack.size, most_drawn)] key i {
-          <span class="strip {side.name}" class.lifted={i < @lifted}></span>
+          <span class="strip {side.name}" class.lifted={hand.lift.takes(i)}></span>
         }
       </div>
       <p>"{hand.stack.size.with_noun("layer", "layers")} here"</p>

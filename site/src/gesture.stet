@@ -1,17 +1,15 @@
 // Reads a drag as a fold. The paper that's pinched is carried to the pointer, so the crease runs
 // halfway between the two, along the nearest line of the grid.
-import ./fold { Fold, Grip, LayerCount }
+import ./fold { Fold }
 import ./folding { Stance }
 import ./grid { Crease, Direction, Spot }
+import ./lift { Lift }
 import ./paper { Paper }
 import ./screen { Vector }
 
 // A corner is about 1 from the middle of its tile, so this leaves room to miss it a little.
 const pinch_reach = 2.3
 const shortest_drag = 0.8
-
-// How many layers the player has chosen to lift.
-pub type Lift = all | top(LayerCount)
 
 pub data Drag { pinch: Spot, from: Vector, to: Vector }
 
@@ -36,12 +34,7 @@ pub fn Drag.fold(self, stance: Stance, lift: Lift) -> Fold? {
   }
 
   if (@to - @from).length() < shortest_drag { return none }
-  grip: Grip = match lift {
-    :all => :all
-    :top(layers) => :top(layers, @pinch)
-  }
-
-  Fold { crease: @crease(stance), grip }
+  Fold { crease: @crease(stance), grip: lift.at(@pinch) }
 }
 
 fn Drag.crease(self, stance: Stance) -> Crease {

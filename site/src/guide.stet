@@ -1,7 +1,8 @@
 // The dashed line and the arrow that show how a fold is made.
-import ./fold { Fold, LayerCount }
+import ./fold { Fold }
 import ./folding { Stance }
 import ./grid { Crease, Spot, Tile }
+import ./lift { LayerCount }
 import ./paper { Paper }
 import ./screen { Frame, Hinge, Vector }
 

@@ -1,8 +1,9 @@
 import ./cards
 import ./folding { Folding }
 import ./games { Opening, Try }
-import ./gesture { Drag, Lift }
+import ./gesture { Drag }
 import ./layers
+import ./lift { Lift }
 import ./notation
 
 // The pinch may be moved, but dragging along the arrow has to lift the same flap over the same

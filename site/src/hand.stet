@@ -1,8 +1,9 @@
 // What the player's hand is doing: where it is, what it has pinched, and the fold that would make.
 import ./fold { Fold }
 import ./game
-import ./gesture { Drag, Lift }
+import ./gesture { Drag }
 import ./grid { Spot }
+import ./lift { Lift }
 import ./motion
 import ./paper { Refusal }
 import ./screen { Vector }

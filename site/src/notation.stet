@@ -3,9 +3,10 @@
 // Moves are joined by underscores. "turn" turns the paper over, "se.-4" folds every layer toward
 // the southeast along the crease at offset -4, and "se.-4.2.-3.-1.top" folds just the top 2 layers
 // that are at column -3, row -1, in the top quarter of that square.
-import ./fold { Fold, LayerCount }
+import ./fold { Fold }
 import ./folding { Folding, Move, Stance }
 import ./grid { Crease, Direction, Quarter, Spot }
+import ./lift { LayerCount }
 
 // A link can say anything, and a spot beyond this would have corners that aren't coordinates.
 type GridIndex = Int where -100_000_000 <= it <= 100_000_000

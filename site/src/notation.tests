@@ -1,4 +1,4 @@
-import ./fold { Grip }
+import ./lift { Grip }
 
 test "a move reads back as it was written" (
   toward: Direction,

@@ -1,6 +1,6 @@
 // Helpers that fold as a person would who has only the printed diagrams to go by.
 import test_tabs { BrowserTab, css }
-import ./fold { Fold, Grip }
+import ./fold { Fold }
 import ./folding { Folding, Stance }
 import ./grid { Crease, Direction, Spot }
 import ./paper { Paper }
@@ -127,7 +127,7 @@ fn read_fold(tab: BrowserTab, panel: Str, words: Str, paper: Paper, stance: Stan
   expect (dot - start).length() < blur
   spot = spot_under(dot, paper, stance)
   expect layers <= paper.stack_at(spot).size
-  Fold { crease, grip: Grip.top(layers, spot) }
+  Fold { crease, grip: :top(layers, spot) }
 }
 
 // The grid line that the dashes lie on. The arrow has to end at its start's mirror image.

@@ -1,6 +1,7 @@
 // Whether another choice of layers would make a fold that was refused.
-import ./fold { Fold, Grip }
+import ./fold { Fold }
 import ./grid { Spot }
+import ./lift { Grip }
 import ./paper { Paper, Refusal }
 
 pub fn more_layers_would_do(refused: Fold, refusal: Refusal, paper: Paper) -> Bool {

@@ -1,10 +1,9 @@
 // The controls under the table.
 import icons { Icon }
 import ./advice { Advice }
-import ./fold { LayerCount }
 import ./game
-import ./gesture { Lift }
 import ./hand
+import ./lift { Lift }
 
 // More layers than this are chosen from a list.
 const most_layers_on_a_button = 3
@@ -51,34 +50,33 @@ pub view Tools() {
 }
 
 view LiftChooser() {
-  live chosen = if hand.lift is :top(layers) { Int(layers) } else { 0 }
-  live most = max(game.folding.paper.thickness(), @chosen)
+  // The list keeps a number that was chosen from it, even once the paper is thinner than that.
+  live listed = if hand.lift is :top(layers) and layers > most_layers_on_a_button {
+    some(layers)
+  } else {
+    none
+  }
+
+  live thickness = game.folding.paper.thickness()
+  live most = max(@thickness, @listed else @thickness)
 
   <div class="lift" role="group" aria-label="Layers to lift">
     <span aria-hidden="true">"Lift"</span>
     <div class="segmented">
-      <button
-        aria-label="Lift all layers"
-        aria-pressed={hand.lift == :all}
-        on.click={hand.choose(:all)}
-      >
-        "All"
-      </button>
+      <LiftButton choice={:all} name="all layers" face="All"/>
       for layers in 1..=most_layers_on_a_button {
-        <button
-          aria-label="Lift {layers.with_noun("layer", "layers")}"
-          aria-pressed={@chosen == layers}
-          on.click={hand.choose(:top(layers))}
-        >
-          "{layers}"
-        </button>
+        <LiftButton
+          choice={:top(layers)}
+          name={layers.with_noun("layer", "layers")}
+          face="{layers}"
+        />
       }
     </div>
     <select
       aria-label="Lift more layers"
-      class.chosen={@chosen > most_layers_on_a_button}
+      class.chosen={@listed is not none}
       disabled={@most <= most_layers_on_a_button}
-      value={if @chosen > most_layers_on_a_button { "{@chosen}" } else { "" }}
+      value={@listed.map(layers => "{layers}") else ""}
       on.change={if value.to_int() is some(layers) { hand.choose(:top(layers)) }}
     >
       <option value="" disabled>"More"</option>
@@ -87,4 +85,14 @@ view LiftChooser() {
       }
     </select>
   </div>
+}
+
+view LiftButton(choice: Lift, name: Str, face: Str) {
+  <button
+    aria-label="Lift {name}"
+    aria-pressed={hand.lift == choice}
+    on.click={hand.choose(choice)}
+  >
+    {face}
+  </button>
 }
