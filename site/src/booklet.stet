@@ -45,7 +45,7 @@ pub view Booklet() {
 
 view Panel(diagram: Diagram) {
   live stance = game.card.stance
-  live arrow = Guide.of(diagram.fold_shown(), diagram.paper, @stance)
+  live arrow = Guide.of(diagram.fold, diagram.paper, @stance)
   live flap = guide.flap_tiles(diagram.fold, diagram.paper)
   live depth = Ruler.of(@flap, diagram.fold.crease, @stance, @arrow)
   live landed = Set.of(@flap.map(tile => tile.mirrored(diagram.fold.crease).spot().tile())).keys()
@@ -63,7 +63,7 @@ view Panel(diagram: Diagram) {
         <path class="extension" d={@depth.extension()}/>
         <path class="depth" d={@depth.line()}/>
       </g>
-      <GuideDrawing guide={@arrow} has_dot={diagram.fold.grip != :all}/>
+      <GuideDrawing guide={@arrow}/>
     </svg>
     <div class="controls"><RemoveButton number={diagram.number}/></div>
     <figcaption>{diagram.caption(@stance, sizing.size)}</figcaption>

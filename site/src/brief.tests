@@ -86,6 +86,17 @@ test "a hint chooses the layers that it needs" {
   expect tab.attribute("Lift 1 layer", "aria-pressed") == "true"
 }
 
+test "a hint never asks for more layers than are there, even if a friend's link does" {
+  tab = open_draft("square_e.0_w.-3.5.3.0.top", "e.0")
+  tab.click("Hint")
+  expect advice(tab) == "Lift the top 2 layers at the dot, and fold them to the left."
+  expect tab.attribute("Lift 2 layers", "aria-pressed") == "true"
+  (from, to) = arrow_ends(tab)
+  expect from.0 > 7.0 and (from.0 + to.0 - 12.0).abs() < 0.01
+  fold(tab, from, to)
+  expect tab.is_visible("Folded")
+}
+
 test "a hint that's asked for off the path appears after undoing" {
   tab = open_draft("house", "se.-4_turn_s.0")
   tab.click("Hint")

@@ -108,13 +108,9 @@ pub fn Instructions.moves(self) -> List<Move> {
   moves
 }
 
-// There may be fewer layers at the pinch than the fold's Lift. The caption and the dot are for
-// those that are there.
-pub fn Diagram.fold_shown(self) -> Fold { @fold.trimmed(@paper) }
-
 pub fn Diagram.caption(self, stance: Stance, size: PaperSize) -> Text {
   depth = measures.depth(@fold, @paper).millimeters(size)
-  words = describe(@fold_shown(), @paper, stance)
+  words = describe(@fold, @paper, stance)
   "{turning(@turns_over_first)}{words} The flap is {depth} mm deep."
 }
 
@@ -130,17 +126,19 @@ fn turning(turns_over: Bool) -> Str {
 }
 
 pub fn describe(fold: Fold, paper: Paper, stance: Stance) -> Text {
-  claim if fold.grip is :top(layers, _) {
+  // The number of layers is the one that was chosen, or all that are at the pinch if that's fewer.
+  claim if fold.grip is :top(chosen, spot) {
+    layers = min(chosen, paper.scraps.count(scrap => scrap.tile.spot() == spot))
     result.starts_with(
       if layers == 1 { "Lift the top layer " } else { "Lift the top {layers} layers " }
     )
   }
 
   way = heading(fold, stance)
-  match fold.grip {
-    :top(1, _) => "Lift the top layer at the dot, and fold it {way}."
-    :top(layers, _) => "Lift the top {layers} layers at the dot, and fold them {way}."
-    :all => {
+  match fold.pinched(paper)?.layers {
+    some(1) => "Lift the top layer at the dot, and fold it {way}."
+    some(layers) => "Lift the top {layers} layers at the dot, and fold them {way}."
+    none => {
       spots = paper.scraps.filter(it => it.tile.is_behind(fold.crease)).map(it => it.tile.spot())
       if Set.of(spots).size < spots.size { "Fold all the layers {way}." } else { "Fold {way}." }
     }

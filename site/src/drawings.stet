@@ -32,14 +32,14 @@ pub view SwingDrawing(swing: Swing, angle: F64) {
   />
 }
 
-// The dot marks where to count the layers. The halo lets the lines be seen on either color.
-pub view GuideDrawing(guide: Guide, has_dot: Bool) {
+// The halo lets the lines be seen on either color.
+pub view GuideDrawing(guide: Guide) {
   <g class="guide">
     <path class="halo" d="{guide.dashes()}{guide.arrow()}{guide.arrowhead()}"/>
     <path class="dashes" d={guide.dashes()}/>
     <path class="arrow" d={guide.arrow()}/>
     <path d={guide.arrowhead()}/>
-    if has_dot {
+    if guide.has_dot {
       <circle class="dot" cx={guide.start.x} cy={guide.start.y} r="0.34"/>
     }
   </g>

@@ -1,6 +1,6 @@
 // Works out which paper a player's fold lifts. `Paper.folded` then decides whether that flap can be
 // folded.
-import ./grid { Crease }
+import ./grid { Crease, Spot }
 import ./lift { Grip, LayerCount }
 import ./paper {
   Flap, Paper, Refusal, Scrap, fits, meet_only_on, stay_joined, would_pass_through, would_tear,
@@ -141,21 +141,29 @@ pub fn Fold.made_on(self, paper: Paper) -> Paper fails Refusal {
   paper.folded(@crease, lifted)
 }
 
-// The same fold, asking for no more layers than there are at its pinch.
-pub fn Fold.trimmed(self, paper: Paper) -> Fold {
-  claim result.crease == @crease and match @grip {
-    :all => result.grip == :all
-    :top(chosen, pinch) => result.grip is :top(layers, spot)
-      and spot == pinch
-      and layers == min(chosen, paper.scraps.count(scrap => scrap.tile.spot() == spot))
+// The layers that a fold really lifts at its pinch, which may be fewer than were chosen. Only
+// `Fold.pinched` makes one, so a Lift can't be passed off as one.
+pub type Pinched { pub readonly layers: LayerCount, pub readonly spot: Spot }
+
+// It's none for a fold of All, which has no pinch.
+pub fn Fold.pinched(self, paper: Paper) -> Pinched? {
+  claim match @grip {
+    :all => result is none
+    :top(chosen, spot) => result is some(pinched)
+      and pinched.spot == spot
+      and pinched.layers == min(chosen, paper.scraps.count(scrap => scrap.tile.spot() == spot))
   }
 
-  claim if @flap(paper) returns flap and result.flap(paper) returns same { same == flap }
+  // Choosing just those layers would lift the same flap.
+  claim if result is some(pinched) {
+    exact = Fold { ..self, grip: :top(pinched.layers, pinched.spot) }
+    if @flap(paper) returns flap and exact.flap(paper) returns same { same == flap }
+  }
 
-  :top(layers, spot) = @grip else return self
+  :top(chosen, spot) = @grip else return none
   there =
     LayerCount.of(paper.stack_at(spot).size) else panic("a fold that was made had paper to pinch")
-  Fold { ..self, grip: :top(min(layers, there), spot) }
+  Pinched { layers: min(chosen, there), spot }
 }
 
 // The flap is the chosen layers and the paper that has to come with them, and no more.

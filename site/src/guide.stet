@@ -1,8 +1,7 @@
 // The dashed line and the arrow that show how a fold is made.
-import ./fold { Fold }
+import ./fold { Fold, Pinched }
 import ./folding { Stance }
 import ./grid { Crease, Spot, Tile }
-import ./lift { LayerCount }
 import ./paper { Paper }
 import ./screen { Frame, Hinge, Vector }
 
@@ -10,31 +9,28 @@ import ./screen { Frame, Hinge, Vector }
 const overhang = 0.9
 const arrowhead_size = 0.95
 
-// Dragging from `start` to `end` makes the fold.
-pub data Guide { crease: (Vector, Vector), start: Vector, end: Vector }
+// Dragging from `start` to `end` makes the fold. A dot at the start shows where to count the
+// layers, unless they're all lifted.
+pub data Guide { crease: (Vector, Vector), start: Vector, end: Vector, has_dot: Bool }
 
 // If there's a `frame`, the arrow ends inside it wherever that can be done.
 pub fn Guide.of(fold: Fold, paper: Paper, stance: Stance, frame: Frame? = none) -> Guide {
   hinge = Hinge.of(fold.crease, stance, Vector {})
   tiles = flap_tiles(fold, paper)
-  start = match fold.grip {
-    :top(layers, spot) => {
-      pinch = best_pinch(
-        fold.crease,
-        layers,
-        spot,
-        paper,
-        it => lands_in(frame, hinge, dot_in(it, stance)),
-      )
-      dot_in(pinch, stance)
-    }
-    :all => {
-      corners = corners_by_depth(tiles, fold.crease, stance)
-      corners.first_where(it => lands_in(frame, hinge, it)) else corners[0]
-    }
+  start = if fold.pinched(paper) is some(pinched) {
+    spot = best_pinch(fold.crease, pinched, paper, it => lands_in(frame, hinge, dot_in(it, stance)))
+    dot_in(spot, stance)
+  } else {
+    corners = corners_by_depth(tiles, fold.crease, stance)
+    corners.first_where(it => lands_in(frame, hinge, it)) else corners[0]
   }
 
-  Guide { crease: crease_ends(tiles, fold.crease, stance), start, end: hinge.across(start) }
+  Guide {
+    crease: crease_ends(tiles, fold.crease, stance),
+    start,
+    end: hinge.across(start),
+    has_dot: fold.grip != :all,
+  }
 }
 
 pub fn flap_tiles(fold: Fold, paper: Paper) -> List<Tile> {
@@ -64,17 +60,12 @@ fn corners_by_depth(tiles: [Tile], crease: Crease, stance: Stance) -> List<Vecto
 
 // A pinch beside the crease would give too short an arrow to read. So this finds the spot farthest
 // from it where lifting as many layers gives the same flap, and tries those that `fits` first.
-fn best_pinch(
-  crease: Crease,
-  layers: LayerCount,
-  pinch: Spot,
-  paper: Paper,
-  fits: fn(Spot) -> Bool,
-) -> Spot {
-  claim Fold { crease, grip: :top(layers, result) }.flap(paper)
-    == Fold { crease, grip: :top(layers, pinch) }.flap(paper)
+fn best_pinch(crease: Crease, pinched: Pinched, paper: Paper, fits: fn(Spot) -> Bool) -> Spot {
+  claim Fold { crease, grip: :top(pinched.layers, result) }.flap(paper)
+    == Fold { crease, grip: :top(pinched.layers, pinched.spot) }.flap(paper)
 
-  flap = Fold { crease, grip: :top(layers, pinch) }.flap(paper)
+  layers = pinched.layers
+  flap = Fold { crease, grip: :top(layers, pinched.spot) }.flap(paper)
   spots = paper.scraps.filter(scrap => flap.has(scrap)).map(scrap => scrap.tile.spot())
   var candidates = Set.of(spots).keys().filter(spot => spots.count(it => it == spot) == layers)
   candidates.sort_by(
@@ -82,7 +73,7 @@ fn best_pinch(
   )
   best =
     candidates.first_where(spot => Fold { crease, grip: :top(layers, spot) }.flap(paper) == flap)
-  best else pinch
+  best else pinched.spot
 }
 
 // The flap of any fold that was allowed is joined to the rest somewhere on the crease.

@@ -44,6 +44,14 @@ test "for every fold that a game allows, dragging along the arrow makes it" (
   }
 }
 
+test "a Lift of more layers than are there gets the arrow of those that are" {
+  paper = notation.replay(:square, "e.0")?.paper else panic("it was refused")
+  (crease, pinch) = (Crease { toward: :w, offset: -2 }, Spot { column: 2, row: 0, quarter: :left })
+  arrows =
+    [2, 5].map(chosen => Guide.of(Fold { crease, grip: :top(chosen, pinch) }, paper, :square))
+  expect arrows[0] == arrows[1] and arrows[1].start.x > 7.0
+}
+
 test "the arrow starts at the flap's edge, even if it was pinched beside the crease" {
   paper = notation.replay(:square, "e.0")?.paper else panic("it was refused")
   pinch = Spot { column: 2, row: 0, quarter: :left }

@@ -70,11 +70,14 @@ task start_each_card_with_all_layers {
   @lift = :all
 }
 
-task lift_as_hinted {
-  restart on game.hint
+// The hinted fold's crease, and the layers that it really takes.
+live hinted = game.hint?.fold_made().map(fold => (fold.crease, fold.pinched(game.folding.paper)))
 
-  :fold(fold) = (game.hint else return) else return
-  choose(if fold.grip is :top(layers, _) { :top(layers) } else { :all })
+task lift_as_hinted {
+  restart on @hinted
+
+  (_, pinched) = @hinted else return
+  choose(if pinched is some(it) { :top(it.layers) } else { :all })
 }
 
 pub fn choose(choice: Lift) {

@@ -28,8 +28,7 @@ pub fn nearest(goal: Goal, folding: Folding) -> Hint {
   loop {
     if not shows_picture(earlier.paper, goal) {
       if best_route(goal, earlier) is some(route) {
-        undos = folding.steps.size - earlier.steps.size
-        return Hint { undos, move: trimmed(route.moves[0], earlier.paper) }
+        return Hint { undos: folding.steps.size - earlier.steps.size, move: route.moves[0] }
       }
 
       // A paper with no route has none from its other side either.
@@ -159,11 +158,6 @@ fn Place.route(self, goal: Goal, folding: Folding) -> Route? {
 }
 
 fn creases_of(moves: [Move]) -> List<Crease> { moves.filter_map(move => move.fold_made()?.crease) }
-
-// A fold's Lift may be more layers than there are, and a hint has to name the number that's lifted.
-fn trimmed(move: Move, paper: Paper) -> Move {
-  if move is :fold(fold) { :fold(fold.trimmed(paper)) } else { move }
-}
 
 // Comparing is slow, and counting the tiles rules out most papers.
 fn shows_picture(paper: Paper, goal: Goal) -> Bool {

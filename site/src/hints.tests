@@ -71,13 +71,6 @@ test "a fold that the solution has on both faces may have been the first on eith
   expect cuts_in(moves, Folding.of(:square, moves[..1])) == [0, 1, 4]
 }
 
-test "a hint never asks for more layers than are there, even if a friend's link does" {
-  card = cards.find("square_e.0_w.-3.5.3.0.top") else panic("it wasn't dealt")
-  folding = notation.replay(:square, "e.0") else panic("it was refused")
-  move = next_move(card.goal else panic("it's blank"), folding) else panic("there's no hint")
-  expect notation.write([move]) == "w.-3.2.3.0.top"
-}
-
 fn is_solved(goal: Goal, folding: Folding) -> Bool {
   picture.compare(Picture { colors: folding.paper.colors() }, goal.picture).is_match()
 }

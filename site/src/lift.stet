@@ -1,5 +1,5 @@
 // The Lift, which is how many top layers the player has chosen to pinch. It may be more than there
-// are, and `Fold.trimmed` gives those that really are lifted.
+// are, and `Fold.pinched` gives those that really are lifted.
 import ./grid { Spot }
 
 pub type LayerCount = Int where it >= 1

@@ -34,11 +34,11 @@ view Cross(at: Vector) {
 }
 
 // A fingertip runs along the arrow, to show that it's a drag.
-pub view Hint(arrow: Guide, has_dot: Bool) {
+pub view Hint(arrow: Guide) {
   live travel = arrow.end - arrow.start
 
   <g class="hint">
-    <GuideDrawing guide={arrow} has_dot={has_dot}/>
+    <GuideDrawing guide={arrow}/>
     <circle
       class="fingertip"
       cx={arrow.start.x}

@@ -136,7 +136,7 @@ view Scene() {
     if game.is_comparing and not game.is_solved and game.comparison is some(comparison) {
       <Differences comparison={comparison}/>
     }
-    if @arrow is some(arrow) { <Hint arrow={arrow} has_dot={@hinted?.grip != :all}/> }
+    if @arrow is some(arrow) { <Hint arrow={arrow}/> }
   }
   if hand.attempt is some(attempt) and attempt.refusal is some(refusal) {
     <RefusalMarks fold={attempt.fold} refusal={refusal} middle={@frame.center}/>
