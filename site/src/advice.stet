@@ -1,11 +1,11 @@
 // The line under the table, which says whatever matters most just now.
-import ./diagrams
 import ./folding { Move }
 import ./game
 import ./hand
 import ./paper { Refusal }
 import ./remedy
 import ./table_top
+import ./wording
 
 live why_refused = if hand.attempt is some(attempt) and attempt.refusal is some(refusal) {
   reason(refusal, remedy.more_layers_would_do(attempt.fold, refusal, game.folding.paper))
@@ -51,7 +51,7 @@ fn advice() -> Text {
 fn hint_for(move: Move) -> Text {
   :fold(fold) = move else return "Turn the paper over."
   if game.is_newcomer { return "Drag the corner along the arrow to fold it." }
-  diagrams.describe(fold, game.folding.paper, game.card.stance)
+  wording.describe(fold, game.folding.paper, game.card.stance)
 }
 
 table reason(refusal: Refusal, more_layers_would_do: Bool) -> Str {

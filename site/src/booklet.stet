@@ -11,6 +11,7 @@ import ./removal { RemoveButton }
 import ./ruler { Ruler }
 import ./screen { Frame }
 import ./sizing { SizeField }
+import ./wording
 
 pub view Booklet() {
   live written = diagrams.instructions(game.folding)
@@ -66,7 +67,7 @@ view Panel(diagram: Diagram) {
       <GuideDrawing guide={@arrow}/>
     </svg>
     <div class="controls"><RemoveButton number={diagram.number}/></div>
-    <figcaption>{diagram.caption(@stance, sizing.size)}</figcaption>
+    <figcaption>{wording.caption(diagram, @stance, sizing.size)}</figcaption>
   </figure>
 }
 
@@ -79,7 +80,7 @@ view LastPanel(turns_over: Bool) {
       <Layers class="paper" shapes={layers.shapes_of(game.folding.paper.scraps, game.card.stance)}/>
     </svg>
     <figcaption>
-      {diagrams.last_caption(game.folding.paper, turns_over, game.card.stance, sizing.size)}
+      {wording.last_caption(game.folding.paper, turns_over, game.card.stance, sizing.size)}
     </figcaption>
   </figure>
 }

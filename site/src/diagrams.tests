@@ -29,12 +29,3 @@ test "whatever was done and undone, following the diagrams makes the same paper"
   if written.turns_over_last { by_hand.make(:turn_over) }
   expect by_hand.paper == folding.paper and by_hand.moves() == written.moves()
 }
-
-test "directions are given as the player sees them" {
-  ways = Direction.all.map(toward => Fold { crease: Crease { toward, offset: 0 } })
-  expect ways.map(fold => heading(fold, :square)) == [
-    "to the right", "down and to the right", "down", "down and to the left",
-    "to the left", "up and to the left", "up", "up and to the right",
-  ]
-  expect heading(ways[1], :diamond) == "down" and heading(ways[7], :diamond) == "to the right"
-}
