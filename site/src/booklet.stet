@@ -48,8 +48,8 @@ view Panel(diagram: Diagram) {
   live stance = game.card.stance
   live arrow = Guide.of(diagram.fold, diagram.paper, @stance)
   live flap = guide.flap_tiles(diagram.fold, diagram.paper)
-  live depth = Ruler.of(@flap, diagram.fold.crease, @stance, @arrow)
-  live landed = Set.of(@flap.map(tile => tile.mirrored(diagram.fold.crease).spot().tile())).keys()
+  live ruler = Ruler.of(@flap, diagram.fold.crease, @stance, @arrow)
+  live landed = @flap.map(tile => tile.mirrored(diagram.fold.crease))
   live corners = screen.corners_of(diagram.paper.scraps.map(scrap => scrap.tile) + @landed, @stance)
   live frame = Frame.around_points(@corners + [@arrow.crest(), @arrow.end], 1.6)
 
@@ -58,11 +58,11 @@ view Panel(diagram: Diagram) {
     if diagram.turns_over_first { <TurnSign/> }
     <svg viewBox={@frame.view_box()} role="img" aria-label="Diagram {diagram.number}">
       <Layers class="paper" shapes={layers.shapes_of(diagram.paper.scraps, @stance)}/>
-      <path class="lands" d={layers.flat_lines(layers.outline_of(@landed), @stance)}/>
+      <path class="lands" d={layers.flat_lines(layers.silhouette_of(@landed), @stance)}/>
       <g class="ruler">
-        <path class="backing" d={@depth.line()}/>
-        <path class="extension" d={@depth.extension()}/>
-        <path class="depth" d={@depth.line()}/>
+        <path class="backing" d={@ruler.line()}/>
+        <path class="extension" d={@ruler.extension()}/>
+        <path class="depth" d={@ruler.line()}/>
       </g>
       <GuideDrawing guide={@arrow}/>
     </svg>

@@ -23,45 +23,49 @@ pub fn Card.result_id(self) -> Text {
 }
 
 pub const deck: List<Card> = [
-  printed(
+  deck_card(
     "House",
     :square,
     "se.-4_sw.-4",
     tip: "Both the outline and the colors have to match the card.",
   ),
-  printed(
+  deck_card(
     "Mountain",
     :diamond,
     "nw.0_se.-5.1.-4.-4.right_nw.4.1.-2.-2.top",
     tip: "The snow is the sheet’s inside. Set Lift to 1 to fold just the top layer.",
   ),
-  printed(
+  deck_card(
     "Heart",
     :diamond,
     "se.-4_turn_w.-1_n.-1_turn",
     tip: "Some folds belong on the back. Turn over to make them.",
     edition: 2,
   ),
-  printed("Gem", :diamond, "se.-4_se.0_turn_e.-1_s.-1_turn"),
-  printed("Candle", :diamond, "turn_n.-2_sw.-2_ne.-2_nw.-2"),
-  printed("Hat", :diamond, "turn_nw.-2_nw.1_turn_nw.2_sw.-5_ne.-5_turn"),
-  printed("Sailboat", :square, "turn_s.-1_turn_se.0_n.-3_e.1_se.3_ne.-1_turn"),
-  printed("Fox", :diamond, "se.-2_turn_nw.-3.1.1.1.right_turn_w.-2_n.-2_turn_sw.-4_ne.-4_turn"),
-  printed("Puppy", :diamond, "nw.-4_turn_nw.-1_turn_w.-1_n.-1_turn_se.-5.1.-2.-4.left_turn_se.-5"),
-  printed(
+  deck_card("Gem", :diamond, "se.-4_se.0_turn_e.-1_s.-1_turn"),
+  deck_card("Candle", :diamond, "turn_n.-2_sw.-2_ne.-2_nw.-2"),
+  deck_card("Hat", :diamond, "turn_nw.-2_nw.1_turn_nw.2_sw.-5_ne.-5_turn"),
+  deck_card("Sailboat", :square, "turn_s.-1_turn_se.0_n.-3_e.1_se.3_ne.-1_turn"),
+  deck_card("Fox", :diamond, "se.-2_turn_nw.-3.1.1.1.right_turn_w.-2_n.-2_turn_sw.-4_ne.-4_turn"),
+  deck_card(
+    "Puppy",
+    :diamond,
+    "nw.-4_turn_nw.-1_turn_w.-1_n.-1_turn_se.-5.1.-2.-4.left_turn_se.-5",
+  ),
+  deck_card(
     "Robin",
     :diamond,
     "se.0_nw.-5.1.3.1.right_turn_w.-2_sw.-1_nw.-5_e.-1.2.-2.-1.bottom_turn",
   ),
-  printed("Swan", :diamond, "se.-4_turn_ne.0_sw.-4_ne.2_e.1_turn_n.-3_e.-3", edition: 2),
-  printed(
+  deck_card("Swan", :diamond, "se.-4_turn_ne.0_sw.-4_ne.2_e.1_turn_n.-3_e.-3", edition: 2),
+  deck_card(
     "Checkered flag",
     :square,
     "se.1_s.3_turn_e.-2_turn_n.-7_turn_nw.-5.4.-1.5.right_turn_e.1_turn_e.-4_turn",
   ),
 ]
 
-fn printed(title: Str, stance: Stance, solution: Str, tip: Str = "", edition: Int = 1) -> Card {
+fn deck_card(title: Str, stance: Stance, solution: Str, tip: Str = "", edition: Int = 1) -> Card {
   folding = notation.replay(stance, solution) else panic("a card's solution breaks the rules")
   Card {
     id: title.lower_ascii().replace(" ", "-"),
@@ -75,7 +79,7 @@ fn printed(title: Str, stance: Stance, solution: Str, tip: Str = "", edition: In
 
 fn goal_of(folding: Folding) -> Goal {
   Goal {
-    picture: Picture { colors: folding.paper.colors() },
+    picture: Picture.of(folding.paper),
     solution: diagrams.instructions(folding).moves(),
     par: folding.fold_count(),
   }

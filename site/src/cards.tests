@@ -57,7 +57,7 @@ test "the link for any game deals a card with its picture, and with its folds as
 }
 
 fn shows(folding: Folding, goal: Goal) -> Bool {
-  compare(Picture { colors: folding.paper.colors() }, goal.picture).is_match()
+  compare(Picture.of(folding.paper), goal.picture).is_match()
 }
 
 test "a game's link is a card just when a fresh sheet doesn't show its picture, on either side" (
@@ -146,8 +146,7 @@ test "no card can be made with only some of its solution's folds" {
     foldings = next
   }
 
-  matches =
-    foldings.filter(it => compare(Picture { colors: it.paper.colors() }, goal.picture).is_match())
+  matches = foldings.filter(it => compare(Picture.of(it.paper), goal.picture).is_match())
   expect matches.map(it => it.fold_count()).min() == goal.par
 }
 

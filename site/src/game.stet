@@ -21,7 +21,7 @@ pub var folding = @progress.folding_of(@card)
 pub var is_comparing = false
 pub var wants_hint = false
 
-live shown = Picture { colors: @folding.paper.colors() }
+live shown = Picture.of(@folding.paper)
 pub live comparison = @card.goal.map(goal => picture.compare(@shown, goal.picture))
 pub live is_solved = @comparison?.is_match() else false
 pub live has_work_left = @card.goal is not none and not @is_solved

@@ -161,7 +161,7 @@ fn creases_of(moves: [Move]) -> List<Crease> { moves.filter_map(move => move.fol
 
 // Comparing is slow, and counting the tiles rules out most papers.
 fn shows_picture(paper: Paper, goal: Goal) -> Bool {
-  shown = Picture { colors: paper.colors() }
+  shown = Picture.of(paper)
   tally(shown) == tally(goal.picture) and picture.compare(shown, goal.picture).is_match()
 }
 

@@ -19,7 +19,7 @@ test "hints alone solve every card at par, from either side of the sheet" {
   var folding = Folding(card.stance)
   if each(false, true) { folding.make(:turn_over) }
   while next_move(goal, folding) is some(move) { folding.make(move) }
-  expect picture.compare(Picture { colors: folding.paper.colors() }, goal.picture).is_match()
+  expect picture.compare(Picture.of(folding.paper), goal.picture).is_match()
   expect folding.fold_count() == goal.par
 }
 
@@ -72,7 +72,7 @@ test "a fold that the solution has on both faces may have been the first on eith
 }
 
 fn is_solved(goal: Goal, folding: Folding) -> Bool {
-  picture.compare(Picture { colors: folding.paper.colors() }, goal.picture).is_match()
+  picture.compare(Picture.of(folding.paper), goal.picture).is_match()
 }
 
 // The test fails if a hint is missing or refused, or if they go round in circles.

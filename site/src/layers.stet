@@ -79,6 +79,11 @@ pub fn outline_of(tiles: [Tile]) -> List<(Point, Point)> {
   edges.keys()
 }
 
+// The outline of a pile of tiles, as it's seen from above.
+pub fn silhouette_of(tiles: [Tile]) -> List<(Point, Point)> {
+  outline_of(Set.of(tiles.map(tile => tile.spot().tile())).keys())
+}
+
 pub fn triangles(tiles: [Tile], project: fn(Point) -> Vector) -> Text {
   tiles
     .map(tile => "M{tile.corners().map(corner => project(corner).in_path()).join(" ")}Z")

@@ -36,7 +36,7 @@
   .sheet { position: static; grid-row: auto; width: min(100%, 32rem); margin-inline: auto }
 }
 
-/* On paper, the creases come last, at a size that can be cut out and folded. */
+/* On paper, the crease pattern comes last, and is kept on one page with its legend. */
 @media print {
   .opened { display: flex; flex-direction: column; align-items: stretch; padding: 0 }
   .sheet { position: static; order: 1; width: 100%; break-inside: avoid; print-color-adjust: exact }

@@ -1,12 +1,15 @@
 // Compares what the paper shows with what a card asks for.
 import ./grid { Crease, Direction, Spot }
-import ./paper { Side }
+import ./paper { Paper, Side }
 import ./rotation
 
 part proofs/picture
 
 // A picture has a color at each spot that's inside its outline.
 pub data Picture { colors: Map<Spot, Side> }
+
+// What the paper shows from above.
+pub fn Picture.of(paper: Paper) -> Picture { Picture { colors: paper.colors() } }
 
 // A card's picture, laid over the paper's. `wrong` has each spot where the two differ.
 pub type Comparison {

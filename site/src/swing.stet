@@ -55,8 +55,8 @@ pub fn Swing.shadows_at(self, angle: F64) -> List<Text> {
 
 // The outline of the flap as it will lie when it's let go.
 pub fn Swing.landing(self) -> Text {
-  tiles = Set.of(@moving.flat_map(layer => layer.tiles).map(tile => tile.spot().tile())).keys()
-  layers.lines(layers.outline_of(tiles), point => @raised(point, pi).0)
+  outline = layers.silhouette_of(@moving.flat_map(layer => layer.tiles))
+  layers.lines(outline, point => @raised(point, pi).0)
 }
 
 // The angle that puts the pinched point under the pointer, or nearly flat if it can't reach.
