@@ -11,6 +11,7 @@
   --night: #131c2e;
   --mat: #22385a;
   --ink: #1d2740;
+  --faded-ink: #525c75;
   --mist: #aab9d3;
   --gold: #ffd479;
 }
@@ -55,6 +56,15 @@ body { background: var(--night) }
 
 .desk { display: grid; grid-template: minmax(0, 1fr) auto / minmax(0, 1fr); gap: .75rem; min-height: 0 }
 
+/* The white panels beside the opened sheet, which hold what can be printed. */
+
+.leaflet { padding: 1.4rem 1.5rem; border-radius: 18px; background: var(--paper-white); color: var(--ink) }
+.leaflet header { display: flex; flex-wrap: wrap; align-items: start; gap: .75rem }
+.leaflet hgroup { flex: 1 1 16rem }
+.leaflet h2 { margin: 0; font: 700 1.6rem var(--font-heading) }
+.leaflet header p { margin: .2rem 0 0; color: var(--faded-ink) }
+.leaflet button { background: #e9e2d2 }
+
 /* Paper, wherever it's drawn. */
 
 .layer path { fill: none; stroke-linecap: round; stroke-linejoin: round }
@@ -87,6 +97,7 @@ body { background: var(--night) }
 @media print {
   body, .page { min-height: 0; background: none; color: var(--ink) }
   .masthead { display: none }
+  .leaflet { background: none }
 
   /* The sheet to fold is printed alone, upright, and between equal margins. */
   :root:has(.to-fold.chosen) { page: sheet-to-fold }

@@ -1,11 +1,5 @@
-.booklet { padding: 1.4rem 1.5rem; border-radius: 18px; background: var(--paper-white); color: var(--ink) }
-
-.booklet header { display: flex; flex-wrap: wrap; align-items: start; gap: .75rem; margin-bottom: 1.1rem }
-.booklet hgroup { flex: 1 1 16rem }
-.booklet h2 { margin: 0; font: 700 1.6rem var(--font-heading) }
-.booklet header p { margin: .2rem 0 0; color: #525c75 }
+.booklet header { margin-bottom: 1.1rem }
 .actions { display: flex; flex-wrap: wrap; gap: .5rem }
-.actions :global(button), .controls :global(button) { background: #e9e2d2 }
 
 .panels { display: grid; grid-template-columns: repeat(auto-fill, minmax(min(10.5rem, 44%), 1fr)); gap: 1rem }
 
@@ -65,7 +59,7 @@ figure :global(.layer .shade) { opacity: .6 }
 }
 
 @media print {
-  .booklet { padding: .5rem; background: none; print-color-adjust: exact }
+  .booklet { padding: .5rem; print-color-adjust: exact }
   .actions, .controls { display: none }
 
   /* Three rows fit on a page. A number that stuck out of its figure would be cut by a page break. */

@@ -17,7 +17,7 @@ pub view Booklet() {
   live written = diagrams.instructions(game.folding)
   live article = if 80 <= sizing.size < 90 { "an" } else { "a" }
 
-  <article class="booklet light">
+  <article class="booklet leaflet light">
     <header>
       <hgroup>
         <h2 id={removal.heading_id} tabindex="-1">

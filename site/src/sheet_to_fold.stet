@@ -19,7 +19,7 @@ live obstacle: Text? = if game.folding.fold_count() == 0 {
 live is_chosen = printer.job == :sheet_to_fold and @obstacle is none
 
 pub view SheetToFold() {
-  <section class="to-fold light" class.chosen={@is_chosen} aria-label="A sheet to fold">
+  <section class="to-fold leaflet light" class.chosen={@is_chosen} aria-label="A sheet to fold">
     <header>
       <hgroup>
         <h2>"A sheet to fold"</h2>
