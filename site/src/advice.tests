@@ -1,5 +1,5 @@
 import test_tabs { BrowserTab, css, open_tab, role }
-import ./player { fold }
+import ./helpers/player { fold, hold, open_draft }
 
 with test_tabs
 
@@ -31,7 +31,7 @@ test "a tear that All would avoid still says to lift more" {
 }
 
 test "a flap that can be lifted with the layer on it still says to pinch there" {
-  tab = player.open_draft("square", "e.-1")
+  tab = open_draft("square", "e.-1")
   tab.click("Lift 1 layer")
   fold(tab, (7.8, 1.0), (-3.8, 1.0))
   expect line(tab) == "That would pass through the marked layer. Pinch there, and lift more."
@@ -41,7 +41,7 @@ test "a flap that can be lifted with the layer on it still says to pinch there" 
 }
 
 test "a packet that opens at two layers, but not at one or with All, says to lift more" {
-  tab = player.open_draft("square", "e.0_s.0")
+  tab = open_draft("square", "e.0_s.0")
   for (choice, outcome) in [
     ("Lift 1 layer", "That would tear the paper where it’s marked. Lift more layers."),
     ("Lift 3 layers", "That would tear the paper where it’s marked."),
@@ -82,7 +82,7 @@ test "whatever took hold of the flap last, doing what the line says folds it or 
     tab.press(if folds { "enter" } else { "escape" })
   } else {
     if has_tried_other { hold_by_keys(tab) }
-    player.hold(tab, (-7.8, 1.0), (0.0, 1.0))
+    hold(tab, (-7.8, 1.0), (0.0, 1.0))
     if has_tried_other { tab.press("right") }
     expect line(tab) == words_for_pointer
     if not folds { tab.point_at(css("#table"), -7.8, 1.0) }

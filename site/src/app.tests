@@ -1,5 +1,5 @@
-import test_tabs { css, open_tab, role }
-import ./player { colors_at, on_table, open_draft }
+import test_tabs { css, open_tab, role, wait }
+import ./helpers/player { colors_at, on_table, open_draft }
 
 with test_tabs
 
@@ -47,6 +47,6 @@ test "nothing that's pressed at random breaks the page" {
 test "a button that's only an icon has a tooltip" {
   tab = open_draft("house", "turn")
   tab.hover("Start over")
-  test_tabs.wait(1s)
+  wait(1s)
   expect tab.texts(role(:tooltip)) == ["Start over"]
 }

@@ -1,11 +1,11 @@
 import test_tabs { BrowserTab, css, open_tab }
 import ./cards
 import ./folding { Folding, Stance }
-import ./games { Opening, Try }
 import ./grid { Direction }
+import ./helpers/player { colors_at, fold, frame_shown, open_draft, runs_in }
+import ./helpers/reader { follow_booklet }
+import ./helpers/samples { Opening, Try, by_hints }
 import ./notation
-import ./player { colors_at, fold, frame_shown, open_draft, runs_in }
-import ./reader { follow_booklet }
 
 with test_tabs
 
@@ -139,7 +139,7 @@ test "a measuring line whose foot is past the end of the dashes is joined to the
 }
 
 test "no drawing reaches up to its step's number, even on a small phone" {
-  tab = open_draft("checkered-flag", notation.write(games.by_hints("checkered-flag").moves()))
+  tab = open_draft("checkered-flag", notation.write(by_hints("checkered-flag").moves()))
   tab.click("Open the sheet")
   tab.resize(320, 600)
   numbers = tab.bounding_boxes(css(".step-number"))

@@ -1,10 +1,10 @@
-import test_tabs { BrowserTab, css, open_tab }
+import test_tabs { BrowserTab, css, open_tab, wait }
 import ./cards
 import ./folding { Folding }
-import ./games { Opening, Try }
+import ./helpers/player { advice, fold, fold_house, frame_shown, open_draft, runs_in, settle }
+import ./helpers/reader { expect_drawn }
+import ./helpers/samples { Opening, Try }
 import ./notation
-import ./player { advice, fold, fold_house, frame_shown, open_draft, runs_in, settle }
-import ./reader { expect_drawn }
 import ./screen { Vector }
 
 with test_tabs
@@ -146,7 +146,7 @@ fn arrow_ends(tab: BrowserTab) -> ((F64, F64), (F64, F64)) {
 
 fn follow_hints(tab: BrowserTab) {
   tab.set_frame_rate(10)
-  test_tabs.wait(1s)
+  wait(1s)
   while not tab.is_visible("Folded") {
     tab.click("Hint")
     if advice(tab) == "Turn the paper over." {
@@ -156,7 +156,7 @@ fn follow_hints(tab: BrowserTab) {
       fold(tab, from, to)
     }
 
-    test_tabs.wait(1s)
+    wait(1s)
   }
 }
 

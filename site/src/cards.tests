@@ -1,4 +1,4 @@
-import ./games { Opening, Try, is_open_square }
+import ./helpers/samples { Opening, Try, even_tries, is_open_square }
 import ./paper { Side }
 import ./picture { compare }
 
@@ -69,7 +69,7 @@ test "a game's link is a card just when a fresh sheet doesn't show its picture, 
 ) {
   set_time_limit(60s)
   var folding = Folding(stance)
-  for i, attempt in games.even_tries(seed, count % 4) {
+  for i, attempt in even_tries(seed, count % 4) {
     if are_detours[i] { attempt.make_detour(edit folding) } else { attempt.play(edit folding) }
   }
 

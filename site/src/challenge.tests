@@ -1,5 +1,5 @@
 import test_tabs { BrowserTab, css, open_tab, role }
-import ./player { advice, colors_at, fold, open_sheet }
+import ./helpers/player { advice, colors_at, fold, open_draft, open_sheet }
 
 with test_tabs
 
@@ -24,7 +24,7 @@ test "a design of one's own becomes a friend's card, which the friend can solve"
 }
 
 test "a solved card is shared as itself" {
-  tab = player.open_draft("house", "sw.-4_se.-4")
+  tab = open_draft("house", "sw.-4_se.-4")
   tab.click("Open the sheet")
   tab.click("Challenge a friend")
   expect (tab.copied() else "").ends_with("/?card=house")

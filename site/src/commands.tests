@@ -1,9 +1,9 @@
 import test_tabs { BrowserTab, css, open_tab, role, wait }
 import ./folding { Stance }
-import ./games { Opening, Try }
 import ./grid { Quarter, Spot }
+import ./helpers/player { advice, fold, frame_shown, hold, is_inside, number, on_table, open_draft }
+import ./helpers/samples { Opening, Try }
 import ./notation
-import ./player { fold, frame_shown, hold, is_inside, number, on_table, open_draft }
 import ./screen { Vector }
 
 with test_tabs
@@ -69,7 +69,7 @@ test "the keys leave the paper alone while the sheet is open, or the help is" {
 test "a blank sheet has no hint to give, and no card to compare" {
   tab = open_tab("/?card=square")
   tab.press(each("h", "c"))
-  expect player.advice(tab) == "Drag a corner or an edge to where you want it."
+  expect advice(tab) == "Drag a corner or an edge to where you want it."
 }
 
 test "one more layer can be asked for until there are no more" {

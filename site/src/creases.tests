@@ -1,4 +1,4 @@
-import ./games { Opening, Try }
+import ./helpers/samples { Opening, Try }
 import ./notation
 
 fn folded(moves: Str) -> Folding {

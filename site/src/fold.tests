@@ -1,5 +1,5 @@
-import ./games { Opening, Try }
 import ./grid { Direction, Point, Spot, Tile }
+import ./helpers/samples { Opening, Try }
 
 fn fold_all(paper: Paper, toward: Direction, offset: Int) -> Paper {
   make(paper, Fold { crease: Crease { toward, offset } })

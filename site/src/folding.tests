@@ -1,5 +1,5 @@
-import ./games { Opening, Try }
 import ./grid { Direction }
+import ./helpers/samples { Opening, Try }
 import ./notation
 
 fn across(toward: Direction, offset: Int) -> Move {

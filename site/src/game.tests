@@ -1,7 +1,7 @@
 import test_tabs { BrowserTab, css, open_tab, role }
+import ./helpers/player { fold, fold_house, on_table, open_draft }
+import ./helpers/reader { expect_drawn }
 import ./notation
-import ./player { fold, fold_house, on_table, open_draft }
-import ./reader { expect_drawn }
 
 with test_tabs
 

@@ -1,5 +1,5 @@
 import test_tabs { css, open_tab }
-import ./player { fold, open_draft }
+import ./helpers/player { fold, open_draft, settle }
 
 with test_tabs
 
@@ -20,7 +20,7 @@ test "a thick packet is counted in full, but only ten of its layers are drawn" {
   tab = open_tab("/?card=square")
   for left in [-7.8, 0.2, 4.2] { fold(tab, (left, 1.0), (7.8, 1.0)) }
   for top in [-7.8, 0.2] { fold(tab, (7.0, top), (7.0, 7.8)) }
-  player.settle()
+  settle()
   tab.point_at(css("#table"), 7.0, 6.5)
   expect tab.count(css(".strip.lifted")) == 10
   tab.click("Lift 3 layers")

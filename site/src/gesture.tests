@@ -1,7 +1,7 @@
 import ./cards
 import ./folding { Folding, Move }
-import ./games { Try }
 import ./grid { Direction }
+import ./helpers/samples { Try, even_tries }
 import ./progress { Draft, Progress }
 
 fn dragged(stance: Stance, from: (F64, F64), to: (F64, F64), lift: Lift = :all) -> Fold? {
@@ -97,7 +97,7 @@ test "any removals leave the paper that the other drags and turns make on a fres
 ) {
   set_time_limit(120s)
   var folding = Folding(stance), deeds = List<Deed>()
-  for attempt in games.even_tries(seed, 8) {
+  for attempt in even_tries(seed, 8) {
     if attempt.turns_over and Deed.turn_over.play(edit folding) { deeds.push(:turn_over) }
 
     // Parallel folds are the likeliest to leave more layers at a later pinch when one is removed.

@@ -1,7 +1,7 @@
 import ./cards
 import ./folding { Folding }
-import ./games { Opening, Try }
 import ./gesture { Drag }
+import ./helpers/samples { Opening, Try }
 import ./layers
 import ./lift { Lift }
 import ./notation

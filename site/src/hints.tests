@@ -1,7 +1,7 @@
 import random
 import ./cards { Card }
 import ./folding { Stance }
-import ./games { Opening, Try, begun, from_next_seat }
+import ./helpers/samples { Opening, Try, begun, even_tries, from_next_seat, is_open_square }
 import ./notation
 
 fn next_move(goal: Goal, folding: Folding) -> Move? { nearest(goal, folding).move_now() }
@@ -86,7 +86,7 @@ fn follow_hints(goal: Goal, edit folding: Folding) {
 
 // It's none for the open square, which is no card.
 fn card_of(design: Folding) -> Card? {
-  if games.is_open_square(design) { return none }
+  if is_open_square(design) { return none }
   cards.find(cards.id_for(design)) else panic("it wasn't dealt")
 }
 
@@ -176,7 +176,7 @@ test "any start on a friend's card that has detours anywhere is finished in par"
 ) {
   set_time_limit(120s)
   var design = Folding(stance)
-  for i, attempt in games.even_tries(seed, 6) {
+  for i, attempt in even_tries(seed, 6) {
     if are_detours.get(i) == true {
       attempt.make_detour(edit design)
     } else {
@@ -201,7 +201,7 @@ test "hints never send someone back over a part of the solution that they've got
   set_time_limit(120s)
 
   // The friend may make a detour before each fold. The player makes the first folds without them.
-  tries = games.even_tries(seed, 8)
+  tries = even_tries(seed, 8)
   var design = Folding(stance), folding = Folding(stance), moves_passed = 0
   for i, has_detour in has_detours {
     if has_detour { tries[4 + i].make_detour(edit design) }
@@ -238,7 +238,7 @@ test "whoever makes the first move of any route still has the rest of it" (
 ) {
   set_time_limit(120s)
   var design = Folding(:square)
-  for i, drawn in games.even_tries(seed, 8) {
+  for i, drawn in even_tries(seed, 8) {
     attempt = Try {
       ..drawn,
       toward: if drawn.layers < 2 { :e } else { :w },

@@ -1,9 +1,9 @@
 import ./cards
-import ./folding { Folding }
-import ./games { Opening, Try }
-import ./notation
-import ./player { is_inside }
 import ./diagrams
+import ./folding { Folding }
+import ./helpers/player { is_inside }
+import ./helpers/samples { Opening, Try, begun }
+import ./notation
 
 const slack = 0.000001
 
@@ -57,7 +57,7 @@ test "a corner that's folded and opened many times has room for every number, an
 
 test "on any card, at any quarter turn, each number has a tile to itself and no line but its own" {
   card = cards.deck[each(0..cards.deck.size)]
-  folding = games.begun(card, card.goal?.solution.size else 0, each(0..4))
+  folding = begun(card, card.goal?.solution.size else 0, each(0..4))
   expect_all_labeled(folding)
   for face in Side.all {
     stretches = stretches_on(face, folding)

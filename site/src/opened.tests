@@ -1,5 +1,5 @@
 import test_tabs { css, open_tab, role, wait }
-import ./player { fold, fold_house, open_draft, open_sheet, runs_in }
+import ./helpers/player { fold, fold_house, open_draft, open_sheet, runs_in }
 
 with test_tabs
 

@@ -1,5 +1,5 @@
 import ./cards
-import ./games { Opening, Try }
+import ./helpers/samples { Opening, Try }
 
 fn saved_as(moves: Str, redo: Str) -> Draft {
   var progress = Progress {}

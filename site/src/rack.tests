@@ -1,5 +1,5 @@
-import test_tabs { css, open_blank_tab, open_tab, role }
-import ./player { fold, fold_house, on_table, open_draft, runs_in }
+import test_tabs { css, open_blank_tab, open_tab, role, wait }
+import ./helpers/player { fold, fold_house, on_table, open_draft, runs_in }
 
 with test_tabs
 
@@ -26,7 +26,7 @@ test "a card keeps its best result, which earns a star at par" {
   expect tab.name_of(css(".award")) == "Folded in 4, and par is 2"
 
   tab.click("Start over")
-  test_tabs.wait(2s)
+  wait(2s)
   fold_house(tab)
   fold(tab, (1.0, 7.8), (1.0, 4.0))
   tab.reload()
@@ -73,7 +73,7 @@ test "a card's best result can be read without a mouse" {
   fold(tab, (7.8, -7.8), (0.0, 0.0))
   tab.focus(role(:link, "Mountain"))
   tab.press("shift+tab")
-  test_tabs.wait(1s)
+  wait(1s)
   expect tab.texts(role(:tooltip)) == ["Folded in 2, and par is 2"]
 }
 

@@ -1,12 +1,14 @@
 import test_tabs { BrowserTab, css, open_blank_tab, open_tab, role, wait }
 import ./cards
 import ./creases { Bend }
-import ./games { Opening, Try }
+import ./helpers/player {
+  advice, colors_at, fold, fold_house, on_table, open_draft, open_sheet, runs_in,
+}
+import ./helpers/reader { expect_drawn, follow_booklet }
+import ./helpers/samples { Opening, Try, by_hints, is_open_square }
+import ./helpers/sheet_reader { expect_sheet_guides, lines_on }
 import ./layers
 import ./notation
-import ./player { advice, colors_at, fold, fold_house, on_table, open_sheet, runs_in }
-import ./printout { expect_sheet_guides, lines }
-import ./reader { expect_drawn, follow_booklet }
 
 with test_tabs
 
@@ -70,7 +72,7 @@ test "the folds after a removed one stay on their own faces" {
     "Turn over from side to side. Fold up. The flap is 56 mm deep.",
     "It’s done, and measures 150 by 75 mm.",
   ]
-  expect lines(tab, :red) == ["1: 0,1 8,1"] and lines(tab, :white) == ["2: 0,5 8,5"]
+  expect lines_on(tab, :red) == ["1: 0,1 8,1"] and lines_on(tab, :white) == ["2: 0,5 8,5"]
 }
 
 test "a turn that was marked on the last step passes to the finished picture" {
@@ -85,7 +87,7 @@ test "a crease keeps its place on the table, and a new challenge deals what's le
   remove(tab, 1)
   expect captions(tab)
     == ["Fold to the right. The flap is 75 mm deep.", "It’s done, and measures 75 by 150 mm."]
-  expect lines(tab, :white) == ["1: 4,0 4,8"] and lines(tab, :red).is_empty()
+  expect lines_on(tab, :white) == ["1: 4,0 4,8"] and lines_on(tab, :red).is_empty()
 
   tab.click("Challenge a friend")
   (_, some(query)) = (tab.copied() else "").cut('?') else panic("no link was copied")
@@ -169,7 +171,7 @@ test "a paper that was saved with fewer layers than were chosen keeps that numbe
 }
 
 test "declining changes nothing, and accepting reaches another tab and forgets Redo" {
-  tab = player.open_draft("square", "e.-2_s.-3_n.-1")
+  tab = open_draft("square", "e.-2_s.-3_n.-1")
   other = open_tab("/?card=square&view=opened")
   tab.click("Undo")
   tab.click("Open the sheet")
@@ -199,7 +201,7 @@ test "a step that a later fold needs stays, and a notice says which and why" {
     ("e.0_w.0.1.1.0.top_s.0.1.1.-1.top", 2, "tear the paper"),
     ("e.-1_w.1.1.1.0.top_w.-1.1.3.0.top", 2, "pass through a layer"),
   )
-  tab = player.open_draft("square", "{moves}_turn")
+  tab = open_draft("square", "{moves}_turn")
   tab.click("Undo")
   tab.click("Open the sheet")
   before = (captions(tab), saved(tab))
@@ -259,7 +261,7 @@ fn remove_by_keys(tab: BrowserTab, number: Int) {
 
 test "removing the Mountain's last step by keys keeps its best, and Hint gives that fold" {
   set_time_limit(60s)
-  tab = player.open_draft("mountain", notation.write(games.by_hints("mountain").moves()))
+  tab = open_draft("mountain", notation.write(by_hints("mountain").moves()))
   for button in ["Undo", "Redo", "Open the sheet"] { tab.click(button) }
   third = captions(tab)[2]
   expect tab.is_visible("Remove step 3")
@@ -396,7 +398,7 @@ test "after any removal, every part of the page shows the game that skipped that
   }
 
   tab.click("Challenge a friend")
-  expect (tab.copied() is none) == games.is_open_square(shorter)
+  expect (tab.copied() is none) == is_open_square(shorter)
   if (tab.copied() else "").cut('=') is (_, some(id)) {
     expect cards.find(id)?.goal?.picture.colors == shorter.paper.colors()
   }

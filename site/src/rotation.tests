@@ -1,4 +1,4 @@
-import ./games { Opening, Try, from_next_seat }
+import ./helpers/samples { Opening, Try, from_next_seat }
 
 test "any game at a quarter turn is that game as it's seen from the next seat" (
   opening: Opening,

@@ -1,5 +1,5 @@
 import test_tabs { BrowserTab, css, open_blank_tab, open_tab, role, wait }
-import ./player { open_sheet, set_size }
+import ./helpers/player { open_sheet, set_size }
 
 with test_tabs
 

@@ -1,5 +1,5 @@
 import test_tabs { BrowserTab, css, open_tab, role }
-import ./player { open_draft, set_size }
+import ./helpers/player { open_draft, set_size }
 
 with test_tabs
 

@@ -1,8 +1,8 @@
 import test_tabs { BrowserTab, css, open_tab, role, wait }
-import ./games { Opening, Try }
+import ./helpers/player { advice, colors_at, fold, hold, on_table, open_draft, runs_in }
+import ./helpers/reader { expect_drawn }
+import ./helpers/samples { Opening, Try }
 import ./notation
-import ./player { advice, colors_at, fold, hold, on_table, open_draft, runs_in }
-import ./reader { expect_drawn }
 
 with test_tabs
 

@@ -1,5 +1,5 @@
-import ./folding { Folding, Stance }
-import ./games { Opening, Try }
+import ./folding { Stance }
+import ./helpers/samples { Opening, Try }
 import ./notation
 
 // Each stretch as its step, its face and its ends on the open sheet, seen from the white side.

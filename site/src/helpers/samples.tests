@@ -1,12 +1,12 @@
 // Helpers that make up games for the generated tests.
 import random
-import ./cards { Card }
-import ./fold { Fold }
-import ./folding { Folding, Move, Stance }
-import ./grid { Crease, Direction, Quarter, Spot }
-import ./hints
-import ./notation
-import ./paper { Paper }
+import ../cards { Card }
+import ../fold { Fold }
+import ../folding { Folding, Move, Stance }
+import ../grid { Crease, Direction, Quarter, Spot }
+import ../hints
+import ../notation
+import ../paper { Paper }
 
 // Folds that are chosen at random seldom make a thick packet, so most games start from one.
 pub table Opening | stance: Stance | moves: Str {

@@ -1,9 +1,9 @@
 // A plain model of the measures. It knows nothing of flaps or creases, and only sees where the
 // paper is before a fold and after it.
-import ./folding { Stance }
-import ./grid { Point }
-import ./paper { Paper }
-import ./screen
+import ../folding { Stance }
+import ../grid { Point }
+import ../paper { Paper }
+import ../screen
 
 // A point that's folded travels twice its distance from the crease.
 pub fn depth(before: Paper, after: Paper, size: Int) -> Int {

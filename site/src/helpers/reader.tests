@@ -1,12 +1,12 @@
 // Helpers that fold as a person would who has only the printed diagrams to go by.
 import test_tabs { BrowserTab, css }
-import ./fold { Fold }
-import ./folding { Folding, Stance }
-import ./grid { Crease, Direction, Spot }
-import ./paper { Paper }
+import ../fold { Fold }
+import ../folding { Folding, Stance }
+import ../grid { Crease, Direction, Spot }
+import ../paper { Paper }
+import ../screen { Frame, Vector }
 import ./player { colors_at, frame_shown, is_inside, number, runs_in }
 import ./yardstick
-import ./screen { Frame, Vector }
 
 // A drawing's numbers are rounded to three places.
 const blur = 0.01

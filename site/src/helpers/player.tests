@@ -1,6 +1,6 @@
 // Helpers that play as a person would, by dragging the paper and looking at the drawings.
 import test_tabs { BrowserTab, css, open_blank_tab, wait }
-import ./screen { Frame, Vector }
+import ../screen { Frame, Vector }
 
 // The runs of points in a path, each from one M to the next.
 pub fn runs_in(tab: BrowserTab, selector: Str) -> List<List<Vector>> {
