@@ -30,6 +30,12 @@ test "a solved card is shared as itself" {
   expect (tab.copied() else "").ends_with("/?card=house")
 }
 
+test "a link to no card says so" {
+  tab = open_tab("/?card=walrus")
+  expect tab.is_visible("That link isn’t to any card, so here’s the first one.")
+  expect tab.texts(css(".goal-card h2")) == ["House"]
+}
+
 test "a link whose folds break the rules isn't dealt" {
   tab = open_tab("/?card=square_e.0_e.1.1.0.0.top")
   expect tab.texts(css(".goal-card h2")) == ["House"]
