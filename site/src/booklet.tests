@@ -4,7 +4,7 @@ import ./folding { Folding, Stance }
 import ./grid { Direction }
 import ./helpers/player { colors_at, fold, frame_shown, open_draft, runs_in }
 import ./helpers/reader { follow_booklet }
-import ./helpers/samples { Opening, Try, by_hints }
+import ./helpers/samples { Opening, Try, by_hints, replayed, solved, written }
 import ./notation
 
 with test_tabs
@@ -57,7 +57,7 @@ test "a folding that ends by turning over says so" {
 }
 
 fn expect_booklet_makes(card: Str, folding: Folding) {
-  tab = open_draft(card, notation.write(folding.moves()))
+  tab = open_draft(card, written(folding))
   tab.click("Open the sheet")
   by_hand = follow_booklet(tab, folding.stance)
   expect by_hand.paper == folding.paper and by_hand.fold_count() == folding.fold_count()
@@ -66,7 +66,7 @@ fn expect_booklet_makes(card: Str, folding: Folding) {
 test "following what's printed for a card makes that card" {
   set_time_limit(120s)
   card = cards.deck[each(0..cards.deck.size)]
-  expect_booklet_makes(card.id, Folding.of(card.stance, card.goal?.solution else []))
+  expect_booklet_makes(card.id, solved(card))
 }
 
 test "following what's printed for any game makes the same paper, layer for layer" (
@@ -75,8 +75,7 @@ test "following what's printed for any game makes the same paper, layer for laye
   turns_over_last: Bool,
 ) {
   set_time_limit(120s)
-  var folding = opening.made()
-  for attempt in tries { attempt.play(edit folding) }
+  var folding = opening.played(tries)
   if turns_over_last { folding.make(:turn_over) }
   if folding.fold_count() > 0 { expect_booklet_makes(folding.stance.name, folding) }
 }
@@ -84,7 +83,7 @@ test "following what's printed for any game makes the same paper, layer for laye
 // There's one layer at the pinch. In the first game, the flap has two elsewhere.
 test "a fold whose Lift is more than is left at its pinch is drawn with the layers that it takes" {
   moves = each("e.-3_s.-2.2.1.-4.top", "s.-2.2.1.-4.top")
-  expect_booklet_makes("square", notation.replay(:square, moves) else panic("it was refused"))
+  expect_booklet_makes("square", replayed(:square, moves))
   tab = open_draft("square", moves)
   tab.click("Open the sheet")
   expect captions(tab)
@@ -139,7 +138,7 @@ test "a measuring line whose foot is past the end of the dashes is joined to the
 }
 
 test "no drawing reaches up to its step's number, even on a small phone" {
-  tab = open_draft("checkered-flag", notation.write(by_hints("checkered-flag").moves()))
+  tab = open_draft("checkered-flag", written(by_hints("checkered-flag")))
   tab.click("Open the sheet")
   tab.resize(320, 600)
   numbers = tab.bounding_boxes(css(".step-number"))

@@ -1,8 +1,8 @@
 import test_tabs { BrowserTab, css, open_tab }
 import ./cards
-import ./folding { Folding }
 import ./helpers/player { advice, fold, fold_house, open_draft, runs_in, settle }
 import ./helpers/reader { expect_drawn }
+import ./helpers/samples { solved }
 
 with test_tabs
 
@@ -29,8 +29,7 @@ test "the house's outline in the wrong colors isn't the house, and turning over 
 
 test "each card is drawn just as its solution comes out" {
   card = cards.deck[each(0..cards.deck.size)]
-  solved = Folding.of(card.stance, card.goal?.solution else [])
-  expect_drawn(open_tab("/?card={card.id}"), ".goal-card svg > g", solved.paper, card.stance)
+  expect_drawn(open_tab("/?card={card.id}"), ".goal-card svg > g", solved(card).paper, card.stance)
 }
 
 test "a picture that's off by the smallest fold isn't solved" {

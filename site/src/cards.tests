@@ -1,10 +1,13 @@
-import ./helpers/samples { Opening, Try, even_tries, is_open_square }
+import ./helpers/samples {
+  Opening, Try, card_called, even_tries, goal_for, is_open_square, replayed, shows, solved,
+  with_detours, written,
+}
 import ./paper { Side }
 import ./picture { compare }
 
 // The picture's squares, a row to a line. A square that isn't all one color is a slash.
 fn squares(card: Card) -> List<Text> {
-  colors = card.goal?.picture.colors else panic("the card is blank")
+  colors = goal_for(card).picture.colors
   (columns, rows) =
     (colors.keys().map(spot => spot.column).sorted(), colors.keys().map(spot => spot.row).sorted())
   var lines = List<Text>()
@@ -26,11 +29,9 @@ fn squares(card: Card) -> List<Text> {
   lines
 }
 
-fn card(id: Str) -> Card { find(id) else panic("there's no such card") }
-
 test "the flag is checkered, and the sailboat has a white sail on a red hull" {
-  expect squares(card("checkered-flag")) == ["rwr", "wrw", "r..", "/.."]
-  expect squares(card("sailboat")) == ["../..", "..w/.", "..ww/", "/rrr/"]
+  expect squares(card_called("checkered-flag")) == ["rwr", "wrw", "r..", "/.."]
+  expect squares(card_called("sailboat")) == ["../..", "..w/.", "..ww/", "/rrr/"]
 }
 
 test "the deck gets no easier, and no two cards are alike" {
@@ -47,17 +48,12 @@ test "the link for any game deals a card with its picture, and with its folds as
   opening: Opening,
   tries: [Try; 4],
 ) {
-  var folding = opening.made()
-  for attempt in tries { attempt.play(edit folding) }
+  folding = opening.played(tries)
   if is_open_square(folding) { return }
-  dealt = card(id_for(folding))
-  goal = dealt.goal else panic("the card is blank")
+  dealt = card_called(id_for(folding))
+  goal = goal_for(dealt)
   expect dealt.stance == folding.stance and goal.par == folding.fold_count()
   expect goal.picture.colors == folding.paper.colors()
-}
-
-fn shows(folding: Folding, goal: Goal) -> Bool {
-  compare(Picture.of(folding.paper), goal.picture).is_match()
 }
 
 test "a game's link is a card just when a fresh sheet doesn't show its picture, on either side" (
@@ -68,11 +64,7 @@ test "a game's link is a card just when a fresh sheet doesn't show its picture, 
   turns_over: Bool,
 ) {
   set_time_limit(60s)
-  var folding = Folding(stance)
-  for i, attempt in even_tries(seed, count % 4) {
-    if are_detours[i] { attempt.make_detour(edit folding) } else { attempt.play(edit folding) }
-  }
-
+  var folding = with_detours(stance, even_tries(seed, count % 4), are_detours)
   if turns_over { folding.make(:turn_over) }
   goal = goal_of(folding)
   is_card = not shows(Folding(stance), goal) and not shows(Folding.of(stance, [:turn_over]), goal)
@@ -81,8 +73,8 @@ test "a game's link is a card just when a fresh sheet doesn't show its picture, 
 }
 
 // The design's moves, after so many folds that are each opened again.
-fn with_detours(count: Int, design: Folding) -> Folding {
-  detours = notation.read_moves("e.0_w.0.1.1.0.top") else panic("it can't be read")
+fn after_detours(count: Int, design: Folding) -> Folding {
+  detours = replayed(design.stance, "e.0_w.0.1.1.0.top").moves()
   Folding.of(design.stance, List.filled(count, detours).flat_map(it => it) + design.moves())
 }
 
@@ -94,18 +86,17 @@ test "a shared link deals the picture on the table, by the friend's way or mine 
   stray: Try?,
 ) {
   set_time_limit(60s)
-  var design = opening.made()
-  for attempt in tries { attempt.play(edit design) }
+  design = opening.played(tries)
   if is_open_square(design) { return }
-  theirs = card(id_for(with_detours(their_detours % 3, design)))
-  goal = theirs.goal else panic("the card is blank")
-  var mine = with_detours(my_detours % 3, design)
+  theirs = card_called(id_for(after_detours(their_detours % 3, design)))
+  goal = goal_for(theirs)
+  var mine = after_detours(my_detours % 3, design)
   if stray is some(attempt) { attempt.play(edit mine) }
 
   id = id_to_share(theirs, mine, shows(mine, goal))
   expect (id is none) == is_open_square(mine)
-  sent = card(id else return)
-  dealt = sent.goal else panic("the card is blank")
+  sent = card_called(id else return)
+  dealt = goal_for(sent)
   expect shows(mine, dealt) and dealt.par <= mine.fold_count()
   if shows(mine, goal) and mine.fold_count() >= goal.par {
     expect sent == theirs
@@ -117,21 +108,21 @@ test "a shared link deals the picture on the table, by the friend's way or mine 
 
 test "each of the twelve cards is shared as itself, even by someone who has beaten its par" {
   own = deck[each(0..deck.size)]
-  goal = own.goal else panic("the card is blank")
+  goal = goal_for(own)
   easier = Card { ..own, goal: Goal { ..goal, par: goal.par + each(0, 1) } }
-  expect id_to_share(easier, Folding.of(own.stance, goal.solution), true) == own.id
+  expect id_to_share(easier, solved(own), true) == own.id
 }
 
 test "the candle's par is the four folds that it can be made in" {
-  folding = notation.replay(:diamond, "turn_n.-2_sw.-2_ne.-2_nw.-2") else panic("it was refused")
-  goal = card("candle").goal else panic("the card is blank")
+  folding = replayed(:diamond, "turn_n.-2_sw.-2_ne.-2_nw.-2")
+  goal = goal_for(card_called("candle"))
   expect folding.paper.colors() == goal.picture.colors and goal.par == folding.fold_count()
 }
 
 test "no card can be made with only some of its solution's folds" {
   set_time_limit(60s)
   dealt = deck[each(0..deck.size)]
-  goal = dealt.goal else panic("the card is blank")
+  goal = goal_for(dealt)
 
   // Each fold is both made and left out, wherever the rules allow it.
   var foldings: List<Folding> = [Folding(dealt.stance)]
@@ -146,12 +137,12 @@ test "no card can be made with only some of its solution's folds" {
     foldings = next
   }
 
-  matches = foldings.filter(it => compare(Picture.of(it.paper), goal.picture).is_match())
+  matches = foldings.filter(it => shows(it, goal))
   expect matches.map(it => it.fold_count()).min() == goal.par
 }
 
 test "a link's idle turns aren't kept, since a hint would try the solution from each of them" {
-  expect card("square_{"turn_".repeat(400)}e.0").goal?.solution.size == 1
+  expect card_called("square_{"turn_".repeat(400)}e.0").goal?.solution.size == 1
 }
 
 test "however a game's link is spelled, it deals the very card that the page's own link does" (
@@ -161,10 +152,9 @@ test "however a game's link is spelled, it deals the very card that the page's o
   has_signs: Bool,
   has_zeros: Bool,
 ) {
-  var folding = opening.made()
-  for attempt in tries { attempt.play(edit folding) }
+  var folding = opening.played(tries)
   for _ in 0..2 * (idle_turns % 3) { folding.make(:turn_over) }
-  var moves = notation.write(folding.moves())
+  var moves = written(folding)
   if has_zeros { moves = moves.replace(".-", ".-0") }
   if has_signs { moves = moves.replace(".0", ".+0") }
   expect find("{folding.stance.name}_{moves}") == find(id_for(folding))
@@ -172,14 +162,14 @@ test "however a game's link is spelled, it deals the very card that the page's o
 }
 
 test "each color covers at least a twentieth of every card in the deck" {
-  colors = deck[each(0..deck.size)].goal?.picture.colors else panic("the card is blank")
+  colors = goal_for(deck[each(0..deck.size)]).picture.colors
   for side in Side.all {
     expect 20 * colors.count((_, it) => it == side) >= colors.size
   }
 }
 
 test "the third card has folds on both sides of the paper, and says to turn over" {
-  folding = Folding.of(deck[2].stance, deck[2].goal?.solution else [])
+  folding = solved(deck[2])
   expect diagrams.instructions(folding).diagrams[1..].any(it => it.turns_over_first)
   expect deck[2].tip.contains("Turn over")
 }

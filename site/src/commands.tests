@@ -2,8 +2,7 @@ import test_tabs { BrowserTab, css, open_tab, role, wait }
 import ./folding { Stance }
 import ./grid { Quarter, Spot }
 import ./helpers/player { advice, fold, frame_shown, hold, is_inside, number, on_table, open_draft }
-import ./helpers/samples { Opening, Try }
-import ./notation
+import ./helpers/samples { Opening, Try, written }
 import ./screen { Vector }
 
 with test_tabs
@@ -140,9 +139,8 @@ test "whatever is pressed, an empty hand is in sight, and moves unless it's at t
   presses: [(Arrow, u8, Key); 3],
 ) {
   set_time_limit(60s)
-  var folding = opening.made()
-  attempt.play(edit folding)
-  tab = open_draft(folding.stance.name, notation.write(folding.moves()))
+  folding = opening.played([attempt])
+  tab = open_draft(folding.stance.name, written(folding))
   tab.set_frame_rate(2)
   tab.focus(css("#table"))
   tab.press("up")

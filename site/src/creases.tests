@@ -1,13 +1,9 @@
-import ./helpers/samples { Opening, Try }
-import ./notation
-
-fn folded(moves: Str) -> Folding {
-  notation.replay(:square, moves) else panic("a move was refused")
-}
+import ./helpers/samples { Opening, Try, replayed }
 
 // The bend along each vertical line of the grid that has one, read across the sheet's first row.
 fn across_top(moves: Str) -> Text {
-  marks = pattern(folded(moves)).filter(((from, to), _) => from.x == to.x and from.y == -8)
+  marks =
+    pattern(replayed(:square, moves)).filter(((from, to), _) => from.x == to.x and from.y == -8)
   marks
     .map(((from, _), bend) => (from.x, bend.name))
     .sorted()
@@ -17,7 +13,7 @@ fn across_top(moves: Str) -> Text {
 
 test "folding in half twice leaves two valleys and a mountain" {
   expect across_top("e.0_e.2") == "mountain at -4, valley at 0, valley at 4"
-  expect pattern(folded("e.0_e.2")).size == 24
+  expect pattern(replayed(:square, "e.0_e.2")).size == 24
 }
 
 test "a fold that's made on the red side is a mountain on the white" {
@@ -26,13 +22,13 @@ test "a fold that's made on the red side is a mountain on the white" {
 
 test "a fold that has been opened still leaves a mark, but one that's undone doesn't" {
   expect across_top("e.0_w.0.1.1.0.top") == "reopened at 0"
-  var folding = folded("e.0")
+  var folding = replayed(:square, "e.0")
   folding.undo()
   expect pattern(folding).is_empty()
 }
 
 test "a hem's red comes from the sheet's edge, and the white from beyond what it covers" {
-  paper = folded("e.-2").paper
+  paper = replayed(:square, "e.-2").paper
   expect showing(paper, :red).size == 64 and showing(paper, :red).all(tile => tile.tip.x < -4)
   expect showing(paper, :white).size == 128 and showing(paper, :white).all(tile => tile.tip.x > 0)
 }
@@ -42,10 +38,8 @@ test "wherever creases meet inside the sheet, mountains and valleys differ by tw
   opening: Opening,
   tries: [Try; 6],
 ) {
-  var folding = opening.made()
-  for attempt in tries { attempt.play(edit folding) }
   var balances = Map<Point, Int>()
-  for (from, to), bend in pattern(folding) {
+  for (from, to), bend in pattern(opening.played(tries)) {
     if bend == :reopened { continue }
     for end in [from, to] {
       balances.get_or_insert(end, 0) += if bend == :mountain { 1 } else { -1 }
@@ -61,8 +55,7 @@ test "an edge is marked just if the paper on its two sides has ever lain differe
   opening: Opening,
   tries: [Try; 4],
 ) {
-  var folding = opening.made()
-  for attempt in tries { attempt.play(edit folding) }
+  folding = opening.played(tries)
   var ever_bent = Set<(Point, Point)>()
   for step in folding.steps { ever_bent.add_all(doubled_edges(step.before)) }
   bent = doubled_edges(folding.paper)
@@ -86,8 +79,7 @@ test "the parts that are tinted on the sheet are those on top of the finished pa
   tries: [Try; 4],
   side: Side,
 ) {
-  var folding = opening.made()
-  for attempt in tries { attempt.play(edit folding) }
+  folding = opening.played(tries)
   tops = folding.paper.colors().keys().map(spot => folding.paper.stack_at(spot)[0])
   expect Set.of(showing(folding.paper, side))
     == Set.of(tops.filter(top => top.side_up() == side).map(top => top.home))

@@ -150,7 +150,7 @@ test "however many layers are pinched, a fold is made or refused as real paper w
   tries: [Try; 8],
 ) {
   set_time_limit(120s)
-  var folding = opening.made()
+  var folding = opening.played()
   for attempt in tries {
     for fold in attempt.folds(folding.paper) {
       expect in_the_game(fold, folding.paper) == by_hand(fold, folding.paper)
@@ -162,7 +162,7 @@ test "however many layers are pinched, a fold is made or refused as real paper w
 
 test "a packet of 32 layers opens only between the leaves that aren't bound together" {
   // A strip of 8 layers is folded into four leaves. The top two are joined at the loose end.
-  paper = Opening.strip_of_32.made().paper
+  paper = Opening.strip_of_32.played().paper
   (crease, spot) = (Crease { toward: :n, offset: -3 }, Spot { column: 3, row: 3, quarter: :top })
   var opened = List<Int>()
   for layers in 1..=32 {

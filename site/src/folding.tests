@@ -1,5 +1,5 @@
 import ./grid { Direction }
-import ./helpers/samples { Opening, Try }
+import ./helpers/samples { Opening, Try, replayed, written }
 import ./notation
 
 fn across(toward: Direction, offset: Int) -> Move {
@@ -40,11 +40,9 @@ test "turning over twice changes nothing" (stance: Stance) {
   expect Folding.of(stance, [across(:se, -3), :turn_over, :turn_over]).paper == once.paper
 }
 
-fn played(moves: Str) -> Folding { notation.replay(:square, moves) else panic("it was refused") }
-
 test "a fold is removed by its number, which doesn't count turns, and every turn stays" {
-  folding = played("turn_e.-2_turn_s.-3_turn_n.-1_turn")
-  expect [1, 2, 3].map(number => notation.write(folding.without_fold(number).moves())) == [
+  folding = replayed(:square, "turn_e.-2_turn_s.-3_turn_n.-1_turn")
+  expect [1, 2, 3].map(number => written(folding.without_fold(number))) == [
     "turn_turn_s.-3_turn_n.-1_turn",
     "turn_e.-2_turn_turn_n.-1_turn",
     "turn_e.-2_turn_s.-3_turn_turn",
@@ -52,19 +50,23 @@ test "a fold is removed by its number, which doesn't count turns, and every turn
 }
 
 test "removing a fold forgets what was undone" {
-  var folding = played("e.-2_s.-3_n.-1")
+  var folding = replayed(:square, "e.-2_s.-3_n.-1")
   folding.undo()
-  expect folding.without_fold(1) == played("s.-3")
+  expect folding.without_fold(1) == replayed(:square, "s.-3")
 }
 
 test "a fold stays if a later one would miss, tear or pass through without it" {
-  expect played("e.2_turn_s.0_e.-5").without_fold(1) fails Hindrance { number: 3, refusal: :misses }
-  expect played("e.0_w.0.1.1.0.top_s.0.1.1.-1.top").without_fold(2) fails Hindrance {
+  expect replayed(:square, "e.2_turn_s.0_e.-5").without_fold(1) fails Hindrance {
+    number: 3,
+    refusal: :misses,
+  }
+
+  expect replayed(:square, "e.0_w.0.1.1.0.top_s.0.1.1.-1.top").without_fold(2) fails Hindrance {
     number: 3,
     refusal: :tears(_),
   }
 
-  expect played("e.-1_w.1.1.1.0.top_w.-1.1.3.0.top").without_fold(2) fails Hindrance {
+  expect replayed(:square, "e.-1_w.1.1.1.0.top_w.-1.1.3.0.top").without_fold(2) fails Hindrance {
     number: 3,
     refusal: :passes_through(_),
   }
@@ -75,9 +77,8 @@ test "removing any fold of any game is like playing the game and skipping that f
   tries: [Try; 4],
 ) {
   set_time_limit(120s)
-  var folding = opening.made()
-  for attempt in tries { attempt.play(edit folding) }
-  words = notation.write(folding.moves()).split('_').list().map(word => "{word}")
+  folding = opening.played(tries)
+  words = written(folding).split('_').list().map(word => "{word}")
   places = List.filled_by(folding.steps.size, at => at).filter(at => words[at] != "turn")
   for i, at in places {
     skipping = notation.replay(folding.stance, (words[..at] + words[at + 1..]).join("_"))

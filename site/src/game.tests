@@ -1,7 +1,7 @@
 import test_tabs { BrowserTab, css, open_blank_tab, open_tab, role }
 import ./helpers/player { fold, fold_house, on_table, open_draft }
 import ./helpers/reader { expect_drawn }
-import ./notation
+import ./helpers/samples { replayed }
 
 with test_tabs
 
@@ -58,7 +58,7 @@ test "whatever comes between two presses, Undo and Redo do what they would have 
   set_time_limit(120s)
   interruption = each(Interruption.reload, Interruption.other_card, Interruption.other_tab)
   moves = "e.0_w.-3.1.3.0.top_turn_s.0"
-  var model = notation.replay(:square, moves) else panic("it was refused")
+  var model = replayed(:square, moves)
   tabs = [open_draft("house", moves), open_tab("/")]
   presses: List<Press> = [
     :undo, :undo, :redo, :start_over, :undo, :redo, :redo, :redo, :undo, :turn_over, :redo,

@@ -1,10 +1,9 @@
 import ./cards
-import ./folding { Folding }
+import ./folding
 import ./gesture { Drag }
-import ./helpers/samples { Opening, Try }
+import ./helpers/samples { Opening, Try, replayed, solved }
 import ./layers
 import ./lift { Lift }
-import ./notation
 
 // The pinch may be moved, but dragging along the arrow has to lift the same flap over the same
 // line.
@@ -19,7 +18,7 @@ fn expect_arrow_folds(fold: Fold, paper: Paper, stance: Stance) {
 
 test "for every fold of every card, the arrow stays on the table, and dragging along it folds" {
   for card in cards.deck {
-    for step in Folding.of(card.stance, card.goal?.solution else []).steps {
+    for step in solved(card).steps {
       :fold(fold) = step.move else continue
       frame = layers.table_frame(step.before, card.stance)
       expect frame.has(Guide.of(fold, step.before, card.stance, frame: frame).end)
@@ -33,7 +32,7 @@ test "for every fold that a game allows, dragging along the arrow makes it" (
   tries: [Try; 6],
 ) {
   set_time_limit(60s)
-  var folding = opening.made()
+  var folding = opening.played()
   for attempt in tries {
     for fold in attempt.folds(folding.paper) {
       _ = fold.made_on(folding.paper) catch _ { continue }
@@ -45,7 +44,7 @@ test "for every fold that a game allows, dragging along the arrow makes it" (
 }
 
 test "a Lift of more layers than are there gets the arrow of those that are" {
-  paper = notation.replay(:square, "e.0")?.paper else panic("it was refused")
+  paper = replayed(:square, "e.0").paper
   (crease, pinch) = (Crease { toward: :w, offset: -2 }, Spot { column: 2, row: 0, quarter: :left })
   arrows =
     [2, 5].map(chosen => Guide.of(Fold { crease, grip: :top(chosen, pinch) }, paper, :square))
@@ -53,7 +52,7 @@ test "a Lift of more layers than are there gets the arrow of those that are" {
 }
 
 test "the arrow starts at the flap's edge, even if it was pinched beside the crease" {
-  paper = notation.replay(:square, "e.0")?.paper else panic("it was refused")
+  paper = replayed(:square, "e.0").paper
   pinch = Spot { column: 2, row: 0, quarter: :left }
   arrow = Guide.of(
     Fold { crease: Crease { toward: :w, offset: -2 }, grip: :top(1, pinch) },
@@ -72,7 +71,7 @@ test "a hint to lift one layer past the middle of the sheet ends on the table" {
 
 test "the arrow for a tip that's one tile wide is long enough to drag along" {
   moves = "se.-2.1.0.-4.top_sw.1.2.0.-2.right_turn_s.2.4.1.1.bottom"
-  paper = notation.replay(:square, moves)?.paper else panic("it was refused")
+  paper = replayed(:square, moves).paper
   pinch = Spot { column: 1, row: 4, quarter: :top }
   fold = Fold { crease: Crease { toward: :n, offset: -4 }, grip: :top(4, pinch) }
   arrow = Guide.of(fold, paper, :square)

@@ -3,26 +3,27 @@ import test_tabs { BrowserTab, css, open_tab, wait }
 import ./cards { Card }
 import ./folding { Stance }
 import ./helpers/player { advice, fold, frame_shown, open_draft, runs_in, settle }
-import ./helpers/samples { Opening, Try, begun, even_tries, from_next_seat, is_open_square }
+import ./helpers/samples {
+  Opening, Try, begun, card_called, even_tries, from_next_seat, goal_for, is_open_square, replayed,
+  shows, with_detours, written,
+}
 import ./notation
 import ./screen { Vector }
 
 fn next_move(goal: Goal, folding: Folding) -> Move? { nearest(goal, folding).move_now() }
 
 fn hint_after(moves: Str) -> Text? {
-  goal = try cards.deck[0].goal
-  move = try next_move(goal, try notation.replay(:square, moves))
-  notation.write([move])
+  notation.write([try next_move(goal_for(cards.deck[0]), replayed(:square, moves))])
 }
 
 test "hints alone solve every card at par, from either side of the sheet" {
   set_time_limit(120s)
   card = cards.deck[each(0..12)]
-  goal = card.goal else panic("the card is blank")
+  goal = goal_for(card)
   var folding = Folding(card.stance)
   if each(false, true) { folding.make(:turn_over) }
   while next_move(goal, folding) is some(move) { folding.make(move) }
-  expect picture.compare(Picture.of(folding.paper), goal.picture).is_match()
+  expect shows(folding, goal)
   expect folding.fold_count() == goal.par
 }
 
@@ -33,23 +34,23 @@ test "a hint allows for folds made in another order, and for a look at the back"
 }
 
 test "a hint keeps to the card's own way up, unless a right start would then go over par" {
-  goal = cards.find("candle")?.goal else panic("there's no candle")
+  goal = goal_for(card_called("candle"))
   (moves, hinted) = each(("turn_sw.-6", "n.-2"), ("turn_w.-2", "se.-2"))
-  folding = notation.replay(:diamond, moves) else panic("it was refused")
+  folding = replayed(:diamond, moves)
   expect next_move(goal, folding).map(move => notation.write([move])) == hinted
 }
 
 test "a hint allows for folds that are both in another order and at a quarter turn" {
   // This is the Gem with its last two folds swapped, up to the first of them, and upside down.
-  goal = cards.find("gem")?.goal else panic("there's no gem")
-  var folding = notation.replay(:diamond, "nw.-4_nw.0_turn_n.-1") else panic("it was refused")
+  goal = goal_for(card_called("gem"))
+  var folding = replayed(:diamond, "nw.-4_nw.0_turn_n.-1")
   follow_hints(goal, edit folding)
   expect folding.fold_count() == goal.par
 }
 
 test "a mountain that's folded sideways, and then goes on from the back, still gets hints" {
-  goal = cards.find("mountain")?.goal else panic("there's no mountain")
-  var folding = notation.replay(:diamond, "ne.0_turn") else panic("it was refused")
+  goal = goal_for(card_called("mountain"))
+  var folding = replayed(:diamond, "ne.0_turn")
   folding.make(from_next_seat(from_next_seat(from_next_seat(goal.solution)))[1])
   follow_hints(goal, edit folding)
   expect folding.fold_count() == goal.par
@@ -58,8 +59,8 @@ test "a mountain that's folded sideways, and then goes on from the back, still g
 test "there's no hint once the paper has left the solution" { expect hint_after("e.0") is none }
 
 test "a friend's card with a very long solution still gets a hint" {
-  card = cards.find("square_{"e.0_w.0.1.1.0.top_".repeat(150)}se.-4") else panic("it wasn't dealt")
-  expect next_move(card.goal else panic("it's blank"), Folding(:square)) is not none
+  card = card_called("square_{"e.0_w.0.1.1.0.top_".repeat(150)}se.-4")
+  expect next_move(goal_for(card), Folding(:square)) is not none
 }
 
 test "a crease that a very long solution repeats doesn't make every tail of it worth trying" {
@@ -74,14 +75,10 @@ test "a fold that the solution has on both faces may have been the first on eith
   expect cuts_in(moves, Folding.of(:square, moves[..1])) == [0, 1, 4]
 }
 
-fn is_solved(goal: Goal, folding: Folding) -> Bool {
-  picture.compare(Picture.of(folding.paper), goal.picture).is_match()
-}
-
 // The test fails if a hint is missing or refused, or if they go round in circles.
 fn follow_hints(goal: Goal, edit folding: Folding) {
   most_moves = folding.steps.size + 4 * goal.par + 1
-  while not is_solved(goal, folding) {
+  while not shows(folding, goal) {
     expect folding.steps.size < most_moves
     folding.make(next_move(goal, folding) else panic("there's no hint"))
   }
@@ -90,40 +87,49 @@ fn follow_hints(goal: Goal, edit folding: Folding) {
 // It's none for the open square, which is no card.
 fn card_of(design: Folding) -> Card? {
   if is_open_square(design) { return none }
-  cards.find(cards.id_for(design)) else panic("it wasn't dealt")
+  card_called(cards.id_for(design))
 }
 
-fn dealt(opening: Opening, tries: [Try]) -> Card? {
-  var design = opening.made()
-  for attempt in tries { attempt.play(edit design) }
-  card_of(design)
+// So many of a solution's first moves, at some quarter turn, and perhaps then turned over.
+data Start { moves_made: u8, turns: u8, turns_over: Bool }
+
+// How many folds more than par it takes, when hints are followed from that start. A friend's
+// solution may have folds to spare, so the picture can come early.
+fn folds_over_par(card: Card, start: Start) -> Int {
+  goal = goal_for(card)
+  var folding = begun(card, Int(start.moves_made) % (goal.solution.size + 1), start.turns % 4)
+  if start.turns_over { folding.make(:turn_over) }
+  follow_hints(goal, edit folding)
+  folding.fold_count() - goal.par
 }
 
 test "any start on any card, at any quarter turn and with either side up, is finished at par" {
   set_time_limit(120s)
   card = cards.deck[each(0..12)]
-  goal = card.goal else panic("the card is blank")
-  var folding = begun(card, each(0..=goal.solution.size), each(0..4))
-  if each(false, true) { folding.make(:turn_over) }
-  follow_hints(goal, edit folding)
-  expect folding.fold_count() == goal.par
+  moves_made = u8(each(0..=goal_for(card).solution.size))
+  start = Start { moves_made, turns: u8(each(0..4)), turns_over: each(false, true) }
+  expect folds_over_par(card, start) == 0
 }
 
-// A friend's solution may have folds to spare, so the picture can come early.
-test "any start on a friend's card, at any quarter turn and with either side up, is finished in par" (
+test "any start on a friend's card is finished in par" (
   opening: Opening,
   tries: [Try; 3],
-  moves_made: u8,
-  turns: u8,
-  turns_over: Bool,
+  start: Start,
 ) {
   set_time_limit(120s)
-  card = dealt(opening, tries) else return
-  goal = card.goal else panic("the card is blank")
-  var folding = begun(card, Int(moves_made) % (goal.solution.size + 1), turns % 4)
-  if turns_over { folding.make(:turn_over) }
-  follow_hints(goal, edit folding)
-  expect folding.fold_count() <= goal.par
+  card = card_of(opening.played(tries)) else return
+  expect folds_over_par(card, start) <= 0
+}
+
+test "any start on a friend's card that has detours anywhere is finished in par" (
+  stance: Stance,
+  seed: u32,
+  are_detours: [Bool; 4],
+  start: Start,
+) {
+  set_time_limit(120s)
+  card = card_of(with_detours(stance, even_tries(seed, 6), are_detours)) else return
+  expect folds_over_par(card, start) <= 0
 }
 
 test "hints finish in par on friends' cards that open a fold again partway through" {
@@ -131,8 +137,8 @@ test "hints finish in par on friends' cards that open a fold again partway throu
     ("square_se.-2_nw.2.1.1.1.right_s.0_ne.-4_sw.4.2.-3.0.bottom_turn_nw.0", "nw.-2"),
     ("square_n.2_se.0.2.0.-4.left_nw.0.1.7.1.bottom_turn_e.3_w.-3.2.3.-3.bottom_s.-5", "w.2"),
   )
-  goal = cards.find(id)?.goal else panic("it wasn't dealt")
-  var folding = notation.replay(:square, start) else panic("it was refused")
+  goal = goal_for(card_called(id))
+  var folding = replayed(:square, start)
   if each(false, true) { folding.make(:turn_over) }
   follow_hints(goal, edit folding)
   expect goal.par == 6 and folding.fold_count() <= 6
@@ -148,51 +154,20 @@ const cards_with_many_detours: List<Text> = [
 
 test "hints finish in par on cards where a route passes over folds and then meets a detour" {
   set_time_limit(120s)
-  card = cards.find(cards_with_many_detours[each(0..4)]) else panic("it wasn't dealt")
-  goal = card.goal else panic("the card is blank")
-  var folding = begun(card, each(1..=3), each(0..4))
-  follow_hints(goal, edit folding)
-  expect folding.fold_count() <= goal.par
+  card = card_called(cards_with_many_detours[each(0..4)])
+  start = Start { moves_made: u8(each(1..=3)), turns: u8(each(0..4)), turns_over: false }
+  expect folds_over_par(card, start) <= 0
 }
 
 // A friend who tried a fold, opened it again, and then made these moves.
-fn card_with_a_detour(moves: Str) -> Card {
-  cards.find("square_e.-3_w.3.1.-3.0.top_{moves}") else panic("it wasn't dealt")
-}
+fn card_with_a_detour(moves: Str) -> Card { card_called("square_e.-3_w.3.1.-3.0.top_{moves}") }
 
 test "hints lead someone who has skipped a friend's detour all the way to the picture" {
-  goal = card_with_a_detour(each("e.0_w.-3.1.3.0.top_s.-3", "e.0_turn_s.-3")).goal
-    else panic("the card is blank")
-  var folding = notation.replay(:square, "e.0") else panic("it was refused")
+  goal = goal_for(card_with_a_detour(each("e.0_w.-3.1.3.0.top_s.-3", "e.0_turn_s.-3")))
+  var folding = replayed(:square, "e.0")
   expect next_move(goal, folding) is not none
   follow_hints(goal, edit folding)
   expect folding.fold_count() == goal.par - 2
-}
-
-test "any start on a friend's card that has detours anywhere is finished in par" (
-  stance: Stance,
-  seed: u32,
-  are_detours: [Bool; 4],
-  moves_made: u8,
-  turns: u8,
-  turns_over: Bool,
-) {
-  set_time_limit(120s)
-  var design = Folding(stance)
-  for i, attempt in even_tries(seed, 6) {
-    if are_detours.get(i) == true {
-      attempt.make_detour(edit design)
-    } else {
-      attempt.play(edit design)
-    }
-  }
-
-  card = card_of(design) else return
-  goal = card.goal else panic("the card is blank")
-  var folding = begun(card, Int(moves_made) % (goal.solution.size + 1), turns % 4)
-  if turns_over { folding.make(:turn_over) }
-  follow_hints(goal, edit folding)
-  expect folding.fold_count() <= goal.par
 }
 
 test "hints never send someone back over a part of the solution that they've got past" (
@@ -240,22 +215,9 @@ test "whoever makes the first move of any route still has the rest of it" (
   are_made: [Bool; 6],
 ) {
   set_time_limit(120s)
-  var design = Folding(:square)
-  for i, drawn in even_tries(seed, 8) {
-    attempt = Try {
-      ..drawn,
-      toward: if drawn.layers < 2 { :e } else { :w },
-      layers: drawn.layers % 2,
-    }
-
-    if are_detours.get(i) == true {
-      attempt.make_detour(edit design)
-    } else {
-      attempt.play(edit design)
-    }
-  }
-
-  goal = card_of(design)?.goal else return
+  tries = even_tries(seed, 8)
+    .map(it => Try { ..it, toward: if it.layers < 2 { :e } else { :w }, layers: it.layers % 2 })
+  goal = card_of(with_detours(:square, tries, are_detours))?.goal else return
   var folding = Folding(:square), rng = random.new(seed)
   for i, move in goal.solution {
     if are_made.get(i) == true {
@@ -280,11 +242,11 @@ test "from any paper that has a hint, hints alone reach the picture, and Undo fi
   stray: Try?,
 ) {
   set_time_limit(120s)
-  plain = dealt(opening, tries) else return
-  var moves: List<Move> = plain.goal?.solution else []
+  plain = card_of(opening.played(tries)) else return
+  var moves = goal_for(plain).solution
   detour = "e.-3_w.3.1.-3.0.top_".repeat(detours % 3)
-  card = cards.find("{plain.stance.name}_{detour}{notation.write(moves + [Move.turn_over])}")
-  goal = card?.goal else panic("it wasn't dealt")
+  card = card_called("{plain.stance.name}_{detour}{notation.write(moves + [Move.turn_over])}")
+  goal = goal_for(card)
 
   // The player makes some of the moves that follow the detours, and perhaps one of their own.
   moves.truncate(Int(moves_made) % (moves.size + 1))
@@ -462,10 +424,9 @@ test "on any friend's card, both ends of a hint's arrow are in view" (
   last: Try,
 ) with test_tabs {
   set_time_limit(60s)
-  var folding = opening.made()
-  for attempt in tries { attempt.play(edit folding) }
+  var folding = opening.played(tries)
   if last.turns_over { folding.make(:turn_over) }
-  draft = notation.write(folding.moves())
+  draft = written(folding)
   Try { ..last, turns_over: false }.play(edit folding)
   tab = open_draft(cards.id_for(folding), draft)
   tab.press("h")

@@ -2,8 +2,7 @@ import ./cards
 import ./diagrams
 import ./folding { Folding }
 import ./helpers/player { is_inside }
-import ./helpers/samples { Opening, Try, begun }
-import ./notation
+import ./helpers/samples { Opening, Try, begun, goal_for, replayed }
 
 const slack = 0.000001
 
@@ -45,19 +44,17 @@ test "in any game, each stretch has its number on its own flap, and no labels ov
   tries: [Try; 8],
 ) {
   set_time_limit(60s)
-  var folding = opening.made()
-  for attempt in tries { attempt.play(edit folding) }
-  expect_all_labeled(folding)
+  expect_all_labeled(opening.played(tries))
 }
 
 test "a corner that's folded and opened many times has room for every number, and for Top" {
   moves = "se.-7_nw.7.1.-4.-4.right_".repeat(12) + "se.-7"
-  expect_all_labeled(notation.replay(:diamond, moves) else panic("it was refused"))
+  expect_all_labeled(replayed(:diamond, moves))
 }
 
 test "on any card, at any quarter turn, each number has a tile to itself and no line but its own" {
   card = cards.deck[each(0..cards.deck.size)]
-  folding = begun(card, card.goal?.solution.size else 0, each(0..4))
+  folding = begun(card, goal_for(card).solution.size, each(0..4))
   expect_all_labeled(folding)
   for face in Side.all {
     stretches = stretches_on(face, folding)

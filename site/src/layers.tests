@@ -1,8 +1,8 @@
-import ./notation
+import ./helpers/samples { replayed }
 
 test "pieces of paper are separate layers even if they have the same color" {
   // Two corners are folded in, and each is a red triangle of 8 squares.
-  paper = notation.replay(:square, "se.-4_sw.-4")?.paper else panic("a move was refused")
+  paper = replayed(:square, "se.-4_sw.-4").paper
   found = layers_of(paper.scraps)
   expect found.map(layer => (layer.side, layer.tiles.size))
     == [(:white, 192), (:red, 32), (:red, 32)]

@@ -1,8 +1,7 @@
 import test_tabs { BrowserTab, css, open_tab }
 import ./helpers/player { fold_house, open_sheet, set_size }
-import ./helpers/samples { Opening, Try, by_hints }
+import ./helpers/samples { Opening, Try, by_hints, written }
 import ./helpers/yardstick
-import ./notation
 
 test "every length is rounded to the nearest millimeter at every size, halves up" {
   for size in 75..=300 {
@@ -20,8 +19,7 @@ test "in any game, the measures are those of a plain model" (
   size: PaperSize,
 ) {
   set_time_limit(60s)
-  var folding = opening.made()
-  for attempt in tries { attempt.play(edit folding) }
+  folding = opening.played(tries)
   for step in folding.steps {
     :fold(made) = step.move else continue
     expect depth(made, step.before).millimeters(size)
@@ -77,13 +75,13 @@ test "a flap that's opened again is as deep as it was" with test_tabs {
 }
 
 test "a diamond is measured as it's drawn" with test_tabs {
-  tab = open_sheet("mountain", notation.write(by_hints("mountain").moves()))
+  tab = open_sheet("mountain", written(by_hints("mountain")))
   expect depths(tab) == [106, 40, 27]
   expect captions(tab)[3] == "It’s done, and measures 212 by 106 mm."
 }
 
 test "the flag's captions say which way to turn over" with test_tabs {
-  tab = open_sheet("checkered-flag", notation.write(by_hints("checkered-flag").moves()))
+  tab = open_sheet("checkered-flag", written(by_hints("checkered-flag")))
   expect depths(tab) == [119, 113, 56, 38, 40, 75, 19]
   expect captions(tab)[2]
     == "Turn over from side to side. Fold all the layers to the right. The flap is 56 mm deep."

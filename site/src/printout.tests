@@ -1,10 +1,8 @@
 import test_tabs { css, open_tab, role }
 import ./cards
-import ./folding { Folding }
 import ./helpers/player { fold, fold_house, number, open_sheet, runs_in, set_size }
-import ./helpers/samples { Opening, Try, by_hints }
+import ./helpers/samples { Opening, Try, by_hints, solved, written }
 import ./helpers/sheet_reader { expect_sheet_guides, lines_on, where_is }
-import ./notation
 
 with test_tabs
 
@@ -36,7 +34,7 @@ test "a line that crosses both faces is in two stretches, and each is numbered" 
 }
 
 test "a diamond lies straight, with Top at the white page's top left" {
-  tab = open_sheet("mountain", notation.write(by_hints("mountain").moves()))
+  tab = open_sheet("mountain", written(by_hints("mountain")))
   expect lines_on(tab, :white) == ["1: 0,8 8,0", "3: 6,8 8,6"]
     and lines_on(tab, :red) == ["2: 0,5 3,8"]
   expect number(tab, ".white-face .square", "width") == 150.0
@@ -72,8 +70,8 @@ test "steps that share a stretch each have their number" {
 test "at each step of a card, its lines and numbers are in view, on its crease and its flap" {
   set_time_limit(60s)
   card = cards.deck[each(0..cards.deck.size)]
-  folding = Folding.of(card.stance, card.goal?.solution else [])
-  expect_sheet_guides(open_sheet(card.id, notation.write(folding.moves())), folding)
+  folding = solved(card)
+  expect_sheet_guides(open_sheet(card.id, written(folding)), folding)
 }
 
 test "at each step of any game, at any size, its lines and numbers are in view" (
@@ -82,10 +80,9 @@ test "at each step of any game, at any size, its lines and numbers are in view" 
   size: u8,
 ) {
   set_time_limit(120s)
-  var folding = opening.made()
-  for attempt in tries { attempt.play(edit folding) }
+  folding = opening.played(tries)
   if folding.fold_count() == 0 { return }
-  tab = open_sheet(folding.stance.name, notation.write(folding.moves()))
+  tab = open_sheet(folding.stance.name, written(folding))
   set_size(tab, "{75 + size % 106}")
   expect_sheet_guides(tab, folding)
 }
@@ -93,7 +90,7 @@ test "at each step of any game, at any size, its lines and numbers are in view" 
 test "as a browser draws a card's sheet, numbers are 4 mm high or more, and no labels touch" {
   set_time_limit(120s)
   card = cards.deck[each(0..cards.deck.size)]
-  tab = open_sheet(card.id, notation.write(card.goal?.solution else []))
+  tab = open_sheet(card.id, written(solved(card)))
   millimeter = tab.bounding_box(css(".white-face .square")).width / 150.0
   boxes = tab.bounding_boxes(css(".label"))
   for i, text in tab.texts(css(".label")) {

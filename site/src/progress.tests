@@ -28,8 +28,7 @@ test "any game, undone to any point, is read back with the same Undo and Redo" (
   undos: u8,
 ) {
   set_time_limit(60s)
-  var folding = opening.made()
-  for attempt in tries { attempt.play(edit folding) }
+  var folding = opening.played(tries)
   for _ in 0..Int(undos) % (folding.steps.size + 1) { folding.undo() }
   card = cards.blank(folding.stance)
   var progress = Progress {}

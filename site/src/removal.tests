@@ -5,10 +5,9 @@ import ./helpers/player {
   advice, colors_at, fold, fold_house, on_table, open_draft, open_sheet, runs_in,
 }
 import ./helpers/reader { expect_drawn, follow_booklet }
-import ./helpers/samples { Opening, Try, by_hints, is_open_square }
+import ./helpers/samples { Opening, Try, by_hints, is_open_square, written }
 import ./helpers/sheet_reader { expect_sheet_guides, lines_on }
 import ./layers
-import ./notation
 
 with test_tabs
 
@@ -261,7 +260,7 @@ fn remove_by_keys(tab: BrowserTab, number: Int) {
 
 test "removing the Mountain's last step by keys keeps its best, and Hint gives that fold" {
   set_time_limit(60s)
-  tab = open_draft("mountain", notation.write(by_hints("mountain").moves()))
+  tab = open_draft("mountain", written(by_hints("mountain")))
   for button in ["Undo", "Redo", "Open the sheet"] { tab.click(button) }
   third = captions(tab)[2]
   expect tab.is_visible("Remove step 3")
@@ -376,11 +375,10 @@ test "after any removal, every part of the page shows the game that skipped that
   choice: u8,
 ) {
   set_time_limit(120s)
-  var folding = opening.made()
-  for attempt in tries { attempt.play(edit folding) }
+  folding = opening.played(tries)
   if folding.fold_count() < 2 { return }
   (stance, number) = (folding.stance, 1 + Int(choice) % folding.fold_count())
-  tab = open_sheet(stance.name, notation.write(folding.moves()))
+  tab = open_sheet(stance.name, written(folding))
   before = saved(tab)
   tab.click("Remove step {number}")
   shorter = folding.without_fold(number) catch _ {

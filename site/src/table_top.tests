@@ -1,8 +1,7 @@
 import test_tabs { BrowserTab, css, open_tab, role, wait }
 import ./helpers/player { advice, colors_at, fold, hold, on_table, open_draft, runs_in }
 import ./helpers/reader { expect_drawn }
-import ./helpers/samples { Opening, Try }
-import ./notation
+import ./helpers/samples { Opening, Try, written }
 
 with test_tabs
 
@@ -26,9 +25,8 @@ test "after any game, the table shows the top layer's color at each spot" (
   tries: [Try; 3],
 ) {
   set_time_limit(60s)
-  var folding = opening.made()
-  for attempt in tries { attempt.play(edit folding) }
-  tab = open_draft(folding.stance.name, notation.write(folding.moves()))
+  folding = opening.played(tries)
+  tab = open_draft(folding.stance.name, written(folding))
   expect_drawn(tab, "#table .resting", folding.paper, folding.stance)
 }
 

@@ -1,10 +1,9 @@
 import ./folding { Stance }
-import ./helpers/samples { Opening, Try }
-import ./notation
+import ./helpers/samples { Opening, Try, replayed }
 
 // Each stretch as its step, its face and its ends on the open sheet, seen from the white side.
 fn lines(stance: Stance, moves: Str) -> List<Text> {
-  folding = notation.replay(stance, moves) else panic("it was refused")
+  folding = replayed(stance, moves)
   diagrams.instructions(folding).diagrams.flat_map(stretches_of).map(it => {
     (from, to) = it.ends()
     ends = [(from.x, from.y), (to.x, to.y)].sorted().map(((x, y)) => "{x},{y}")
@@ -34,9 +33,7 @@ test "in any game, every step has a line, and no stretch of it could be joined t
   tries: [Try; 5],
 ) {
   set_time_limit(60s)
-  var folding = opening.made()
-  for attempt in tries { attempt.play(edit folding) }
-  for diagram in diagrams.instructions(folding).diagrams {
+  for diagram in diagrams.instructions(opening.played(tries)).diagrams {
     stretches = stretches_of(diagram)
     expect not stretches.is_empty()
     for i, a in stretches {

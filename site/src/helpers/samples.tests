@@ -1,12 +1,30 @@
-// Helpers that make up games for the generated tests.
+// Helpers that set up games to test: from text, from a card, or from generated values.
 import random
-import ../cards { Card }
+import ../cards { Card, Goal }
 import ../fold { Fold }
 import ../folding { Folding, Move, Stance }
 import ../grid { Crease, Direction, Quarter, Spot }
 import ../hints
 import ../notation
 import ../paper { Paper }
+import ../picture { Picture }
+
+pub fn replayed(stance: Stance, moves: Str) -> Folding {
+  notation.replay(stance, moves) else panic("the moves can't be read, or break the rules")
+}
+
+pub fn written(folding: Folding) -> Text { notation.write(folding.moves()) }
+
+pub fn card_called(id: Str) -> Card { cards.find(id) else panic("there's no such card") }
+
+pub fn goal_for(card: Card) -> Goal { card.goal else panic("the card is blank") }
+
+// The card, folded by its own solution.
+pub fn solved(card: Card) -> Folding { Folding.of(card.stance, goal_for(card).solution) }
+
+pub fn shows(folding: Folding, goal: Goal) -> Bool {
+  picture.compare(Picture.of(folding.paper), goal.picture).is_match()
+}
 
 // Folds that are chosen at random seldom make a thick packet, so most games start from one.
 pub table Opening | stance: Stance | moves: Str {
@@ -19,8 +37,10 @@ pub table Opening | stance: Stance | moves: Str {
   swan            | :diamond       | "turn_se.0_w.-1_nw.-2_sw.1_e.-3.2.-4.-1.bottom_ne.-3.2.-2.1.left_w.0"
 }
 
-pub fn Opening.made(self) -> Folding {
-  notation.replay(@stance, @moves) else panic("an opening breaks the rules")
+pub fn Opening.played(self, tries: [Try] = []) -> Folding {
+  var folding = replayed(@stance, @moves)
+  for attempt in tries { attempt.play(edit folding) }
+  folding
 }
 
 // A fold that's described in terms of the paper, so that most generated ones land on it.
@@ -83,13 +103,27 @@ pub fn Try.make_detour(self, edit folding: Folding) {
   }
 }
 
+// A game from a fresh sheet, in which the tries that are marked are folded and opened again.
+pub fn with_detours(stance: Stance, tries: [Try], are_detours: [Bool]) -> Folding {
+  var folding = Folding(stance)
+  for i, attempt in tries {
+    if are_detours.get(i) == true {
+      attempt.make_detour(edit folding)
+    } else {
+      attempt.play(edit folding)
+    }
+  }
+
+  folding
+}
+
 // Such a paper is no card.
 pub fn is_open_square(folding: Folding) -> Bool { folding.paper.colors().size == 256 }
 
 // A card as it's folded from a fresh sheet, by doing just what Hint says.
 pub fn by_hints(id: Str) -> Folding {
-  card = cards.find(id) else panic("there's no such card")
-  goal = card.goal else panic("it's blank")
+  card = card_called(id)
+  goal = goal_for(card)
   var folding = Folding(card.stance)
   while hints.nearest(goal, folding).move_now() is some(move) { folding.make(move) }
   folding
@@ -123,7 +157,7 @@ fn clockwise(fold: Fold) -> Fold {
 
 // The first moves of the card's solution, at some quarter turn.
 pub fn begun(card: Card, moves_made: Int, turns: Int) -> Folding {
-  var moves: List<Move> = (card.goal?.solution else [])[..moves_made]
+  var moves: List<Move> = goal_for(card).solution[..moves_made]
   for _ in 0..turns { moves = from_next_seat(moves) }
   Folding.of(card.stance, moves)
 }
