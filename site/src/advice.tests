@@ -1,5 +1,5 @@
 import test_tabs { BrowserTab, css, open_tab, role }
-import ./helpers/player { fold, hold, open_draft }
+import ./helpers/player { figures, fold, hold, open_draft }
 
 with test_tabs
 
@@ -27,7 +27,7 @@ test "a tear that All would avoid still says to lift more" {
   expect line(tab) == "That would tear the paper where it’s marked. Lift more layers."
   tab.click("Lift all layers")
   fold(tab, (-0.1, -7.9), (-4.0, -4.0))
-  expect tab.texts(css(".figures dd")) == ["2"]
+  expect figures(tab) == ["2"]
 }
 
 test "a flap that can be lifted with the layer on it still says to pinch there" {
@@ -37,7 +37,7 @@ test "a flap that can be lifted with the layer on it still says to pinch there" 
   expect line(tab) == "That would pass through the marked layer. Pinch there, and lift more."
   tab.click("Lift 2 layers")
   fold(tab, (3.5, 1.0), (0.5, 1.0))
-  expect tab.texts(css(".figures dd")) == ["2"]
+  expect figures(tab) == ["2"]
 }
 
 test "a packet that opens at two layers, but not at one or with All, says to lift more" {
@@ -54,7 +54,7 @@ test "a packet that opens at two layers, but not at one or with All, says to lif
 
   tab.click("Lift 2 layers")
   fold(tab, (4.5, 1.0), (4.5, -1.0))
-  expect tab.texts(css(".figures dd")) == ["3"]
+  expect figures(tab) == ["3"]
 }
 
 const words_for_keys = "Press Enter to fold, or Escape to put the flap back."
@@ -89,7 +89,7 @@ test "whatever took hold of the flap last, doing what the line says folds it or 
     tab.pointer_up()
   }
 
-  expect tab.texts(css(".figures dd")) == [if folds { "1" } else { "0" }]
+  expect figures(tab) == [if folds { "1" } else { "0" }]
   expect tab.count(css(".holding")) == 0
 }
 

@@ -1,15 +1,15 @@
-import test_tabs { BrowserTab, css, open_tab }
+import test_tabs { css, open_tab }
 import ./cards
 import ./folding { Folding, Stance }
 import ./grid { Direction }
-import ./helpers/player { colors_at, fold, frame_shown, open_draft, runs_in }
+import ./helpers/player {
+  booklet_heading, captions, colors_at, fold, frame_shown, open_sheet, runs_in,
+}
 import ./helpers/reader { follow_booklet }
 import ./helpers/samples { Opening, Try, by_hints, replayed, solved, written }
 import ./notation
 
 with test_tabs
-
-fn captions(tab: BrowserTab) -> List<Text> { tab.texts(css("figcaption")) }
 
 test "the diagrams have the folds that are left after undoing, in order" {
   tab = open_tab("/")
@@ -27,7 +27,7 @@ test "the diagrams have the folds that are left after undoing, in order" {
   tab.click("Undo")
   tab.click("Open the sheet")
 
-  expect tab.texts(css(".booklet h2")) == ["Your own design, in 3 folds"]
+  expect booklet_heading(tab) == "Your own design, in 3 folds"
   expect tab.texts(css(".step-number")) == ["1", "2", "3"]
   expect captions(tab) == [
     "Fold to the right. The flap is 75 mm deep.",
@@ -47,9 +47,8 @@ test "the diagrams have the folds that are left after undoing, in order" {
 }
 
 test "a folding that ends by turning over says so" {
-  tab = open_draft("gem", "se.-4_se.0_turn_e.-1_s.-1_turn")
-  tab.click("Open the sheet")
-  expect tab.texts(css(".booklet h2")) == ["Gem, in 4 folds"]
+  tab = open_sheet("gem", "se.-4_se.0_turn_e.-1_s.-1_turn")
+  expect booklet_heading(tab) == "Gem, in 4 folds"
   expect captions(tab)[..2]
     == ["Fold down. The flap is 53 mm deep.", "Fold all the layers down. The flap is 53 mm deep."]
   expect captions(tab)[4] == "Turn over from side to side. It’s done, and measures 133 by 106 mm."
@@ -57,8 +56,7 @@ test "a folding that ends by turning over says so" {
 }
 
 fn expect_booklet_makes(card: Str, folding: Folding) {
-  tab = open_draft(card, written(folding))
-  tab.click("Open the sheet")
+  tab = open_sheet(card, written(folding))
   by_hand = follow_booklet(tab, folding.stance)
   expect by_hand.paper == folding.paper and by_hand.fold_count() == folding.fold_count()
 }
@@ -84,8 +82,7 @@ test "following what's printed for any game makes the same paper, layer for laye
 test "a fold whose Lift is more than is left at its pinch is drawn with the layers that it takes" {
   moves = each("e.-3_s.-2.2.1.-4.top", "s.-2.2.1.-4.top")
   expect_booklet_makes("square", replayed(:square, moves))
-  tab = open_draft("square", moves)
-  tab.click("Open the sheet")
+  tab = open_sheet("square", moves)
   expect captions(tab)
     .has("Lift the top layer at the dot, and fold it down. The flap is 38 mm deep.")
 }
@@ -107,8 +104,7 @@ test "a sheet with no folds has no numbered diagrams" {
 }
 
 test "a printout has the diagrams and the creases, but no buttons" {
-  tab = open_draft("house", "se.-4_sw.-4")
-  tab.click("Open the sheet")
+  tab = open_sheet("house", "se.-4_sw.-4")
   expect tab.is_visible("Print") and tab.is_visible("Back to the table")
   tab.set_printing(true)
   expect not tab.is_visible("Print") and not tab.is_visible("Back to the table")
@@ -116,30 +112,26 @@ test "a printout has the diagrams and the creases, but no buttons" {
 }
 
 test "the last panel has the finished picture" {
-  tab = open_draft("house", "se.-4_sw.-4")
-  tab.click("Open the sheet")
+  tab = open_sheet("house", "se.-4_sw.-4")
   expect colors_at(tab, ".finished .paper", [(-7.0, -7.5), (1.0, -3.0), (1.0, 3.0)]) == ".rw"
 }
 
 test "a long arrow that runs down the paper's edge stays in its diagram" {
-  tab = open_draft("square", "se.0_s.0")
-  tab.click("Open the sheet")
+  tab = open_sheet("square", "se.0_s.0")
   arrow = runs_in(tab, "figure:nth-child(2) .arrow")[0]
   crest = (arrow[0] + arrow[1] * 2.0 + arrow[2]) / 4.0
   expect frame_shown(tab, "figure:nth-child(2) > svg[role='img']").has(crest)
 }
 
 test "a measuring line whose foot is past the end of the dashes is joined to them" {
-  tab = open_draft("swan", "se.-4_turn_ne.0_sw.-4_ne.2_e.1_turn_n.-3")
-  tab.click("Open the sheet")
+  tab = open_sheet("swan", "se.-4_turn_ne.0_sw.-4_ne.2_e.1_turn_n.-3")
   [from, to] = runs_in(tab, "figure:nth-child(6) .extension")[0] else panic("it isn't a line")
   expect from == runs_in(tab, "figure:nth-child(6) .depth")[0][1] and from != to
   expect runs_in(tab, "figure:nth-child(6) .dashes")[0].has(to)
 }
 
 test "no drawing reaches up to its step's number, even on a small phone" {
-  tab = open_draft("checkered-flag", written(by_hints("checkered-flag")))
-  tab.click("Open the sheet")
+  tab = open_sheet("checkered-flag", written(by_hints("checkered-flag")))
   tab.resize(320, 600)
   numbers = tab.bounding_boxes(css(".step-number"))
   expect numbers.size == 7

@@ -1,12 +1,10 @@
-import test_tabs { BrowserTab, css, open_tab }
+import test_tabs { css, open_tab }
 import ./cards
-import ./helpers/player { advice, fold, fold_house, open_draft, runs_in, settle }
+import ./helpers/player { advice, figures, fold, fold_house, open_draft, runs_in, settle }
 import ./helpers/reader { expect_drawn }
 import ./helpers/samples { solved }
 
 with test_tabs
-
-fn figures(tab: BrowserTab) -> List<Text> { tab.texts(css(".figures dd")) }
 
 test "the likeness climbs as the house is folded" {
   tab = open_tab("/")

@@ -1,5 +1,7 @@
 import test_tabs { BrowserTab, css, open_tab, role }
-import ./helpers/player { advice, colors_at, fold, open_draft, open_sheet }
+import ./helpers/player {
+  advice, challenge, colors_at, fold, open_as_friend, open_sheet, remove_step,
+}
 
 with test_tabs
 
@@ -11,11 +13,9 @@ test "a design of one's own becomes a friend's card, which the friend can solve"
   tab.click("Turn over")
   tab.click("Turn over")
   tab.click("Open the sheet")
-  tab.click("Challenge a friend")
-  (_, some(query)) = (tab.copied() else "").cut('?') else panic("no link was copied")
-  expect query == "card=square_e.-2"
+  expect challenge(tab) == "square_e.-2"
 
-  friend = open_tab("/?{query}", browser: "friend")
+  friend = open_as_friend("square_e.-2")
   expect friend.is_visible("A friend’s card") and friend.is_visible("Par 1")
   expect friend.is_visible("Hint") and friend.is_disabled("Undo")
   expect colors_at(friend, ".goal-card svg > g", [(-5.0, 0.5), (-1.0, 0.5), (1.0, 0.5)]) == ".rw"
@@ -24,10 +24,7 @@ test "a design of one's own becomes a friend's card, which the friend can solve"
 }
 
 test "a solved card is shared as itself" {
-  tab = open_draft("house", "sw.-4_se.-4")
-  tab.click("Open the sheet")
-  tab.click("Challenge a friend")
-  expect (tab.copied() else "").ends_with("/?card=house")
+  expect challenge(open_sheet("house", "sw.-4_se.-4")) == "house"
 }
 
 test "a link to no card says so" {
@@ -45,16 +42,8 @@ test "a card that came from a link with a plus sign in it can be passed on" {
   tab = open_tab("/?card=square_e.%2B1")
   fold(tab, (-1.0, 1.0), (5.0, 1.0))
   tab.click("Open the sheet")
-  tab.click("Challenge a friend")
-  (_, some(query)) = (tab.copied() else "").cut('?') else panic("no link was copied")
-  expect open_tab("/?{query}", browser: "friend").is_visible("A friend’s card")
-}
-
-// Presses the button, and gives the id of the card in the link that's then on the clipboard.
-fn challenge(tab: BrowserTab) -> Text? {
-  tab.click("Challenge a friend")
-  (_, id) = (try tab.copied()).cut_text("/?card=")
-  "{try id}"
+  id = challenge(tab) else panic("no link was copied")
+  expect open_as_friend(id).is_visible("A friend’s card")
 }
 
 // The left half goes onto the right and is opened again, and then the top half goes down.
@@ -74,16 +63,12 @@ test "once a friend's spare steps are removed, the link deals the shorter way" {
   fold_with_a_detour(tab)
   tab.click("Open the sheet")
   expect challenge(tab) == par_three
-  for number in [2, 1] {
-    tab.click("Remove step {number}")
-    tab.click("Yes, remove it")
-  }
-
+  for step in [2, 1] { remove_step(tab, step) }
   expect challenge(tab) == "square_s.0"
   tab.click("Back to the table")
   expect tab.address().ends_with("card={par_three}") and tab.is_visible("Par 3")
 
-  friend = open_tab("/?card=square_s.0", browser: "friend")
+  friend = open_as_friend("square_s.0")
   expect colors_at(friend, ".goal-card svg > g", [(1.0, -0.5), (-7.0, 0.5), (7.0, 7.5)]) == ".rr"
   friend.click("Hint")
   expect friend.is_visible("Par 1") and advice(friend) == "Fold down."
@@ -122,7 +107,7 @@ test "a sheet that's folded and opened again is no challenge, until it has anoth
   fold(tab, (1.0, -7.8), (1.0, 7.8))
   tab.click("Open the sheet")
   id = challenge(tab) else panic("no link was copied")
-  friend = open_tab("/?card={id}", browser: "friend")
+  friend = open_as_friend(id)
   expect friend.is_visible("Par 3") and not friend.is_visible("Folded")
 }
 

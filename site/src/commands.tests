@@ -1,7 +1,9 @@
 import test_tabs { BrowserTab, css, open_tab, role, wait }
 import ./folding { Stance }
 import ./grid { Quarter, Spot }
-import ./helpers/player { advice, fold, frame_shown, hold, is_inside, number, on_table, open_draft }
+import ./helpers/player {
+  advice, captions, figures, fold, frame_shown, hold, is_inside, number, on_table, open_draft,
+}
 import ./helpers/samples { Opening, Try, written }
 import ./screen { Vector }
 
@@ -42,7 +44,7 @@ test "Escape, or an undo, in the middle of a drag drops it" {
   tab.press(each("escape", "ctrl+z"))
   tab.point_at(css("#table"), 2.0, 1.0)
   tab.pointer_up()
-  expect tab.texts(css(".figures dd"))[0] == "0"
+  expect figures(tab)[0] == "0"
 }
 
 test "the layers can be changed in the middle of a drag" {
@@ -98,7 +100,7 @@ test "one more than All is All, and a Lift stays chosen when the paper gets thin
   expect tab.attribute("Lift all layers", "aria-pressed") == "true"
   expect tab.is_disabled("Lift more layers")
   tab.click("Open the sheet")
-  expect tab.texts(css("figcaption"))[0]
+  expect captions(tab)[0]
     == "Lift the top layer at the dot, and fold it to the right. The flap is 38 mm deep."
 }
 
@@ -111,7 +113,7 @@ test "the keyboard can still fold a packet that's been turned over far from wher
   tab.press("enter")
   press_times(tab, "left", 2)
   tab.press("enter")
-  expect tab.texts(css(".figures dd")) == ["3"]
+  expect figures(tab) == ["3"]
 }
 
 table Arrow | dx: F64 | dy: F64 {
@@ -178,7 +180,7 @@ test "the keyboard can fold a tip that's only one tile wide" {
   walk_to(tab, Vector { x: 3.0, y: 8.4 })
   expect tab.texts(css(".gauge p")) == ["5 layers here"]
   for key in ["enter", "up", "enter"] { tab.press(key) }
-  expect tab.texts(css(".figures dd")) == ["4"]
+  expect figures(tab) == ["4"]
 }
 
 test "the keys can put the hand inside any tile, clear of its sides" {

@@ -1,11 +1,10 @@
-import test_tabs { BrowserTab, css, open_blank_tab, open_tab, role }
-import ./helpers/player { fold, fold_house, on_table, open_draft }
+import test_tabs { BrowserTab, css, open_tab, role }
+import ./helpers/player { captions, figures, fold, fold_house, on_table, open_draft }
 import ./helpers/reader { expect_drawn }
 import ./helpers/samples { replayed }
+import ./helpers/saves { open_with, plant, save_in, save_of }
 
 with test_tabs
-
-fn folds(tab: BrowserTab) -> Text { tab.texts(css(".figures dd"))[0] }
 
 // A blank square with its top left corner at the center, and then its right half over its left.
 fn open_design() -> BrowserTab {
@@ -19,7 +18,7 @@ test "a design comes back by Redo after starting over, a reload and a visit to a
   tab = open_design()
   tab.click("Start over")
   tab.click("Keep folding")
-  expect folds(tab) == "2" and tab.is_disabled("Redo")
+  expect figures(tab)[0] == "2" and tab.is_disabled("Redo")
 
   tab.click("Start over")
   tab.click("Yes, start over")
@@ -27,13 +26,13 @@ test "a design comes back by Redo after starting over, a reload and a visit to a
   tab.click(role(:link, "Fox"))
   expect tab.is_disabled("Redo")
   tab.click(role(:link, "Blank square"))
-  expect folds(tab) == "0" and not tab.is_disabled("Redo")
+  expect figures(tab)[0] == "0" and not tab.is_disabled("Redo")
 
   tab.click("Redo")
   tab.click("Redo")
   expect on_table(tab, [(-7.0, -6.5), (-3.0, 2.5), (3.0, 2.5)]) == "rr." and tab.is_disabled("Redo")
   tab.click("Open the sheet")
-  expect tab.texts(css("figcaption")) == [
+  expect captions(tab) == [
     "Fold down and to the right. The flap is 53 mm deep.",
     "Fold to the left. The flap is 75 mm deep.",
     "It’s done, and measures 75 by 150 mm.",
@@ -45,10 +44,10 @@ test "Redo outlasts a reload, but not a new move" {
   fold_house(tab)
   tab.click("Undo")
   tab.reload()
-  expect folds(tab) == "1" and not tab.is_disabled("Redo")
+  expect figures(tab)[0] == "1" and not tab.is_disabled("Redo")
   tab.click("Turn over")
   tab.reload()
-  expect folds(tab) == "1" and tab.is_disabled("Redo")
+  expect figures(tab)[0] == "1" and tab.is_disabled("Redo")
 }
 
 type Press = undo | redo | start_over | turn_over
@@ -93,7 +92,7 @@ test "whatever comes between two presses, Undo and Redo do what they would have 
       :other_tab => at = 1 - at
     }
 
-    expect folds(tabs[at]) == "{model.fold_count()}"
+    expect figures(tabs[at])[0] == "{model.fold_count()}"
     expect tabs[at].is_disabled("Undo") == model.steps.is_empty()
     expect tabs[at].is_disabled("Redo") == model.undone.is_empty()
   }
@@ -112,8 +111,8 @@ test "whatever comes between two presses, Undo and Redo do what they would have 
 test "a tab hears that Redo has changed, even when the paper hasn't" {
   tab = open_draft("house", "se.-4_sw.-4")
   tab.click("Undo")
-  tab.store(:local, "both-sides", `{"drafts": {"house": "se.-4"}}`)
-  expect folds(tab) == "1" and tab.is_disabled("Redo")
+  plant(tab, save_of([("house", "se.-4")]))
+  expect figures(tab)[0] == "1" and tab.is_disabled("Redo")
 }
 
 test "Start over asks first just on a blank sheet that has a fold" {
@@ -124,28 +123,28 @@ test "Start over asks first just on a blank sheet that has a fold" {
   tab.click("Start over")
   asks = is_blank and has_fold
   expect tab.is_visible("Yes, start over") == asks
-  expect (tab.stored(:local, "both-sides") else "").contains(`"drafts":{"` + id + `":""}`) != asks
+  expect save_in(tab).contains(`"drafts":{"` + id + `":""}`) != asks
 }
 
 test "however the question is declined, and whatever is pressed meanwhile, nothing changes" {
   tab = open_draft("square", "e.0_s.0_turn")
   tab.click("Undo")
-  before = tab.stored(:local, "both-sides")
+  before = save_in(tab)
   tab.click("Start over")
   for key in ["t", "ctrl+z"] { tab.press(key) }
   if each(false, true) { tab.click("Keep folding") } else { tab.press("escape") }
-  expect not tab.is_visible("Yes, start over") and tab.stored(:local, "both-sides") == before
-  expect folds(tab) == "2" and not tab.is_disabled("Redo")
+  expect not tab.is_visible("Yes, start over") and save_in(tab) == before
+  expect figures(tab)[0] == "2" and not tab.is_disabled("Redo")
 }
 
 test "the question goes with the card that it was about" {
   tab = open_draft("house", "se.-4")
   tab.click(role(:link, "Blank square"))
-  tab.store(:local, "both-sides", `{"drafts": {"house": "se.-4", "square": "e.0"}}`)
+  plant(tab, save_of([("house", "se.-4"), ("square", "e.0")]))
   tab.click("Start over")
   expect tab.is_visible("Yes, start over")
   tab.back()
-  expect not tab.is_visible("Yes, start over") and folds(tab) == "1"
+  expect not tab.is_visible("Yes, start over") and figures(tab)[0] == "1"
 }
 
 test "each card keeps its own paper, even after a reload" {
@@ -172,9 +171,8 @@ test "two tabs on one card share its paper" {
 }
 
 test "a save that's damaged as a whole starts every card afresh" {
-  tab = open_blank_tab()
-  tab.store(:local, "both-sides", `{"drafts": {"house": "se.-4"}, "fewest_folds": {"house": 2`)
-  tab.visit("/")
+  whole = save_of([("house", "se.-4")], bests: [("house", 2)])
+  tab = open_with(whole.first_bytes(whole.size - 2), "/")
   expect tab.is_disabled("Undo") and tab.is_visible("0 of 12 folded")
 }
 
@@ -189,7 +187,7 @@ test "starting over is saved, and so is a redo" {
   redoes = each(false, true)
   if redoes { tab.click("Redo") }
   tab.reload()
-  expect tab.texts(css(".figures dd"))[0] == if redoes { "1" } else { "0" }
+  expect figures(tab)[0] == if redoes { "1" } else { "0" }
 }
 
 // Each card's solution when the deck was first dealt. Saves from then have results for these.
@@ -214,20 +212,15 @@ const first_deck: List<(Text, Text)> = [
 test "an old save keeps its paper, and its best counts just if that paper still makes the picture" {
   set_time_limit(60s)
   (id, moves) = first_deck[each(0..12)]
-  tab = open_blank_tab()
-  old_save = "\{\"drafts\": \{\"{id}\": \"{moves}\"}, \"fewest_folds\": \{\"{id}\": 9}}"
-  tab.store(:local, "both-sides", old_save)
-  tab.visit("/?card={id}")
+  tab = open_with(save_of([(id, moves)], bests: [(id, 9)]), "/?card={id}")
   is_same_picture = id != "heart" and id != "swan"
   expect tab.is_visible("Folded") == is_same_picture and not tab.is_disabled("Undo")
   expect tab.is_visible("1 of 12 folded") == is_same_picture
 }
 
 test "a redrawn card earns a best of its own, which an old and better one doesn't replace" {
-  tab = open_blank_tab()
-  old_save = `{"drafts": {"heart": "se.-4_turn_w.-1_n.-1"}, "fewest_folds": {"heart": 1}}`
-  tab.store(:local, "both-sides", old_save)
-  tab.visit("/?card=heart")
+  old_save = save_of([("heart", "se.-4_turn_w.-1_n.-1")], bests: [("heart", 1)])
+  tab = open_with(old_save, "/?card=heart")
   tab.click("Turn over")
   tab.reload()
   expect tab.name_of(css(".award")) == "Folded in 3, and par is 3"

@@ -2,7 +2,7 @@ import random
 import test_tabs { BrowserTab, css, open_tab, wait }
 import ./cards { Card }
 import ./folding { Stance }
-import ./helpers/player { advice, fold, frame_shown, open_draft, runs_in, settle }
+import ./helpers/player { advice, figures, fold, frame_shown, open_draft, runs_in, settle }
 import ./helpers/samples {
   Opening, Try, begun, card_called, even_tries, from_next_seat, goal_for, is_open_square, replayed,
   shows, with_detours, written,
@@ -369,7 +369,7 @@ test "someone who drags along each hint's arrow folds the card at par" with test
   (card, par) = each(("fox", "6"), ("sailboat", "6"), ("checkered-flag", "7"))
   tab = open_tab("/?card={card}")
   drag_along_hints(tab)
-  expect tab.texts(css(".figures dd")) == [par, "100%"] and tab.is_visible("1 of 12 folded")
+  expect figures(tab) == [par, "100%"] and tab.is_visible("1 of 12 folded")
 }
 
 test "a house that's begun at the bottom left gets a hint for a neighboring corner" with test_tabs {
@@ -392,7 +392,7 @@ test "hints finish the mountain at par whichever way it's folded in half, and fr
   fold(tab, (x, y), (-x, -y))
   if each(false, true) { tab.click("Turn over") }
   drag_along_hints(tab)
-  expect tab.texts(css(".figures dd")) == ["3", "100%"]
+  expect figures(tab) == ["3", "100%"]
 }
 
 test "dragging along the hints finishes a friend's card in par from a start at another turn"
@@ -413,9 +413,7 @@ test "dragging along the hints finishes a friend's card in par from a start at a
   tab = open_tab("/?card={card}")
   fold(tab, from, to)
   drag_along_hints(tab)
-  expect tab.is_visible("Par 6")
-    and tab.texts(css(".figures dd"))[0].to_int() is some(folds)
-    and folds <= 6
+  expect tab.is_visible("Par 6") and figures(tab)[0].to_int() is some(folds) and folds <= 6
 }
 
 test "on any friend's card, both ends of a hint's arrow are in view" (

@@ -1,5 +1,5 @@
-import test_tabs { BrowserTab, css, open_tab }
-import ./helpers/player { fold_house, open_sheet, set_size }
+import test_tabs { BrowserTab, open_tab }
+import ./helpers/player { captions, fold_house, open_sheet, set_size }
 import ./helpers/samples { Opening, Try, by_hints, written }
 import ./helpers/yardstick
 
@@ -30,8 +30,6 @@ test "in any game, the measures are those of a plain model" (
   expect (width.millimeters(size), height.millimeters(size))
     == yardstick.width_and_height(folding.paper, folding.stance, size)
 }
-
-fn captions(tab: BrowserTab) -> List<Text> { tab.texts(css("figcaption")) }
 
 fn depths(tab: BrowserTab) -> List<Int> {
   captions(tab)

@@ -1,5 +1,5 @@
 import test_tabs { css, open_tab, role, wait }
-import ./helpers/player { fold, fold_house, open_draft, open_sheet, runs_in }
+import ./helpers/player { booklet_heading, challenge, fold, fold_house, open_sheet, runs_in }
 
 with test_tabs
 
@@ -20,23 +20,20 @@ test "the house unfolds, and shows two valleys from the top of the sheet to its 
 }
 
 test "going back while the sheet is opening finds the paper still folded" {
-  tab = open_draft("house", "se.-4_sw.-4")
-  tab.click("Open the sheet")
+  tab = open_sheet("house", "se.-4_sw.-4")
   wait(200ms)
   tab.click("Back to the table")
   expect tab.count(css(".flap")) == 0 and tab.is_visible("Folded")
 }
 
 test "the next card follows, with a fresh sheet" {
-  tab = open_draft("house", "se.-4_sw.-4")
-  tab.click("Open the sheet")
+  tab = open_sheet("house", "se.-4_sw.-4")
   tab.click(role(:link, "Next: Mountain"))
   expect tab.texts(css(".goal-card h2")) == ["Mountain"] and tab.is_disabled("Undo")
 }
 
 test "a diamond's creases are drawn on a diamond" {
-  tab = open_draft("mountain", "nw.0")
-  tab.click("Open the sheet")
+  tab = open_sheet("mountain", "nw.0")
   wait(1s)
   valleys = runs_in(tab, ".pattern .valley")
   expect valleys.size == 16 and valleys.all(ends => ends.all(it => it.y == 0.0))
@@ -59,10 +56,9 @@ test "an unfinished card opens as one's own design, is shared as that, and still
   tab = open_tab("/?card=fox")
   fold(tab, (0.0, -11.0), (0.0, 11.0))
   tab.click("Open the sheet")
-  expect tab.texts(css(".booklet h2")) == ["Your own design, in 1 fold"]
+  expect booklet_heading(tab) == "Your own design, in 1 fold"
   expect tab.texts(css(".onward a")) == ["Back to the table", "Next: Puppy"]
-  tab.click("Challenge a friend")
-  expect (tab.copied() else "").ends_with("/?card=diamond_se.0")
+  expect challenge(tab) == "diamond_se.0"
 }
 
 test "no card follows the last one, a blank sheet or a friend's card" {

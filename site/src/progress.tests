@@ -1,5 +1,6 @@
 import ./cards
 import ./helpers/samples { Opening, Try }
+import ./helpers/saves { save_of }
 
 fn saved_as(moves: Str, redo: Str) -> Draft {
   var progress = Progress {}
@@ -17,7 +18,7 @@ test "the Redo of a paper that can't be replayed isn't offered on the fresh shee
 }
 
 test "a save that has no Redo in it loads with nothing to redo" {
-  progress = json.decode<Progress>(`{"drafts": {"house": "se.-4"}, "fewest_folds": {"house": 2}}`)
+  progress = json.decode<Progress>(save_of([("house", "se.-4")], bests: [("house", 2)]))
   expect Draft.of(progress.folding_of(cards.deck[0])) == Draft { moves: "se.-4", redo: "" }
   expect progress.fewest_folds.get("house") == 2
 }

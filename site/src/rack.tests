@@ -1,5 +1,6 @@
-import test_tabs { css, open_blank_tab, role, wait }
+import test_tabs { css, role, wait }
 import ./helpers/player { fold, fold_house, open_draft, runs_in }
+import ./helpers/saves { open_with, save_of }
 
 with test_tabs
 
@@ -28,13 +29,7 @@ test "a card's best result can be read without a mouse" {
 }
 
 test "every card in the rack shows both colors, and the old Heart's and Swan's bests don't count" {
-  tab = open_blank_tab()
-  tab.store(
-    :local,
-    "both-sides",
-    `{"drafts": {}, "fewest_folds": {"house": 2, "heart": 3, "swan": 7}}`,
-  )
-  tab.visit("/")
+  tab = open_with(save_of([], bests: [("house", 2), ("heart", 3), ("swan", 7)]), "/")
   for n in 1..=12 {
     picture = ".rack ul:first-of-type li:nth-child({n}) .picture"
     for side in ["red", "white"] {

@@ -1,26 +1,16 @@
 import test_tabs { BrowserTab, css, open_blank_tab, open_tab, role, wait }
-import ./cards
 import ./creases { Bend }
 import ./helpers/player {
-  advice, colors_at, fold, fold_house, on_table, open_draft, open_sheet, runs_in,
+  advice, booklet_heading, captions, challenge, colors_at, fold, fold_house, on_table,
+  open_as_friend, open_draft, open_sheet, remove_step, runs_in,
 }
 import ./helpers/reader { expect_drawn, follow_booklet }
-import ./helpers/samples { Opening, Try, by_hints, is_open_square, written }
+import ./helpers/samples { Opening, Try, by_hints, card_called, goal_for, is_open_square, written }
+import ./helpers/saves { plant, save_in, save_of }
 import ./helpers/sheet_reader { expect_sheet_guides, lines_on }
 import ./layers
 
 with test_tabs
-
-fn captions(tab: BrowserTab) -> List<Text> { tab.texts(css("figcaption")) }
-
-fn heading(tab: BrowserTab) -> Text { tab.texts(css(".booklet h2"))[0] }
-
-fn saved(tab: BrowserTab) -> Text? { tab.stored(:local, "both-sides") }
-
-fn remove(tab: BrowserTab, number: Int) {
-  tab.click("Remove step {number}")
-  tab.click("Yes, remove it")
-}
 
 // The left edge goes in, the top edge down and the bottom edge up, with a turn between each.
 const three_hems = "e.-2_turn_s.-3_turn_n.-1"
@@ -31,9 +21,10 @@ test "removing a stray fold from the House solves it, with a best of 2" {
   fold(tab, (7.8, 7.8), (4.0, 4.0))
   fold_house(tab)
   tab.click("Open the sheet")
-  expect heading(tab) == "Your own design, in 3 folds"
-  remove(tab, 1)
-  expect heading(tab) == "House, in 2 folds" and tab.texts(css(".step-number")) == ["1", "2"]
+  expect booklet_heading(tab) == "Your own design, in 3 folds"
+  remove_step(tab, 1)
+  expect booklet_heading(tab) == "House, in 2 folds"
+    and tab.texts(css(".step-number")) == ["1", "2"]
   expect captions(tab)[..2] == [
     "Fold down and to the right. The flap is 53 mm deep.",
     "Fold down and to the left. The flap is 53 mm deep.",
@@ -46,26 +37,26 @@ test "removing a stray fold from the House solves it, with a best of 2" {
   tab.click("Back to the table")
   for _ in 0..2 {
     expect advice(tab) == "That’s the picture, in 2 folds." and tab.is_visible("1 of 12 folded")
-    expect (saved(tab) else "").contains(`"fewest_folds":{"house":2}`)
+    expect save_in(tab).contains(`"fewest_folds":{"house":2}`)
     tab.reload()
   }
 }
 
 test "two turns that come together are left out of the diagrams, but Undo still has both" {
   tab = open_sheet("square", three_hems)
-  remove(tab, 2)
+  remove_step(tab, 2)
   expect captions(tab) == [
     "Fold to the right. The flap is 38 mm deep.",
     "Fold all the layers up. The flap is 56 mm deep.",
     "It’s done, and measures 113 by 94 mm.",
   ]
   expect tab.count(css(".turn-sign")) == 0
-  expect (saved(tab) else "").contains(`"e.-2_turn_turn_n.-1"`)
+  expect save_in(tab).contains(`"e.-2_turn_turn_n.-1"`)
 }
 
 test "the folds after a removed one stay on their own faces" {
   tab = open_sheet("square", three_hems)
-  remove(tab, 1)
+  remove_step(tab, 1)
   expect captions(tab) == [
     "Turn over from side to side. Fold down. The flap is 19 mm deep.",
     "Turn over from side to side. Fold up. The flap is 56 mm deep.",
@@ -76,22 +67,21 @@ test "the folds after a removed one stay on their own faces" {
 
 test "a turn that was marked on the last step passes to the finished picture" {
   tab = open_sheet("square", "e.-2_turn_s.-3")
-  remove(tab, 2)
+  remove_step(tab, 2)
   expect captions(tab)[1] == "Turn over from side to side. It’s done, and measures 113 by 150 mm."
 }
 
 test "a crease keeps its place on the table, and a new challenge deals what's left" {
   tab = open_sheet("square", "e.-2_e.0")
   expect captions(tab)[..2].all(it => it.ends_with("The flap is 38 mm deep."))
-  remove(tab, 1)
+  remove_step(tab, 1)
   expect captions(tab)
     == ["Fold to the right. The flap is 75 mm deep.", "It’s done, and measures 75 by 150 mm."]
   expect lines_on(tab, :white) == ["1: 4,0 4,8"] and lines_on(tab, :red).is_empty()
 
-  tab.click("Challenge a friend")
-  (_, some(query)) = (tab.copied() else "").cut('?') else panic("no link was copied")
-  friend = open_tab("/?{query}", browser: "friend")
-  expect query == "card=square_e.0" and friend.is_visible("Par 1")
+  expect challenge(tab) == "square_e.0"
+  friend = open_as_friend("square_e.0")
+  expect friend.is_visible("Par 1")
   expect colors_at(friend, ".goal-card svg > g", [(-1.0, 0.5), (1.0, 0.5), (7.0, 0.5)]) == ".rr"
 }
 
@@ -104,7 +94,7 @@ test "a fold of the top layer keeps its Lift and its pinch" {
   fold(tab, (3.8, -1.0), (0.2, -1.0))
   tab.click("Open the sheet")
   expect captions(tab)[3] == "It’s done, and measures 94 by 131 mm."
-  remove(tab, 1)
+  remove_step(tab, 1)
   expect captions(tab) == [
     "Fold to the right. The flap is 56 mm deep.",
     "Lift the top layer at the dot, and fold it to the left. The flap is 19 mm deep.",
@@ -114,10 +104,10 @@ test "a fold of the top layer keeps its Lift and its pinch" {
 
 test "a fold that's left fewer layers than its Lift takes those, and keeps its Lift" {
   tab = open_sheet("square", "e.0_w.-3.2.3.0.top")
-  remove(tab, 1)
+  remove_step(tab, 1)
   expect captions(tab)[0]
     == "Lift the top layer at the dot, and fold it to the left. The flap is 19 mm deep."
-  expect (saved(tab) else "").contains(`"w.-3.2.3.0.top"`)
+  expect save_in(tab).contains(`"w.-3.2.3.0.top"`)
 }
 
 // The left edge goes in, the paper is folded where that edge landed, and the right edge goes in.
@@ -149,7 +139,7 @@ test "a fold keeps the Lift that was chosen, through Undo, a reload, Redo and a 
 
   tab.click("Open the sheet")
   expect captions(tab)[2] == one_layer_left
-  remove(tab, 1)
+  remove_step(tab, 1)
   expect captions(tab)[1..] == [two_layers_left, "It’s done, and measures 56 by 150 mm."]
 }
 
@@ -159,13 +149,13 @@ test "after a removal, a fold takes as many layers as were chosen, or all that a
     each(("Lift 3 layers", two_layers_left, 56), ("Lift 1 layer", one_layer_left, 75))
   tab = fold_thrice("Lift all layers", lift)
   tab.click("Open the sheet")
-  remove(tab, 1)
+  remove_step(tab, 1)
   expect captions(tab)[1..] == [caption, "It’s done, and measures {width} by 150 mm."]
 }
 
 test "a paper that was saved with fewer layers than were chosen keeps that number" {
   tab = open_sheet("square", "e.-2.1.-4.0.left_e.0.2.-2.0.left_w.-3.1.3.0.right")
-  remove(tab, 1)
+  remove_step(tab, 1)
   expect captions(tab)[1..] == [one_layer_left, "It’s done, and measures 75 by 150 mm."]
 }
 
@@ -174,15 +164,15 @@ test "declining changes nothing, and accepting reaches another tab and forgets R
   other = open_tab("/?card=square&view=opened")
   tab.click("Undo")
   tab.click("Open the sheet")
-  before = saved(tab)
+  before = save_in(tab)
   tab.click("Remove step 1")
   if each(false, true) { tab.click("Keep it") } else { tab.press("escape") }
-  expect tab.count(css(".step")) == 2 and saved(tab) == before
+  expect tab.count(css(".step")) == 2 and save_in(tab) == before
   tab.click("Back to the table")
   expect tab.is_enabled("Redo")
 
   tab.click("Open the sheet")
-  remove(tab, 1)
+  remove_step(tab, 1)
   for it in [tab, other] {
     expect captions(it)
       == ["Fold down. The flap is 19 mm deep.", "It’s done, and measures 150 by 131 mm."]
@@ -203,13 +193,13 @@ test "a step that a later fold needs stays, and a notice says which and why" {
   tab = open_draft("square", "{moves}_turn")
   tab.click("Undo")
   tab.click("Open the sheet")
-  before = (captions(tab), saved(tab))
+  before = (captions(tab), save_in(tab))
   tab.click("Remove step {number}")
   expect tab.is_visible("Step {number} can’t be removed. Without it, step 3 would {why}.")
-  expect not tab.is_visible("Yes, remove it") and (captions(tab), saved(tab)) == before
+  expect not tab.is_visible("Yes, remove it") and (captions(tab), save_in(tab)) == before
 
-  remove(tab, 3)
-  remove(tab, number)
+  remove_step(tab, 3)
+  remove_step(tab, number)
   expect tab.count(css(".step")) == 1
 }
 
@@ -228,8 +218,8 @@ test "a sheet that's still opening shows the new creases at once, and doesn't op
 test "a friend's card keeps its picture, its par and its hints" {
   id = "square_e.-2_s.-3"
   tab = open_sheet(id, "e.-2_s.-3")
-  remove(tab, 2)
-  expect heading(tab) == "Your own design, in 1 fold"
+  remove_step(tab, 2)
+  expect booklet_heading(tab) == "Your own design, in 1 fold"
   tab.click("Back to the table")
   expect tab.address().ends_with("card={id}") and tab.is_visible("Par 2")
   expect colors_at(tab, ".goal-card svg > g", [(5.0, -7.5), (5.0, -5.5), (5.0, 0.5)]) == ".rw"
@@ -237,7 +227,7 @@ test "a friend's card keeps its picture, its par and its hints" {
   expect advice(tab) == "Fold all the layers down."
 
   tab.click("Open the sheet")
-  remove(tab, 1)
+  remove_step(tab, 1)
   tab.click("Back to the table")
   expect tab.attribute(role(:button, "Hint"), "aria-pressed") == "false"
 }
@@ -269,7 +259,7 @@ test "removing the Mountain's last step by keys keeps its best, and Hint gives t
   tab.set_printing(false)
 
   remove_by_keys(tab, 3)
-  expect heading(tab) == "Your own design, in 2 folds" and tab.is_focused("Remove step 2")
+  expect booklet_heading(tab) == "Your own design, in 2 folds" and tab.is_focused("Remove step 2")
   tab.click("Back to the table")
   expect tab.attribute(css("#award-mountain"), "aria-label") == "Folded in 3, and par is 3"
   tab.click("Hint")
@@ -294,7 +284,7 @@ fn open_on_phone(moves: Str) -> BrowserTab {
   tab = open_blank_tab()
   tab.add_touch_screen()
   tab.resize(320, 600)
-  tab.store(:local, "both-sides", `{"drafts": {"square": "` + moves + `"}}`)
+  plant(tab, save_of([("square", moves)]))
   tab.visit("/?card=square&view=opened")
   tab
 }
@@ -329,15 +319,15 @@ test "if another tab changes the paper while the question is open, nothing is re
   other = open_tab("/?card=square&view=opened")
   tab.click("Remove step {each(2, 3)}")
   if each(false, true) {
-    remove(other, 1)
+    remove_step(other, 1)
   } else {
     other.click("Back to the table")
     other.click(each("Turn over", "Undo"))
   }
 
-  before = saved(other)
+  before = save_in(other)
   tab.click("Yes, remove it")
-  expect saved(tab) == before
+  expect save_in(tab) == before
   expect tab.is_visible("The paper has changed in another tab, so nothing was removed.")
   expect tab.count(css(".step button:focus")) == 1
 }
@@ -347,16 +337,16 @@ test "a move on another card doesn't stop a removal, and isn't lost to it" {
   tab.click("Remove step 1")
   open_tab("/?card=fox").click("Turn over")
   tab.click("Yes, remove it")
-  expect (saved(tab) else "").contains(`"drafts":{"square":"s.-3","fox":"turn"}`)
+  expect save_in(tab).contains(`"drafts":{"square":"s.-3","fox":"turn"}`)
 }
 
 test "keys change nothing while the question is open, and going back declines it" {
   tab = open_sheet("square", three_hems)
-  before = saved(tab)
+  before = save_in(tab)
   tab.click("Remove step 1")
   for key in ["t", "ctrl+z"] { tab.press(key) }
   tab.back()
-  expect not tab.is_visible("Yes, remove it") and saved(tab) == before
+  expect not tab.is_visible("Yes, remove it") and save_in(tab) == before
 }
 
 test "a notice isn't printed" {
@@ -379,10 +369,10 @@ test "after any removal, every part of the page shows the game that skipped that
   if folding.fold_count() < 2 { return }
   (stance, number) = (folding.stance, 1 + Int(choice) % folding.fold_count())
   tab = open_sheet(stance.name, written(folding))
-  before = saved(tab)
+  before = save_in(tab)
   tab.click("Remove step {number}")
   shorter = folding.without_fold(number) catch _ {
-    expect not tab.is_visible("Yes, remove it") and saved(tab) == before
+    expect not tab.is_visible("Yes, remove it") and save_in(tab) == before
     return
   }
 
@@ -395,10 +385,10 @@ test "after any removal, every part of the page shows the game that skipped that
     expect tab.attribute(css(".pattern .{bend.name}"), "d") == layers.flat_lines(edges, stance)
   }
 
-  tab.click("Challenge a friend")
-  expect (tab.copied() is none) == is_open_square(shorter)
-  if (tab.copied() else "").cut('=') is (_, some(id)) {
-    expect cards.find(id)?.goal?.picture.colors == shorter.paper.colors()
+  shared = challenge(tab)
+  expect (shared is none) == is_open_square(shorter)
+  if shared is some(id) {
+    expect goal_for(card_called(id)).picture.colors == shorter.paper.colors()
   }
 
   tab.click("Back to the table")

@@ -1,5 +1,6 @@
 import test_tabs { BrowserTab, css, open_blank_tab, open_tab, role, wait }
 import ./helpers/player { open_sheet, set_size }
+import ./helpers/saves { plant, save_of }
 
 with test_tabs
 
@@ -48,7 +49,7 @@ test "the sheet follows the folds that another tab undoes" {
 test "on a phone, the sheet stays chosen until the next touch, and Print gives the diagrams" {
   tab = open_blank_tab()
   tab.add_touch_screen()
-  tab.store(:local, "both-sides", `{"drafts": {"house": "se.-4_sw.-4"}}`)
+  plant(tab, save_of([("house", "se.-4_sw.-4")]))
   tab.visit("/?view=opened")
   tab.resize(320, 600)
   expect not tab.overflows_horizontally(css("html"))

@@ -1,13 +1,7 @@
 import test_tabs { BrowserTab, css, open_tab, role }
-import ./helpers/player { open_draft, set_size }
+import ./helpers/player { open_sheet, set_size }
 
 with test_tabs
-
-fn open_house() -> BrowserTab {
-  tab = open_draft("house", "se.-4_sw.-4")
-  tab.click("Open the sheet")
-  tab
-}
 
 fn introduction(tab: BrowserTab) -> Text { tab.texts(css(".booklet hgroup p"))[0] }
 
@@ -20,7 +14,7 @@ fn expect_size(tab: BrowserTab, millimeters: Int) {
 }
 
 test "the size starts at 150, and one that's entered serves every card and outlasts a reload" {
-  tab = open_house()
+  tab = open_sheet("house", "se.-4_sw.-4")
   expect_size(tab, 150)
   millimeters = each(75, 200, 300)
   set_size(tab, " {millimeters} ")
@@ -31,13 +25,13 @@ test "the size starts at 150, and one that's entered serves every card and outla
 }
 
 test "a size in the eighties takes \"an\"" {
-  tab = open_house()
+  tab = open_sheet("house", "se.-4_sw.-4")
   set_size(tab, "85")
   expect introduction(tab).starts_with("Begin with an 85 mm square")
 }
 
 test "any other entry gets a message that names the range, and the last good size stays" {
-  tab = open_house()
+  tab = open_sheet("house", "se.-4_sw.-4")
   set_size(tab, "120")
   entry = each("74", "301", "12.5", "", "150.5", "-150", "1e2", "wide", "99999999999999999999")
   set_size(tab, entry)
@@ -49,14 +43,14 @@ test "any other entry gets a message that names the range, and the last good siz
 }
 
 test "a size that's passed on the way to a longer number isn't taken" {
-  tab = open_house()
+  tab = open_sheet("house", "se.-4_sw.-4")
   for entry in ["1", "10", "100", "1000"] { tab.type("Side of your paper", entry) }
   tab.press("tab")
   expect refusal(tab).ends_with("still 150 mm.")
 }
 
 test "the size follows another tab, even over a bad entry, and neither loses the other's work" {
-  (first, second) = (open_house(), open_tab("/?card=fox&view=opened"))
+  (first, second) = (open_sheet("house", "se.-4_sw.-4"), open_tab("/?card=fox&view=opened"))
   set_size(first, "74")
   set_size(second, "210")
   expect_size(first, 210)
@@ -72,7 +66,7 @@ test "the size follows another tab, even over a bad entry, and neither loses the
 }
 
 test "a bad saved size gives 150, and loses nothing else" {
-  tab = open_house()
+  tab = open_sheet("house", "se.-4_sw.-4")
   set_size(tab, "200")
   tab.store(:local, "both-sides-size", each("74", "301", "12.5", "null", "", "\{", `"wide"`))
   expect_size(tab, 150)
@@ -82,7 +76,7 @@ test "a bad saved size gives 150, and loses nothing else" {
 }
 
 test "a size that can't be saved is still used" {
-  tab = open_house()
+  tab = open_sheet("house", "se.-4_sw.-4")
   tab.set_storage_full(true)
   set_size(tab, "200")
   expect_size(tab, 200)

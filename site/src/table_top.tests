@@ -2,6 +2,7 @@ import test_tabs { BrowserTab, css, open_tab, role, wait }
 import ./helpers/player { advice, colors_at, fold, hold, on_table, open_draft, runs_in }
 import ./helpers/reader { expect_drawn }
 import ./helpers/samples { Opening, Try, written }
+import ./helpers/saves { plant, save_of }
 
 with test_tabs
 
@@ -173,9 +174,7 @@ test "each card starts with all the layers chosen" {
 }
 
 // Another tab's save, as it's heard by one that has been asleep through several of them.
-fn save_elsewhere(tab: BrowserTab, moves: Str) {
-  tab.store(:local, "both-sides", "\{\"drafts\": \{\"house\": \"{moves}\"}}")
-}
+fn save_elsewhere(tab: BrowserTab, moves: Str) { plant(tab, save_of([("house", moves)])) }
 
 test "a refusal goes when another tab has made a different fold in place of this one's" {
   tab = open_draft("house", "e.0")

@@ -1,6 +1,7 @@
 // Helpers that play as a person would, by dragging the paper and looking at the drawings.
-import test_tabs { BrowserTab, css, open_blank_tab, wait }
+import test_tabs { BrowserTab, css, open_tab, wait }
 import ../screen { Frame, Vector }
+import ./saves { open_with, save_of }
 
 // The runs of points in a path, each from one M to the next.
 pub fn runs_in(tab: BrowserTab, selector: Str) -> List<List<Vector>> {
@@ -68,6 +69,16 @@ pub fn fold(tab: BrowserTab, from: (F64, F64), to: (F64, F64)) {
 
 pub fn advice(tab: BrowserTab) -> Text { tab.texts(css(".advice")).join("") }
 
+// The number of folds, and then the likeness if there's a card.
+pub fn figures(tab: BrowserTab) -> List<Text> { tab.texts(css(".figures dd")) }
+
+pub fn booklet_heading(tab: BrowserTab) -> Text {
+  [heading] = tab.texts(css(".booklet h2")) else panic("there isn't just one")
+  heading
+}
+
+pub fn captions(tab: BrowserTab) -> List<Text> { tab.texts(css("figcaption")) }
+
 // Waits for a move to finish playing out.
 pub fn settle() { wait(600ms) }
 
@@ -78,13 +89,12 @@ pub fn fold_house(tab: BrowserTab) {
 
 // Opens a card on which these moves have already been made.
 pub fn open_draft(card: Str, moves: Str) -> BrowserTab {
-  tab = open_blank_tab()
-  tab.store(
-    :local,
-    "both-sides",
-    "\{\"drafts\": \{\"{card}\": \"{moves}\"}, \"fewest_folds\": \{}}",
-  )
-  tab.visit("/?card={card}")
+  open_with(save_of([(card, moves)]), "/?card={card}")
+}
+
+pub fn open_sheet(card: Str, moves: Str) -> BrowserTab {
+  tab = open_draft(card, moves)
+  tab.click("Open the sheet")
   tab
 }
 
@@ -93,8 +103,17 @@ pub fn set_size(tab: BrowserTab, entry: Str) {
   tab.press("enter")
 }
 
-pub fn open_sheet(card: Str, moves: Str) -> BrowserTab {
-  tab = open_draft(card, moves)
-  tab.click("Open the sheet")
-  tab
+pub fn remove_step(tab: BrowserTab, step: Int) {
+  tab.click("Remove step {step}")
+  tab.click("Yes, remove it")
 }
+
+// Presses the button, and gives the id of the card in the link that's then on the clipboard.
+pub fn challenge(tab: BrowserTab) -> Text? {
+  tab.click("Challenge a friend")
+  (_, some(id)) = (try tab.copied()).cut_text("/?card=") else panic("it isn't a link to a card")
+  "{id}"
+}
+
+// Opens that link in a browser that has saved nothing.
+pub fn open_as_friend(id: Str) -> BrowserTab { open_tab("/?card={id}", browser: "friend") }

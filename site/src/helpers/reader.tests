@@ -5,7 +5,7 @@ import ../folding { Folding, Stance }
 import ../grid { Crease, Direction, Spot }
 import ../paper { Paper }
 import ../screen { Frame, Vector }
-import ./player { colors_at, frame_shown, is_inside, number, runs_in }
+import ./player { captions, colors_at, frame_shown, is_inside, number, runs_in }
 import ./yardstick
 
 // A drawing's numbers are rounded to three places.
@@ -16,8 +16,8 @@ const turning = "Turn over from side to side. "
 // Follows every panel on the page, and expects each to show the paper that's then in the hand.
 pub fn follow_booklet(tab: BrowserTab, stance: Stance) -> Folding {
   var folding = Folding(stance)
-  captions = tab.texts(css("figcaption"))
-  for i, caption in captions {
+  printed = captions(tab)
+  for i, caption in printed {
     panel = "figure:nth-child({i + 1})"
     turns_over = tab.count(css("{panel} .turn-sign")) == 1
     expect caption.starts_with(turning) == turns_over
@@ -28,7 +28,7 @@ pub fn follow_booklet(tab: BrowserTab, stance: Stance) -> Folding {
       .all(it => frame.has(it))
 
     words = caption.strip_prefix(turning) else caption
-    if i == captions.size - 1 {
+    if i == printed.size - 1 {
       (width, height) = yardstick.width_and_height(folding.paper, stance, 150)
       expect words == "It’s done, and measures {width} by {height} mm."
     } else {
