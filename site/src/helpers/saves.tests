@@ -1,5 +1,5 @@
-// Helpers that plant a save in the browser, and read one back. They spell the JSON themselves, as
-// the first saves had it, so that a change to `Progress` can't hide that those no longer open.
+// Helpers that plant a save in the browser, and read one back. They spell the JSON themselves, and
+// leave out Redo as old saves do, so that a change to `Progress` can't hide that those don't open.
 import test_tabs { BrowserTab, open_blank_tab }
 
 const slot = "both-sides"
